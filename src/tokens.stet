@@ -1,0 +1,127 @@
+// The words, quotations and symbols that both rules and findings are written in.
+import scan
+
+pub type Kind = word | quoted | symbol
+pub data Token { kind: Kind, text: Text, line: Int }
+
+// Something that's wrong with what the surveyor wrote.
+pub data Mistake { line: Int, message: Text }
+
+const word_ends = ascii_set(" \t\",=<>")
+const quote_stops = ascii_set("\"\\")
+const blanks = ascii_set(" \t")
+const symbols: List<Text> = ["<=", ">=", "<", ">", "=", ","]
+
+// A lone CR ends a line too. Otherwise a comment could swallow the findings after it.
+pub fn split_lines(text: Str) -> List<Text> {
+  text.replace("\r\n", "\n").replace("\r", "\n").lines().map(line => copy line)
+}
+
+// A comment's # needs a space after it, so that a finding labeled #12 isn't taken for one.
+pub fn is_blank_or_comment(text: Str) -> Bool {
+  rest = text.trim()
+  rest.is_empty() or rest == "#" or rest.starts_with("# ") or rest.starts_with("#\t")
+}
+
+// Reads the rest of a quotation, after its opening mark.
+fn read_quoted(edit input: scan.Scanner, line: Int) -> Text {
+  var text = ""
+  loop {
+    text.add(input.eat_until_one_of(quote_stops))
+    if input.eat("\"") { return text }
+    if input.eat("\\\"") {
+      text.add("\"")
+    } else if input.eat("\\\\") or input.eat("\\") {
+      text.add("\\")
+    } else {
+      fail Mistake { line, message: "a quotation isn't closed" }
+    }
+  }
+}
+
+pub fn split(text: Str, line: Int) -> List<Token> {
+  var input = scan.new(text), tokens = List<Token>()
+  while not is_blank_or_comment(input.rest) {
+    input.skip_while(blanks)
+    if input.eat("\"") {
+      tokens.push(Token { kind: :quoted, text: read_quoted(edit input, line), line })
+    } else if symbols.first_where(each => input.rest.starts_with(each)) is some(symbol) {
+      _ = input.eat(symbol)
+      tokens.push(Token { kind: :symbol, text: symbol, line })
+    } else {
+      tokens.push(Token { kind: :word, text: input.eat_until_one_of(word_ends), line })
+    }
+  }
+
+  tokens
+}
+
+// A position in the tokens of one rule or one finding.
+pub type Cursor { tokens: List<Token>, at: Size = 0, pub readonly line: Int }
+
+pub fn Cursor.new(take tokens: List<Token>, line: Int) -> Cursor { Cursor { tokens, line } }
+
+pub fn Cursor.is_at_end(self) -> Bool { @at >= @tokens.size }
+
+pub fn Cursor.is_at(self, kind: Kind) -> Bool { @tokens.get(@at)?.kind == kind }
+
+// Returns whether the token after the next one is this symbol.
+pub fn Cursor.is_followed_by(self, symbol: Str) -> Bool {
+  @tokens.get(@at + 1) is some(token) and token.kind == :symbol and token.text == symbol
+}
+
+fn Cursor.advance(edit self) -> Text {
+  token = @tokens[@at]
+  @line = token.line
+  @at += 1
+  token.text
+}
+
+// Consumes this keyword or symbol if it comes next.
+pub fn Cursor.eat(edit self, text: Str) -> Bool {
+  token = @tokens.get(@at) else return false
+  if token.kind == :quoted or token.text != text { return false }
+  _ = @advance()
+  true
+}
+
+// A mistake in the token that was read last.
+pub fn Cursor.mistake(self, message: Str) -> Mistake { Mistake { line: @line, message } }
+
+// A mistake in the token that comes next.
+pub fn Cursor.expected(self, what: Str) -> Mistake {
+  token = @tokens.get(@at) else return @mistake("expected {what}")
+  Mistake { line: token.line, message: "expected {what}, but found \"{token.text}\"" }
+}
+
+pub fn Cursor.keyword(edit self, text: Str) {
+  if not @eat(text) { fail @expected("\"{text}\"") }
+}
+
+pub fn Cursor.word(edit self, what: Str) -> Text {
+  if not @is_at(:word) { fail @expected(what) }
+  @advance()
+}
+
+pub fn Cursor.quoted(edit self, what: Str) -> Text {
+  if not @is_at(:quoted) { fail @expected("{what} in quotes") }
+  text = @advance()
+  if text.is_blank() { fail @mistake("expected {what}, but the quotes are empty") }
+  text
+}
+
+// Reads a word or a quotation.
+pub fn Cursor.value(edit self, what: Str) -> Text {
+  if @is_at(:quoted) { @quoted(what) } else { @word(what) }
+}
+
+// Reads one or more words, with commas between them.
+pub fn Cursor.word_list(edit self, what: Str) -> List<Text> {
+  var words: List<Text> = [@word(what)]
+  while @eat(",") { words.push(@word(what)) }
+  words
+}
+
+pub fn Cursor.end(self) {
+  if not @is_at_end() { fail @expected("nothing more") }
+}
