@@ -1,0 +1,121 @@
+// Templates, such as "{is|are} [{degree}] corroded [at {where}]", and the phrases that they become.
+import scan
+
+// A phrase has its details filled in. It still has to agree with a subject, and how it mentions a
+// part depends on where in the report it lands.
+pub type Phrase = List<Piece>
+
+pub type Piece = words(Text) | agreeing(singular: Text, plural: Text) | part(Size)
+
+type Item = piece(Piece) | slot(Text)
+type Segment { is_optional: Bool, items: List<Item> }
+pub type Template { segments: List<Segment> }
+pub data BadTemplate { message: Text }
+
+const marks = ascii_set("\{}[]")
+
+fn parse_braces(edit input: scan.Scanner) -> Item {
+  inside = input.eat_until_one_of(marks)
+  if not input.eat("}") { fail BadTemplate { message: "a \{ isn't closed" } }
+
+  (first, second) = inside.cut('|')
+  if second is some(plural) {
+    if plural.has('|') { fail BadTemplate { message: "expected \{singular|plural}" } }
+    return :piece(:agreeing(first, plural))
+  }
+
+  if inside.is_empty() or inside.has(' ') {
+    fail BadTemplate { message: "expected one word, or singular|plural, between \{ and }" }
+  }
+
+  :slot(inside)
+}
+
+// Reads as far as a square bracket or the end.
+fn parse_items(edit input: scan.Scanner) -> List<Item> {
+  var items = List<Item>()
+  loop {
+    words = input.eat_until_one_of(marks)
+    if not words.is_empty() { items.push(:piece(:words(words))) }
+    if input.eat("}") { fail BadTemplate { message: "a } has no \{" } }
+    if not input.eat("\{") { return items }
+    items.push(parse_braces(edit input))
+  }
+}
+
+pub fn parse(text: Str) -> Template {
+  var input = scan.new(text), segments = List<Segment>()
+  loop {
+    segments.push(Segment { is_optional: false, items: parse_items(edit input) })
+    if input.is_at_end() { break }
+    if not input.eat("[") { fail BadTemplate { message: "a ] has no [" } }
+
+    optional = Segment { is_optional: true, items: parse_items(edit input) }
+    if not input.eat("]") { fail BadTemplate { message: "a [ isn't closed" } }
+    if optional.slots().is_empty() {
+      fail BadTemplate { message: "the words between [ and ] need a \{detail}" }
+    }
+
+    segments.push(optional)
+  }
+
+  if not segments.any(segment => segment.always_speaks()) {
+    fail BadTemplate { message: "this could come out as no words at all" }
+  }
+
+  Template { segments }
+}
+
+fn Segment.slots(self) -> List<Text> {
+  @items.filter_map(item => if item is :slot(name) { copy name } else { none })
+}
+
+fn Segment.always_speaks(self) -> Bool {
+  not @is_optional and @items.any(item => match item {
+    :piece(:words(words)) => not words.is_blank()
+    :piece(:agreeing(singular, plural)) => not singular.is_blank() and not plural.is_blank()
+    :piece(:part(_)) | :slot(_) => true
+  })
+}
+
+pub fn Template.slots(self) -> List<Text> { @segments.flat_map(segment => segment.slots()) }
+
+// A template's phrase, and the names of the values that it shows.
+pub data Filled { phrase: Phrase, used: List<Text> }
+
+// Returns none if a slot outside square brackets has no value.
+pub fn Template.fill(self, values: Map<Text, Phrase>) -> Filled? {
+  var phrase = List<Piece>(), used = List<Text>()
+  for segment in @segments {
+    if not segment.slots().all(name => values.has(name)) {
+      if segment.is_optional { continue }
+      return none
+    }
+
+    for item in segment.items {
+      match item {
+        :piece(piece) => phrase.push(piece)
+        :slot(name) => {
+          phrase.extend(values[name])
+          used.push(name)
+        }
+      }
+    }
+  }
+
+  Filled { phrase, used }
+}
+
+// Writes a phrase out, with one space between its words.
+pub fn render(phrase: [Piece], is_plural: Bool, mention: fn(Size) -> Text) -> Text {
+  var text = ""
+  for piece in phrase {
+    match piece {
+      :words(words) => text.add(words)
+      :agreeing(singular, plural) => text.add(if is_plural { plural } else { singular })
+      :part(part) => text.add(mention(part))
+    }
+  }
+
+  text.words().list().join(" ").replace(" ,", ",")
+}
