@@ -1,0 +1,98 @@
+// Conditions, such as `area is rig or deck and moisture > 20`, which choose the findings that a
+// topic, a phrasing or a way of combining applies to.
+import ./tokens { Cursor }
+
+// Something that a rule can ask about a finding.
+pub type Field = part | noun | area | defect | severity | remedy | detail(Text)
+
+pub fn Field.named(name: Str) -> Field {
+  match name {
+    "part" => :part
+    "noun" => :noun
+    "area" => :area
+    "defect" => :defect
+    "severity" => :severity
+    "remedy" => :remedy
+    else => :detail(name)
+  }
+}
+
+// A finding's values. It may lack an area, a remedy or any detail.
+pub type Facts = Map<Field, Text>
+
+pub table Comparison | symbol: Str {
+  below              | "<"
+  at_most            | "<="
+  above              | ">"
+  at_least           | ">="
+}
+
+pub type Check = one_of(List<Text>) | none_of(List<Text>) | compare(Comparison, F64)
+pub data Test { field: Field, check: Check, line: Int }
+
+// Holds if all of its tests do, so one with no tests always holds.
+pub data Condition { tests: List<Test> = [] }
+
+// A value that a rule compares with a number, and that isn't one.
+pub data NotANumber { value: Text }
+
+fn parse_values(edit cursor: Cursor) -> List<Text> {
+  var values: List<Text> = [cursor.value("a value")]
+  while cursor.eat("or") { values.push(cursor.value("a value")) }
+  values
+}
+
+fn parse_check(edit cursor: Cursor) -> Check {
+  if cursor.eat("is") {
+    if cursor.eat("not") { return :none_of(parse_values(edit cursor)) }
+    return :one_of(parse_values(edit cursor))
+  }
+
+  for comparison in Comparison.all {
+    if not cursor.eat(comparison.symbol) { continue }
+    word = cursor.word("a number")
+    limit = word.to_float() else fail cursor.mistake("expected a number, but found \"{word}\"")
+    return :compare(comparison, limit)
+  }
+
+  fail cursor.expected("is, is not, <, <=, > or >=")
+}
+
+// Reads `when` and its tests, if they come next.
+pub fn parse_when(edit cursor: Cursor) -> Condition {
+  var tests = List<Test>()
+  while cursor.eat(if tests.is_empty() { "when" } else { "and" }) {
+    field = Field.named(cursor.word("something to test"))
+    check = parse_check(edit cursor)
+    tests.push(Test { field, check, line: cursor.line })
+  }
+
+  Condition { tests }
+}
+
+fn Test.holds(self, facts: Facts) -> Bool {
+  value = facts.get(@field) else return @check is :none_of(_)
+  match @check {
+    :one_of(values) => values.has(value)
+    :none_of(values) => not values.has(value)
+    :compare(comparison, limit) => {
+      number = value.to_float() else fail NotANumber { value }
+      match comparison {
+        :below => number < limit
+        :at_most => number <= limit
+        :above => number > limit
+        :at_least => number >= limit
+      }
+    }
+  }
+}
+
+pub fn Condition.holds(self, facts: Facts) -> Bool { @tests.all(test => test.holds(facts)) }
+
+// The details that a phrasing conveys by having been chosen. `is not` conveys nothing, since it
+// would let a misspelled value through.
+pub fn Condition.conveyed_details(self) -> List<Text> {
+  @tests.filter_map(test => {
+    if test.field is :detail(name) and test.check is not :none_of(_) { copy name } else { none }
+  })
+}
