@@ -1,0 +1,109 @@
+// The boat's parts, their names, and which parts a reader could take a name to mean.
+import unicode
+import ./english
+
+// A noun with the words before it, such as "port chainplate". `noun` and `modifiers` are word keys.
+pub data Name { text: Text, noun: Text, modifiers: List<Text> }
+
+// These start a phrase that comes after a noun.
+const linking_words: List<Text> = [
+  "the", "of", "in", "on", "at", "to", "for", "from", "with", "under", "above", "below", "behind",
+  "beside", "between", "near",
+]
+
+// Returns none unless the text looks as if it ends with its noun. If "seacock under the sink" were
+// taken for a kind of sink, "the seacock" would seem not to fit it.
+pub fn Name.parse(text: Str) -> Name? {
+  words = unicode.words(text)
+  keys = english.word_keys(text)
+  last = try words.last()
+  is_plain =
+    unicode.is_letter(try last.char_list().first()) and not last.bytes.any(b => b.is_digit())
+  if not is_plain or text.has(',') or keys.any(key => linking_words.has(key)) { return none }
+  Name { text: words.join(" "), noun: try keys.last(), modifiers: keys[..keys.size - 1] }
+}
+
+// A part as the rules declare it.
+pub data Declaration {
+  id: Text,
+  name: Name,
+  location: Text? = none,
+  short_names: List<Name> = [],
+  area: Text? = none,
+  is_plural: Bool = false,
+}
+
+pub data Part {
+  id: Text,
+  name: Name,
+  location: Text?,
+  short_names: List<Name>,  // The shortest is first.
+  area: Text?,
+  is_plural: Bool,
+  nouns: List<Text>,  // Each noun that the part goes by, and the plurals that could include it.
+  words: List<Text>,  // Each word of its description and its short names.
+}
+
+// Returns whether a reader could take the name to mean this part.
+pub fn Name.fits(self, part: Part) -> Bool {
+  part.nouns.has(@noun) and @modifiers.all(word => part.words.has(word))
+}
+
+pub fn Part.full_name(self) -> Name {
+  location = @location else return @name
+  Name {
+    text: "{@name.text} {location}",
+    noun: @name.noun,
+    modifiers: @name.modifiers + english.word_keys(location),
+  }
+}
+
+// A part is known everywhere else by its position in `parts`.
+pub type Inventory {
+  pub readonly parts: List<Part> = [],
+  by_id: Map<Text, Size> = Map(),
+  by_noun: Map<Text, List<Size>> = Map(),
+  irregular_plurals: Map<Text, Text>,
+}
+
+// The full description of `part` fits `other` too, so nothing could tell a reader which is meant.
+pub data Clash { part: Size, other: Size }
+
+pub fn Inventory.new(declarations: [Declaration], irregular_plurals: Map<Text, Text>) -> Inventory {
+  var inventory = Inventory { irregular_plurals }
+  for declaration in declarations { inventory.add(declaration) }
+
+  for at, part in inventory.parts {
+    full_name = part.full_name()
+    for other in inventory.by_noun[full_name.noun] {
+      if other != at and full_name.fits(inventory.parts[other]) { fail Clash { part: at, other } }
+    }
+  }
+
+  inventory
+}
+
+fn Inventory.add(edit self, declaration: Declaration) {
+  Declaration { id, name, location, area, is_plural, .. } = declaration
+  var short_names = declaration.short_names
+  if location is not none { short_names.push(name) }
+  short_names.sort_by(short => short.modifiers.size)
+
+  var nouns = List<Text>(), words = english.word_keys(location else "")
+  for each_name in short_names + [name] {
+    words.extend(each_name.modifiers + [each_name.noun])
+    nouns.push_unique(each_name.noun)
+    if not is_plural { nouns.push_unique(@plural_of(each_name.noun)) }
+  }
+
+  at = @parts.size
+  @by_id[id] = at
+  for noun in nouns { @by_noun.get_or_insert(noun, []).push(at) }
+  @parts.push(Part { id, name, location, short_names, area, is_plural, nouns, words })
+}
+
+pub fn Inventory.find(self, id: Str) -> Size? { @by_id.get(id) }
+
+pub fn Inventory.plural_of(self, noun: Str) -> Text {
+  @irregular_plurals.get(english.word_key(noun)) else english.regular_plural(noun)
+}
