@@ -1,0 +1,257 @@
+// Reads the rule language. A rule starts in the first column, and indented lines continue it.
+import ./conditions { Condition, Field }
+import ./english
+import ./parts { Inventory, Name }
+import ./rules { Defect, Phrasing, Remedy, Rules, Severity, Topic, remedy_slot }
+import ./templates { Template }
+import ./tokens { Cursor, Mistake, Token }
+
+pub data Source { file: Text, text: Text }
+pub data Place { file: Text, line: Int }
+pub data RuleError { place: Place, message: Text }
+
+// A name that one rule uses, and that some rule has to declare. It's looked up once all the files
+// have been read, so that rules can come in any order.
+data Reference { kind: Text, name: Text, place: Place }
+
+type Reader {
+  rules: Rules = Rules {},
+  parts: List<parts.Declaration> = [],
+  plurals: Map<Text, Text> = Map(),
+  declared: Map<(Text, Text), Place> = Map(),  // The key is a kind of rule and a name.
+  details: Set<Text> = Set(),  // The details that some phrasing or remedy can express.
+  references: List<Reference> = [],
+  file: Text = "",
+}
+
+pub fn read_rules(sources: [Source]) -> Rules {
+  var reader = Reader {}
+  for source in sources {
+    reader.file = source.file
+    reader.read_file(source.text) catch mistake {
+      fail RuleError { place: reader.place(mistake.line), message: mistake.message }
+    }
+  }
+
+  reader.check_references()
+  Rules { ..reader.rules, inventory: reader.inventory() }
+}
+
+fn split_rules(text: Str) -> List<List<Token>> {
+  var all_rules = List<List<Token>>()
+  for index, line in tokens.split_lines(text) {
+    found = tokens.split(line, index + 1)
+    if found.is_empty() { continue }
+    if not line[0].is_space() {
+      all_rules.push(found)
+    } else if all_rules.is_empty() {
+      fail Mistake { line: index + 1, message: "this line is indented, but continues no rule" }
+    } else {
+      all_rules[all_rules.size - 1].extend(found)
+    }
+  }
+
+  all_rules
+}
+
+fn Reader.read_file(edit self, text: Str) {
+  for rule in split_rules(text) {
+    var cursor = Cursor.new(rule, rule[0].line)
+    match cursor.word("a rule") {
+      "title" => @read_title(edit cursor)
+      "severity" => @read_severity(edit cursor)
+      "topic" => @read_topic(edit cursor)
+      "defect" => @read_defect(edit cursor)
+      "remedy" => @read_remedy(edit cursor)
+      "part" => @read_part(edit cursor)
+      "noun" => @read_noun(edit cursor)
+      else => fail cursor.mistake("no rule starts with \"{rule[0].text}\"")
+    }
+
+    cursor.end()
+  }
+}
+
+fn Reader.place(self, line: Int) -> Place { Place { file: @file, line } }
+
+// A rule that can only be given once has an empty name.
+fn Reader.declare(edit self, kind: Str, name: Str, cursor: Cursor) {
+  key: (Text, Text) = (kind, name)
+  if @declared.get(key) is some(earlier) {
+    what = if name.is_empty() { copy kind } else { "{kind} {name}" }
+    fail cursor.mistake("{what} was already given at {earlier.file}:{earlier.line}")
+  }
+
+  @declared[key] = @place(cursor.line)
+}
+
+fn Reader.read_new_name(edit self, kind: Str, edit cursor: Cursor) -> Text {
+  name = cursor.word("a name for the {kind}")
+  @declare(kind, name, cursor)
+  name
+}
+
+fn Reader.refer_to(edit self, kind: Str, name: Str, line: Int) {
+  @references.push(Reference { kind, name, place: @place(line) })
+}
+
+// Parts, nouns and areas aren't looked up, as rules for every boat may name some that this one
+// lacks.
+fn Reader.read_condition(edit self, edit cursor: Cursor) -> Condition {
+  condition = conditions.parse_when(edit cursor)
+  for test in condition.tests {
+    kind = match test.field {
+      :defect => "defect"
+      :severity => "severity"
+      :remedy => "remedy"
+      :part | :noun | :area => continue
+      :detail(name) => {
+        @refer_to("detail", name, test.line)
+        continue
+      }
+    }
+
+    match test.check {
+      :one_of(names) | :none_of(names) => for name in names { @refer_to(kind, name, test.line) }
+      :compare(_, _) => fail Mistake { line: test.line, message: "test a {kind} with is or is not" }
+    }
+  }
+
+  condition
+}
+
+fn Reader.check_references(self) {
+  for reference in @references {
+    Reference { kind, name, place } = reference
+    if kind == "detail" {
+      if @details.has(name) { continue }
+      fail RuleError { place, message: "no defect or remedy uses a detail named {name}" }
+    }
+
+    if not @declared.has((kind, name)) {
+      fail RuleError { place, message: "unknown {kind} {name}" }
+    }
+  }
+}
+
+fn Reader.read_title(edit self, edit cursor: Cursor) {
+  @declare("title", "", cursor)
+  @rules.title = cursor.quoted("a title")
+}
+
+fn read_template(edit cursor: Cursor) -> Template {
+  text = cursor.quoted("some wording")
+  templates.parse(text) catch e { fail cursor.mistake(e.message) }
+}
+
+fn Reader.read_severity(edit self, edit cursor: Cursor) {
+  var severity = Severity {
+    name: @read_new_name("severity", edit cursor),
+    advice: [],
+    verdicts: [],
+  }
+
+  loop {
+    if cursor.eat("advise") {
+      template = read_template(edit cursor)
+      if template.slots() != [remedy_slot] or template.fill(Map()) is not none {
+        fail cursor.mistake("advice needs \{remedy} once, outside [ ], and takes no details")
+      }
+
+      severity.advice.push(template)
+    } else if cursor.eat("judge") {
+      template = read_template(edit cursor)
+      if not template.slots().is_empty() { fail cursor.mistake("a verdict takes no details") }
+      severity.verdicts.push(template)
+    } else {
+      fail cursor.expected("advise or judge")
+    }
+
+    if cursor.is_at_end() { break }
+  }
+
+  @rules.severities.push(severity)
+}
+
+fn Reader.read_topic(edit self, edit cursor: Cursor) {
+  name = @read_new_name("topic", edit cursor)
+  heading = cursor.quoted("a heading")
+  condition = @read_condition(edit cursor)
+  @rules.topics.push(Topic { name, heading, condition })
+}
+
+// Reads a template whose slots are filled by a finding's details.
+fn Reader.read_detail_template(edit self, edit cursor: Cursor) -> Template {
+  template = read_template(edit cursor)
+  for slot in template.slots() {
+    if Field.named(slot) is not :detail(_) { fail cursor.mistake("a detail can't be named {slot}") }
+    @details.add(slot)
+  }
+
+  template
+}
+
+fn Reader.read_defect(edit self, edit cursor: Cursor) {
+  var defect = Defect { name: @read_new_name("defect", edit cursor), phrasings: [] }
+  loop {
+    cursor.keyword("say")
+    template = @read_detail_template(edit cursor)
+    condition = @read_condition(edit cursor)
+    @details.extend(condition.conveyed_details())
+    defect.phrasings.push(Phrasing { template, condition })
+    if cursor.is_at_end() { break }
+  }
+
+  @rules.defects.push(defect)
+}
+
+fn Reader.read_remedy(edit self, edit cursor: Cursor) {
+  name = @read_new_name("remedy", edit cursor)
+  template = @read_detail_template(edit cursor)
+  @rules.remedies.push(Remedy { name, template })
+}
+
+fn read_name(edit cursor: Cursor) -> Name {
+  text = cursor.quoted("a name")
+  Name.parse(text) else fail cursor.mistake(
+    "the name \"{text}\" has to end with its noun, without \"the\"; use located for what follows"
+  )
+}
+
+fn Reader.read_part(edit self, edit cursor: Cursor) {
+  id = @read_new_name("part", edit cursor)
+  var declaration = parts.Declaration { id, name: read_name(edit cursor) }
+  while not cursor.is_at_end() {
+    if declaration.area is none and cursor.eat("in") {
+      declaration.area = cursor.word("an area")
+    } else if declaration.location is none and cursor.eat("located") {
+      declaration.location = cursor.quoted("a location")
+    } else if cursor.eat("plural") {
+      declaration.is_plural = true
+    } else if cursor.eat("short") {
+      declaration.short_names.push(read_name(edit cursor))
+      while cursor.eat(",") { declaration.short_names.push(read_name(edit cursor)) }
+    } else {
+      fail cursor.expected("short, plural, or one each of in and located")
+    }
+  }
+
+  @parts.push(declaration)
+}
+
+fn Reader.read_noun(edit self, edit cursor: Cursor) {
+  noun = english.word_key(cursor.word("a noun"))
+  @declare("noun", noun, cursor)
+  cursor.keyword("plural")
+  @plurals[noun] = english.word_key(cursor.word("its plural"))
+}
+
+fn Reader.inventory(self) -> Inventory {
+  Inventory.new(@parts, @plurals) catch clash {
+    id = @parts[clash.part].id
+    fail RuleError {
+      place: @declared[("part", id)],
+      message: "the description of {id} also fits {@parts[clash.other].id}; add a word that tells them apart",
+    }
+  }
+}

@@ -1,0 +1,65 @@
+fn read_text(text: Str) -> Rules { read_rules([Source { file: "a", text }]) }
+
+fn error_in(text: Str) -> Text {
+  _ = read_text(text) catch e { return "{e.place.line}: {e.message}" }
+  "no error"
+}
+
+test "every kind of rule is read, on one line or several" {
+  found = read_text("""
+    title "Kittiwake"  # the boat
+    topic urgent "Urgent" when severity is A and extent is not slight
+    severity A
+      advise "must be \{remedy}"
+
+      # A comment doesn't end a rule.
+      advise "\{has|have} to be \{remedy}"
+      judge "\{this is|these are} serious"
+    defect bent say "\{is|are} buckled" when extent is severe
+      say "\{is|are} bent"
+    remedy replace "replaced [with \{new}]"
+    part shelf "port shelf" in cabin located "over the berth" short "shelf", "book shelf"
+    part bolts "keel bolts" plural
+    noun shelf plural shelves
+    """)
+  expect found.title == "Kittiwake"
+  expect found.severities[0].advice.size == 2 and found.severities[0].verdicts.size == 1
+  expect found.topics[0].condition.tests.size == 2
+  expect found.defects[0].phrasings.size == 2 and found.remedies[0].name == "replace"
+  expect found.inventory.parts[0].full_name().text == "port shelf over the berth"
+  expect found.inventory.parts[0].nouns == ["shelf", "shelves"]
+  expect found.inventory.parts[1].is_plural
+}
+
+test "a mistake is reported with its line" {
+  expect error_in("\nsevrity A") == `2: no rule starts with "sevrity"`
+  expect error_in(" title \"x\"") == "1: this line is indented, but continues no rule"
+  expect error_in("title \"x\"\n y") == `2: expected nothing more, but found "y"`
+  expect error_in("title \"x\"\ntitle \"y\"") == "2: title was already given at a:1"
+  expect error_in("severity A") == "1: expected advise or judge"
+  expect error_in("defect d\n say \"\{x\"") == "2: a \{ isn't closed"
+  expect error_in(`defect d say "{part}"`) == "1: a detail can't be named part"
+  expect error_in(`topic t "T" when severity is Z`) == "1: unknown severity Z"
+  expect error_in(`topic t "T" when severity > 1`) == "1: test a severity with is or is not"
+  expect error_in(`topic t "T" when aera is rig`)
+    == "1: no defect or remedy uses a detail named aera"
+  expect error_in(`part p "seacock under the sink"`).contains("has to end with its noun")
+  expect error_in(`part p "mast" in rig in deck`).contains("one each of in and located")
+  expect error_in("part a \"mizzen mast\"\npart b \"mast\"")
+    == "2: the description of b also fits a; add a word that tells them apart"
+}
+
+test "advice can't lose or repeat the remedy" {
+  advice = each("must be seen to", `must be [{remedy}]`, `{remedy} {remedy}`, `{remedy} {when}`)
+  expect error_in("severity A advise \"{advice}\"").starts_with("1: advice needs")
+  expect error_in(`severity A judge "{remedy}"`) == "1: a verdict takes no details"
+}
+
+test "files share their names, and an error says which file it's in" {
+  first = Source { file: "a", text: "remedy r \"x\"\ntopic t \"T\" when remedy is s" }
+  expect read_rules([first, Source { file: "b", text: `remedy s "y"` }]).remedies.size == 2
+  expect read_rules([first, Source { file: "b", text: `remedy r "y"` }]) fails RuleError {
+    place: Place { file: "b", line: 1 },
+    message: "remedy r was already given at a:1",
+  }
+}
