@@ -1,0 +1,57 @@
+// The findings as they were jotted down, before any rule is consulted:
+//
+//     LABEL PART DEFECT SEVERITY [REMEDY] [NAME=VALUE ...]
+import ./tokens { Cursor }
+
+// One finding's line. Its number identifies the finding, since a label may be repeated.
+pub data Jotting { line: Int, text: Text }
+
+// Every line that isn't blank or a comment is a finding, however malformed it is.
+pub fn in_lines(lines: [Text]) -> List<Jotting> {
+  var jottings = List<Jotting>()
+  for index, text in lines {
+    if not tokens.is_blank_or_comment(text) { jottings.push(Jotting { line: index + 1, text }) }
+  }
+
+  jottings
+}
+
+// `names_part` is true of a value such as @exhaust, whose text is then the part's id.
+pub data Detail { text: Text, names_part: Bool }
+
+pub data Entry {
+  label: Text,
+  part: Text,
+  defect: Text,
+  severity: Text,
+  remedy: Text?,
+  details: Map<Text, Detail>,
+}
+
+fn read_detail(edit cursor: Cursor) -> Detail {
+  is_word = cursor.is_at(:word)
+  text = cursor.value("a value")
+  if is_word and text.strip_prefix("@") is some(id) { return Detail { text: id, names_part: true } }
+  Detail { text, names_part: false }
+}
+
+pub fn Jotting.parse(self) -> Entry {
+  var cursor = Cursor.new(tokens.split(@text, @line), @line)
+  label = cursor.word("a label")
+  part = cursor.word("a part")
+  defect = cursor.word("a defect")
+  severity = cursor.word("a severity")
+  has_remedy = not cursor.is_at_end() and not cursor.is_followed_by("=")
+  remedy: Text? = if has_remedy { cursor.word("a remedy") } else { none }
+
+  var details = Map<Text, Detail>()
+  while not cursor.is_at_end() {
+    if not cursor.is_followed_by("=") { fail cursor.expected("NAME=VALUE") }
+    name = cursor.word("a detail's name")
+    if details.has(name) { fail cursor.mistake("the detail {name} is given twice") }
+    cursor.keyword("=")
+    details[name] = read_detail(edit cursor)
+  }
+
+  Entry { label, part, defect, severity, remedy, details }
+}
