@@ -29,3 +29,10 @@ test regular_plural {
 
 expect word_keys("The Engine's (aft) through-hull - left.")
   == ["the", "engine", "aft", "through-hull", "left"]
+
+pub fn capitalize(text: Str) -> Text {
+  (first, size) = text.decode_char(0) else return ""
+  "{unicode.title_char(first)}{text[size..]}"
+}
+
+expect capitalize("écope") == "Écope"

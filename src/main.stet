@@ -1,49 +1,63 @@
-// program [FILE]
+// fluent FINDINGS RULES...
 //
-// Reads the named file, or standard input if there's none, passes the bytes to the rules module,
-// and writes the result to standard output.
+// Exits with 1 if some findings are unhandled, 2 if there's no report, and 3 if output was lost.
 import cli
 import io
 import system
-import ./process as rules
+import ./jottings
+import ./layout
+import ./report { Report }
+import ./rule_reader { RuleError, Source }
+import ./tokens
 
-// Reads a file, and writes the result.
-data Options { file: cli.File? }
-
-Options is cli.Cli { file as "FILE" }
-
-// The ways that a run can fail. Each one holds the message for the user.
-type Failure = read_failed(Text) | write_failed(Text)
-
-// This keeps the whole input in memory. If it may be large, use the reader's `each_line` instead.
-fn read_input(file: cli.File?) -> List<u8> {
-  reader = if file is some(named) { io.reader(named.path()) } else { io.stdin() }
-  reader.read_all()
+// Turns a surveyor's findings into paragraphs, as the rule files direct.
+data Options {
+  findings: cli.FileOrDash,  // one finding on each line, or - for standard input
+  rules: RuleFiles,          // the topics, phrasings and parts, in one file or several
+  width: Size = 80,          // wrap paragraphs at this column, or 0 not to
 }
 
-// If you add commands that change saved data, have them all save through one function, and check
-// your rules about that data there (`stet doc PROVE-MORE.change`).
-fn run(options: Options) {
-  input = read_input(options.file) catch e { fail Failure.read_failed("{e}") }
-  output = rules.process(input)
-  io.with_stdout(printer => printer(output)) catch e {
-    fail Failure.write_failed("the output is incomplete: {e.text()}")
-  }
+type RuleFiles = List<cli.File> where it.size > 0
+
+Options is cli.Cli {
+  findings as "FINDINGS", rules as "RULES", width as "-w --width"
 }
 
-// Prints the message on standard error, with any control characters escaped, and returns the code.
-fn report_error(exit_code: u8, message: Str) -> u8 {
-  io.report(exit_code, "program: {system.unquoted_line(message)}")
+data InputNotUtf8 {}
+
+fn read_findings(file: cli.FileOrDash) -> Text {
+  if file.path() is some(path) { return io.read_text(path) }
+  io.read_stdin().into_text() else fail InputNotUtf8 {}
+}
+
+fn compose(options: Options) -> Report {
+  sources = options.rules.map(file => Source { file: file.text(), text: io.read_text(file.path()) })
+  rules = rule_reader.read_rules(sources)
+  lines = tokens.split_lines(read_findings(options.findings))
+  report.compose(rules, jottings.in_lines(lines))
+}
+
+fn complain(exit_code: u8, message: Str) -> u8 {
+  io.report(exit_code, "fluent: {system.unquoted_line(message)}")
 }
 
 fn main() -> u8 {
-  options = cli.read<Options>("program") catch e { return cli.report(e) }
-  run(options) catch failure {
-    return match failure {
-      :read_failed(message) => report_error(2, message)
-      :write_failed(message) => report_error(3, message)
+  options = cli.read<Options>("fluent") catch e { return cli.report(e) }
+  composed = compose(options) catch e {
+    return match e {
+      RuleError(error) => complain(2, "{error.place.file}:{error.place.line}: {error.message}")
+      InputNotUtf8(_) => complain(2, "standard input isn't UTF-8")
+      io.Error(error) => complain(2, "{error.unquoted()}")
     }
   }
 
-  0
+  text = layout.report_text(composed, options.width)
+  io.with_stdout(add => add(text)) catch e { return complain(3, "the output is incomplete: {e}") }
+
+  count = composed.unhandled.size
+  if count == 0 {
+    0
+  } else {
+    complain(1, "{count.with_noun("finding is", "findings are")} unhandled")
+  }
 }
