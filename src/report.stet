@@ -12,7 +12,7 @@ pub data Report { title: Text?, sections: List<Section>, unhandled: List<Unhandl
 pub fn compose(rules: Rules, jottings: [Jotting]) -> Report {
   triage = findings.triage(rules, jottings)
   var turns = Turns.new(), sections = List<Section>()
-  for section in outline.arrange(triage.findings) {
+  for section in outline.arrange(rules, triage.findings) {
     sections.push(write_section(rules, section, edit turns))
   }
 

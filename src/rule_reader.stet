@@ -2,7 +2,9 @@
 import ./conditions { Condition, Field }
 import ./english
 import ./parts { Inventory, Name }
-import ./rules { Defect, Phrasing, Remedy, Rules, Severity, Topic, remedy_slot }
+import ./rules {
+  Defect, FindingKey, Phrasing, Remedy, Rules, Severity, Topic, TopicKey, remedy_slot,
+}
 import ./templates { Template }
 import ./tokens { Cursor, Mistake, Token }
 
@@ -65,6 +67,8 @@ fn Reader.read_file(edit self, text: Str) {
       "remedy" => @read_remedy(edit cursor)
       "part" => @read_part(edit cursor)
       "noun" => @read_noun(edit cursor)
+      "order" => @read_order(edit cursor)
+      "paragraphs" => @read_paragraphs(edit cursor)
       else => fail cursor.mistake("no rule starts with \"{rule[0].text}\"")
     }
 
@@ -254,4 +258,62 @@ fn Reader.inventory(self) -> Inventory {
       message: "the description of {id} also fits {@parts[clash.other].id}; add a word that tells them apart",
     }
   }
+}
+
+fn Reader.read_order(edit self, edit cursor: Cursor) {
+  if cursor.eat("findings") {
+    @declare("order findings", "", cursor)
+    cursor.keyword("by")
+    @rules.finding_order = read_finding_keys(edit cursor)
+    return
+  }
+
+  if not cursor.eat("topics") { fail cursor.expected("topics or findings") }
+  @declare("order topics", "", cursor)
+  if cursor.is_at_end() { fail cursor.expected("first, by or last") }
+  if cursor.eat("first") { @rules.topic_order.first = @read_fixed_topics(edit cursor) }
+  if cursor.eat("by") {
+    @rules.topic_order.keys = cursor.word_list("severity or count").map(word => {
+      TopicKey.from_name(word)
+        else fail cursor.mistake("topics go by severity or count, not {word}")
+    })
+  }
+
+  if cursor.eat("last") { @rules.topic_order.last = @read_fixed_topics(edit cursor) }
+}
+
+fn Reader.read_fixed_topics(edit self, edit cursor: Cursor) -> List<Text> {
+  names = cursor.word_list("a topic")
+  for name in names {
+    @declare("a position for", name, cursor)
+    @refer_to("topic", name, cursor.line)
+  }
+
+  names
+}
+
+fn read_finding_keys(edit cursor: Cursor) -> List<FindingKey> {
+  choices = "severity, part, defect or remedy"
+  cursor.word_list(choices).map(word => {
+    FindingKey.from_name(word) else fail cursor.mistake("expected {choices}, but found \"{word}\"")
+  })
+}
+
+// Reads `up to N`, if it comes next.
+fn read_limit(edit cursor: Cursor, least: Size) -> Size? {
+  if not cursor.eat("up") { return none }
+  cursor.keyword("to")
+  word = cursor.word("a number")
+  if word.to_int() is some(number) and Size.of(number) is some(limit) and limit >= least {
+    return limit
+  }
+
+  fail cursor.mistake("expected a whole number from {least} up, but found \"{word}\"")
+}
+
+fn Reader.read_paragraphs(edit self, edit cursor: Cursor) {
+  @declare("paragraphs", "", cursor)
+  if cursor.is_at_end() { fail cursor.expected("by or up to") }
+  if cursor.eat("by") { @rules.paragraphs.keys = read_finding_keys(edit cursor) }
+  @rules.paragraphs.max_passages = read_limit(edit cursor, 1)
 }

@@ -12,6 +12,18 @@ pub data Phrasing { template: Template, condition: Condition }
 pub data Defect { name: Text, phrasings: List<Phrasing> }
 pub data Remedy { name: Text, template: Template }
 
+// Topics go by their worst finding, or by how many findings they have, with the most first.
+pub type TopicKey = severity | count
+
+// `first` and `last` name the topics that are fixed at either end. `keys` orders the rest.
+pub data TopicOrder { first: List<Text> = [], keys: List<TopicKey> = [], last: List<Text> = [] }
+
+// Findings go by the order in which the rules declare these.
+pub type FindingKey = severity | part | defect | remedy
+
+// A new paragraph starts when one of `keys` changes, or after `max_passages`.
+pub data Paragraphs { keys: List<FindingKey> = [], max_passages: Size? = none }
+
 pub data Rules {
   title: Text? = none,
   severities: List<Severity> = [],  // The worst is first.
@@ -19,6 +31,9 @@ pub data Rules {
   defects: List<Defect> = [],
   remedies: List<Remedy> = [],
   inventory: Inventory = Inventory.new([], Map()),
+  topic_order: TopicOrder = TopicOrder {},
+  finding_order: List<FindingKey> = [],
+  paragraphs: Paragraphs = Paragraphs {},
 }
 
 // The slot in a severity's advice that the remedy goes in.

@@ -1,0 +1,44 @@
+// A small boat and a vocabulary, for tests to add their own rules to.
+import ./jottings
+import ./rule_reader { Source }
+import ./rules { Rules }
+
+const sample_rules = """
+  severity A advise "must be \{remedy} at once"
+  severity B advise "should be \{remedy} soon" judge "\{this|these} can wait"
+  severity C advise "could be \{remedy}" judge "\{this is|these are} cosmetic"
+  topic rig "Rig" when area is rig
+  topic hull "Hull" when area is hull
+  topic plumbing "Plumbing" when area is plumbing
+  defect bent say "\{is|are} [\{degree}] bent [at \{where}]"
+  defect cracked say "\{is|are} cracked"
+  defect rusty say "\{is|are} rusty"
+  defect leaking say "leak\{s|}"
+  defect chafing say "chafe\{s|} on \{on}"
+  remedy replace "replaced"
+  remedy clean "cleaned"
+  remedy secure "secured [to \{to}]"
+  part mast "main mast" in rig short "mast"
+  part boom "boom" in rig
+  part port-plate "port chainplate" in rig short "chainplate"
+  part stbd-plate "starboard chainplate" in rig short "chainplate"
+  part bolts "keel bolts" in hull plural short "bolts"
+  part rudder "spade rudder" in hull short "rudder"
+  part inlet "bronze inlet seacock" in plumbing short "seacock", "inlet seacock"
+  part drain "drain seacock" in plumbing located "under the sink" short "seacock"
+  part hose "inlet hose" in plumbing short "hose"
+  """
+
+pub fn rules_with(more: Str) -> Rules {
+  rule_reader.read_rules([
+    Source { file: "sample", text: sample_rules },
+    Source { file: "more", text: more },
+  ])
+}
+
+// Takes findings without their labels, and labels them 1, 2, 3 and so on.
+pub fn jot(lines: [Str]) -> List<jottings.Jotting> {
+  var labeled = List<Text>()
+  for index, line in lines { labeled.push("{index + 1} {line}") }
+  jottings.in_lines(labeled)
+}
