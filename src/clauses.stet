@@ -1,14 +1,18 @@
 // Turns a passage into clauses: first those that state its findings, and then its judgment.
 import ./findings { Finding }
+import ./grouping
 import ./outline { Passage }
+import ./parts { Inventory }
 import ./rules { Rules, remedy_slot }
-import ./templates { Phrase, Template }
+import ./templates { Phrase, Piece }
 
 pub type Role = states | judges(severity: Size)
 
 // How a clause is attached to the one before it, which ends with `mark`.
 pub table Joiner | mark: Str | word: Str {
   new_sentence   | "."       | ""
+  comma          | ","       | ""
+  plain_and      | ""        | "and "
   comma_and      | ","       | "and "
 }
 
@@ -40,27 +44,165 @@ fn Turns.judgment(edit self, rules: Rules, severity: Size, remedy: Phrase?) -> P
   filled.phrase
 }
 
+// These keep a merged sentence short enough to follow.
+const max_subjects_in_sentence = 3
+const max_words_before_plain_and = 4
+const max_words_before_advice = 8
+
 pub fn of_passage(rules: Rules, passage: Passage, edit turns: Turns) -> List<Clause> {
-  finding = passage.findings[0]
-  is_plural = rules.inventory.parts[finding.part].is_plural
-  statement = Clause {
-    role: :states,
-    findings: [finding],
-    joiner: :new_sentence,
-    subject: [finding.part],
-    predicate: finding.observation,
-    is_plural,
+  statements = state(rules.inventory, passage.findings)
+  judgments = if passage.findings[0].treatment is none {
+    [verdict(rules, passage, statements.size, edit turns)]
+  } else {
+    advise(rules, passage, leaves_room_for_advice(statements), edit turns)
   }
 
-  is_advice = finding.treatment is not none
-  judgment = Clause {
+  statements + judgments
+}
+
+// Gathers the findings of parts that can be one subject, which they can if exactly the same things
+// are to be said of each.
+fn by_subject(findings: [Finding], phrase_of: fn(Finding) -> Phrase) -> List<List<Finding>> {
+  var numbers = Map<Phrase, Int>(), said_of = Map<Size, List<Int>>()
+  for finding in findings {
+    number = numbers.get_or_insert(phrase_of(finding), numbers.size)
+    said_of.get_or_insert(finding.part, []).push(number)
+  }
+
+  var keys = Map<Size, List<Int>>()
+  for part, said in said_of { keys[part] = distinct(said).sorted() }
+  grouping.by_key(findings, finding => keys[finding.part])
+}
+
+fn distinct<T: Key + Copy>(items: [T]) -> List<T> { Set.of(items).keys() }
+
+fn parts_of(findings: [Finding]) -> List<Size> { distinct(findings.map(finding => finding.part)) }
+
+fn is_plural(inventory: Inventory, subject: [Size]) -> Bool {
+  subject.size > 1 or inventory.parts[subject[0]].is_plural
+}
+
+// A phrase's words, with a stand-in for each part.
+fn words_of(phrase: [Piece], is_plural: Bool) -> List<Text> {
+  templates.render(phrase, is_plural, _ => "the part").words().map(word => copy word)
+}
+
+// "The mast is bent, the boom is cracked, and the vang is missing."
+fn state(inventory: Inventory, findings: [Finding]) -> List<Clause> {
+  subjects = by_subject(findings, finding => finding.observation)
+  var statements = List<Clause>()
+  for batch in grouping.split_evenly(subjects, max_subjects_in_sentence) {
+    is_one_sentence =
+      batch.all(group => group.all(each => each.observation == group[0].observation))
+    for at, group in batch {
+      joiner: Joiner = if at == 0 or not is_one_sentence {
+        :new_sentence
+      } else if at == batch.size - 1 {
+        :comma_and
+      } else {
+        :comma
+      }
+
+      statements.append(state_of_subject(inventory, group, joiner))
+    }
+  }
+
+  statements
+}
+
+// Returns "bent" for "is bent". Only such phrases share their verb, since in "is badly bent and
+// cracked" or "is not secured and rusty" a word would spread from one finding to the next.
+fn lone_adjective(phrase: [Piece]) -> Text? {
+  ["is", adjective] = words_of(phrase, false) else return none
+  if words_of(phrase, true) == ["are", adjective] { adjective } else { none }
+}
+
+// "The mast is bent and cracked, has a dent, and leaks."
+fn state_of_subject(inventory: Inventory, findings: [Finding], opening: Joiner) -> List<Clause> {
+  subject = parts_of(findings)
+  var groups = grouping.by_key(findings, finding => finding.observation)
+  groups.sort_by(group => lone_adjective(group[0].observation) is none)
+  phrases = groups.map(group => group[0].observation)
+  adjectives = phrases.filter_map(phrase => lone_adjective(phrase))
+
+  var statements = List<Clause>()
+  for at, group in groups {
+    statements.push(Clause {
+      role: :states,
+      findings: group,
+      joiner: if at == 0 { opening } else { predicate_joiner(phrases, adjectives.size, at) },
+      subject: if at == 0 { subject } else { [] },
+      predicate: if 0 < at < adjectives.size { [:words(adjectives[at])] } else { phrases[at] },
+      is_plural: is_plural(inventory, subject),
+    })
+  }
+
+  statements
+}
+
+// The adjectives come first, as a list of their own within the list of phrases.
+fn predicate_joiner(phrases: [Phrase], adjective_count: Size, at: Size) -> Joiner {
+  if at == adjective_count - 1 { return :plain_and }
+  if at < phrases.size - 1 { return :comma }
+  if at == 1 and words_of(phrases[0], false).size <= max_words_before_plain_and {
+    return :plain_and
+  }
+
+  :comma_and
+}
+
+// Returns whether advice can follow in the same sentence, as in "is bent, and must be replaced".
+fn leaves_room_for_advice(statements: [Clause]) -> Bool {
+  statements[1..].all(clause => clause.subject.is_empty() and clause.joiner is not :comma_and)
+    and statements.sum(clause => words_of(clause.predicate, false).size) <= max_words_before_advice
+}
+
+fn remedy_of(finding: Finding) -> Phrase {
+  finding.treatment?.phrase else panic("all of a passage's findings have a remedy, or none has")
+}
+
+// "cleaned, primed and painted"
+fn list_phrases(phrases: [Phrase]) -> Phrase {
+  var list = List<Piece>()
+  for at, phrase in phrases {
+    if at > 0 {
+      list.push(:words(if at == phrases.size - 1 { " and " } else { ", " }))
+    }
+
+    list.extend(phrase)
+  }
+
+  list
+}
+
+fn advise(rules: Rules, passage: Passage, has_room: Bool, edit turns: Turns) -> List<Clause> {
+  subjects = by_subject(passage.findings, finding => remedy_of(finding))
+  continues_sentence = has_room and subjects.size == 1
+  var judgments = List<Clause>()
+  for group in subjects {
+    subject = parts_of(group)
+    remedies = list_phrases(distinct(group.map(finding => remedy_of(finding))))
+    judgments.push(Clause {
+      role: :judges(passage.severity),
+      findings: group,
+      joiner: if continues_sentence { :comma_and } else { :new_sentence },
+      subject: if continues_sentence { [] } else { subject },
+      predicate: turns.judgment(rules, passage.severity, remedies),
+      is_plural: is_plural(rules.inventory, subject),
+    })
+  }
+
+  judgments
+}
+
+// A verdict is about what was stated, and not about the parts, so it agrees with the statements.
+fn verdict(rules: Rules, passage: Passage, statement_count: Size, edit turns: Turns) -> Clause {
+  Clause {
     role: :judges(passage.severity),
-    findings: [finding],
-    joiner: if is_advice { :comma_and } else { :new_sentence },
+    findings: passage.findings,
+    joiner: :new_sentence,
     subject: [],
-    predicate: turns.judgment(rules, passage.severity, finding.treatment?.phrase),
-    is_plural: is_advice and is_plural,
+    predicate: turns.judgment(rules, passage.severity, none),
+    is_plural: statement_count > 1,
   }
-
-  [statement, judgment]
 }

@@ -1,5 +1,6 @@
 // Arranges the findings into sections, paragraphs and passages.
 import ./findings { Finding }
+import ./grouping
 import ./rules { FindingKey, Paragraphs, Rules }
 
 // Findings that are told together, under one judgment.
@@ -8,7 +9,7 @@ pub data Passage { severity: Size, findings: List<Finding> }
 pub data Section { topic: Size, paragraphs: List<List<Passage>> }
 
 pub fn arrange(rules: Rules, findings: [Finding]) -> List<Section> {
-  var by_topic = findings.group_by(finding => finding.topic).values()
+  var by_topic = grouping.by_key(findings, finding => finding.topic)
   by_topic.sort_by(members => topic_rank(rules, members))
   by_topic.map(members => arrange_section(rules, members))
 }
@@ -51,21 +52,8 @@ fn finding_rank(rules: Rules, finding: Finding) -> List<Int> {
 fn break_paragraphs(rule: Paragraphs, passages: [Passage]) -> List<List<Passage>> {
   var paragraphs = List<List<Passage>>()
   for run in passages.chunks_by(passage => ranks_by(rule.keys, passage.findings[0])) {
-    paragraphs.append(split_evenly(run, rule.max_passages))
+    paragraphs.append(grouping.split_evenly(run, rule.max_passages))
   }
 
   paragraphs
-}
-
-// Splits the items into as few lists as the limit allows, whose sizes differ by one at most.
-fn split_evenly<T: Copy>(items: [T], limit: Size?) -> List<List<T>> {
-  var lists = List<List<T>>(), start = 0
-  while start < items.size {
-    left = items.size - start
-    size = left.ceil_div(left.ceil_div(limit else left))
-    lists.push(copy items[start..start + size])
-    start += size
-  }
-
-  lists
 }

@@ -16,7 +16,10 @@ pub fn write_paragraph(inventory: Inventory, paragraph: [Clause]) -> List<Writte
   var written = List<Written>()
   for at, clause in paragraph {
     var text = copy clause.joiner.word
-    for part in clause.subject { text.add("{describe(inventory, part)} ") }
+    if not clause.subject.is_empty() {
+      text.add("{english.list(clause.subject.map(part => describe(inventory, part)))} ")
+    }
+
     text.add(
       templates.render(clause.predicate, clause.is_plural, part => describe(inventory, part))
     )
