@@ -2,7 +2,7 @@
 // they can't express in full is set aside, with the reason.
 import ./conditions { Facts, NotANumber }
 import ./jottings { Entry, Jotting }
-import ./rules { Defect, Rules }
+import ./rules { Combining, Defect, Rules }
 import ./templates { Filled, Phrase }
 import ./tokens { Mistake }
 
@@ -16,6 +16,9 @@ pub data Finding {
   severity: Size,
   observation: Phrase,
   treatment: Treatment?,
+
+  // For each way of combining, what another finding has to share, or none if it doesn't apply.
+  shared_values: List<List<Text>?>,
 }
 
 pub data Treatment { remedy: Size, phrase: Phrase }
@@ -76,6 +79,7 @@ fn interpret(rules: Rules, jotting: Jotting, edit label_lines: Map<Text, Int>) -
     severity,
     observation,
     treatment,
+    shared_values: rules.combining.map(rule => shared_values(rule, facts)),
   }
 }
 
@@ -103,6 +107,14 @@ fn facts_of(rules: Rules, entry: Entry, part: Size) -> Facts {
   if entry.remedy is some(remedy) { facts[:remedy] = remedy }
   for name, detail in entry.details { facts[:detail(name)] = detail.text }
   facts
+}
+
+fn shared_values(rule: Combining, facts: Facts) -> List<Text>? {
+  if not rule.shared.all(field => facts.has(field)) or not rule.condition.holds(facts) {
+    return none
+  }
+
+  rule.shared.map(field => facts[field])
 }
 
 // What each detail puts in a template's slot.

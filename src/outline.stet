@@ -3,7 +3,7 @@ import ./findings { Finding }
 import ./grouping
 import ./rules { FindingKey, Paragraphs, Rules }
 
-// Findings that are told together, under one judgment.
+// Findings that are told together, under one judgment. All have a remedy, or none has.
 pub data Passage { severity: Size, findings: List<Finding> }
 
 pub data Section { topic: Size, paragraphs: List<List<Passage>> }
@@ -15,9 +15,35 @@ pub fn arrange(rules: Rules, findings: [Finding]) -> List<Section> {
 }
 
 fn arrange_section(rules: Rules, members: [Finding]) -> Section {
-  ordered = members.sorted_by(finding => finding_rank(rules, finding))
-  passages = ordered.map(finding => Passage { severity: finding.severity, findings: [finding] })
+  var passages = List<Passage>()
+  for alike in grouping.by_key(members, finding => (finding.severity, finding.treatment is none)) {
+    for group in combine(rules, alike) {
+      passages.push(Passage { severity: alike[0].severity, findings: group })
+    }
+  }
+
+  passages.sort_by(passage => finding_rank(rules, passage.findings[0]))
   Section { topic: members[0].topic, paragraphs: break_paragraphs(rules.paragraphs, passages) }
+}
+
+// Tries each way of combining in turn, on the findings that the earlier ones left by themselves.
+// It's only given findings that could share a judgment, so no rule can mix severities.
+fn combine(rules: Rules, alike: [Finding]) -> List<List<Finding>> {
+  var groups = List<List<Finding>>(), alone = copy alike
+  for at, rule in rules.combining {
+    alone.sort_by(finding => finding_rank(rules, finding))
+    proposed = propose_groups(alone, at, rule.max_findings)
+    groups.append(proposed.filter(group => group.size > 1))
+    alone = proposed.filter(group => group.size <= 1).flat_map(group => group)
+  }
+
+  groups + alone.map(finding => [finding])
+}
+
+fn propose_groups(findings: [Finding], rule: Size, limit: Size?) -> List<List<Finding>> {
+  grouping.by_key(findings, finding => finding.shared_values[rule]).flat_map(group => {
+    grouping.split_evenly(group, if group[0].shared_values[rule] is none { 1 } else { limit })
+  })
 }
 
 // Where the topic with these findings goes. Lower ranks come first.

@@ -42,3 +42,43 @@ test "a paragraph ends when its key changes or it's full" {
   expect shape("paragraphs up to 3", rig) == "rig: 1 2 | 3 4"
   expect shape("paragraphs by severity up to 1", rig) == "rig: 1 | 2 | 3 | 4"
 }
+
+test "findings combine if they share what a rule names" {
+  lines = [
+    "mast bent B replace",
+    "boom rusty B replace",
+    "mast rusty B clean",
+    "rudder bent B replace",
+  ]
+  expect shape("combine by part", lines) == "rig: 1+3 2; hull: 4"
+  expect shape("combine by remedy", lines) == "rig: 1+2 3; hull: 4"
+  expect shape("combine by defect", lines) == "rig: 1 2+3; hull: 4"
+  expect shape("combine by part, remedy", lines) == "rig: 1 2 3; hull: 4"
+  expect shape("combine by area when defect is rusty", lines) == "rig: 1 2+3; hull: 4"
+}
+
+test "an earlier rule has the first choice, and a later one takes what's left" {
+  lines = [
+    "mast bent B clean",
+    "boom bent B clean",
+    "mast rusty B clean",
+    "port-plate rusty B clean",
+  ]
+  expect shape("combine by part\ncombine by remedy", lines) == "rig: 1+3 2+4"
+  expect shape("combine by remedy\ncombine by part", lines) == "rig: 1+2+3+4"
+  expect shape("combine by remedy up to 3", lines) == "rig: 1+2 3+4"
+  expect shape("combine by remedy up to 2 when part is not boom\ncombine by area", lines)
+    == "rig: 1+3 2+4"
+}
+
+test "findings that both lack something don't share it" {
+  lines = ["mast bent C", "boom bent C", "mast bent C where=top", "boom bent C where=top"]
+  expect shape("combine by remedy", lines) == "rig: 1 2 3 4"
+  expect shape("combine by where", lines) == "rig: 1 2 3+4"
+}
+
+test "no rule combines findings that need different judgments" {
+  lines = ["mast bent A replace", "mast bent B replace", "mast bent C replace", "mast bent B"]
+  expect shape("combine by {each("part", "defect", "remedy", "area", "noun")}", lines)
+    == "rig: 1 2 3 4"
+}

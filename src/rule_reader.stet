@@ -3,7 +3,7 @@ import ./conditions { Condition, Field }
 import ./english
 import ./parts { Inventory, Name }
 import ./rules {
-  Defect, FindingKey, Phrasing, Remedy, Rules, Severity, Topic, TopicKey, remedy_slot,
+  Combining, Defect, FindingKey, Phrasing, Remedy, Rules, Severity, Topic, TopicKey, remedy_slot,
 }
 import ./templates { Template }
 import ./tokens { Cursor, Mistake, Token }
@@ -67,6 +67,7 @@ fn Reader.read_file(edit self, text: Str) {
       "remedy" => @read_remedy(edit cursor)
       "part" => @read_part(edit cursor)
       "noun" => @read_noun(edit cursor)
+      "combine" => @read_combining(edit cursor)
       "order" => @read_order(edit cursor)
       "paragraphs" => @read_paragraphs(edit cursor)
       else => fail cursor.mistake("no rule starts with \"{rule[0].text}\"")
@@ -316,4 +317,16 @@ fn Reader.read_paragraphs(edit self, edit cursor: Cursor) {
   if cursor.is_at_end() { fail cursor.expected("by or up to") }
   if cursor.eat("by") { @rules.paragraphs.keys = read_finding_keys(edit cursor) }
   @rules.paragraphs.max_passages = read_limit(edit cursor, 1)
+}
+
+fn Reader.read_combining(edit self, edit cursor: Cursor) {
+  cursor.keyword("by")
+  shared = cursor.word_list("something that findings share").map(word => Field.named(word))
+  for field in shared {
+    if field is :detail(name) { @refer_to("detail", name, cursor.line) }
+  }
+
+  max_findings = read_limit(edit cursor, 2)
+  condition = @read_condition(edit cursor)
+  @rules.combining.push(Combining { shared, condition, max_findings })
 }

@@ -64,12 +64,15 @@ test "files share their names, and an error says which file it's in" {
   }
 }
 
-test "a mistake in an order is reported" {
+test "a mistake in ordering or combining is reported" {
   expect error_in("order parts") == `1: expected topics or findings, but found "parts"`
   expect error_in("order topics") == "1: expected first, by or last"
   expect error_in("order topics first rig") == "1: unknown topic rig"
   expect error_in("order topics first a last a") == "1: a position for a was already given at a:1"
   expect error_in("order topics by part") == "1: topics go by severity or count, not part"
   expect error_in("order findings by size").starts_with("1: expected severity, part")
+  expect error_in("combine by prat") == "1: no defect or remedy uses a detail named prat"
+  expect error_in("combine by part up to 1")
+    == `1: expected a whole number from 2 up, but found "1"`
   expect error_in("paragraphs up to 0") == `1: expected a whole number from 1 up, but found "0"`
 }

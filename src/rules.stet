@@ -1,5 +1,5 @@
 // What the surveyor's rules say, once they've been read. Each list is in the order of declaration.
-import ./conditions { Condition }
+import ./conditions { Condition, Field }
 import ./parts { Inventory }
 import ./templates { Template }
 
@@ -24,6 +24,9 @@ pub type FindingKey = severity | part | defect | remedy
 // A new paragraph starts when one of `keys` changes, or after `max_passages`.
 pub data Paragraphs { keys: List<FindingKey> = [], max_passages: Size? = none }
 
+// Findings that meet the condition and agree on all of `shared` are told in one passage.
+pub data Combining { shared: List<Field>, condition: Condition, max_findings: Size? }
+
 pub data Rules {
   title: Text? = none,
   severities: List<Severity> = [],  // The worst is first.
@@ -34,6 +37,7 @@ pub data Rules {
   topic_order: TopicOrder = TopicOrder {},
   finding_order: List<FindingKey> = [],
   paragraphs: Paragraphs = Paragraphs {},
+  combining: List<Combining> = [],
 }
 
 // The slot in a severity's advice that the remedy goes in.
