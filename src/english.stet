@@ -37,12 +37,25 @@ pub fn capitalize(text: Str) -> Text {
 
 expect capitalize("écope") == "Écope"
 
-// "a, b and c". The last comma is kept only if an item has an "and" of its own.
 pub fn list(items: [Text]) -> Text {
   if items.size <= 1 { return items.join("") }
-  conjunction = if items.any(item => item.contains(" and ")) { ", and " } else { " and " }
-  "{items[..items.size - 1].join(", ")}{conjunction}{items[items.size - 1]}"
+  "{items[..items.size - 1].join(", ")} and {items[items.size - 1]}"
 }
 
 expect list(["a", "b", "c"]) == "a, b and c"
-expect list(["a and b", "c"]) == "a and b, and c"
+expect list(["a and b", "c"]) == "a and b and c"
+
+pub fn with_also(predicate: Str) -> Text {
+  (verb, rest) = predicate.cut(' ')
+  if (verb == "is" or verb == "are") and rest is some(complement) {
+    return "{verb} also {complement}"
+  }
+
+  "also {predicate}"
+}
+
+test with_also {
+  "is bent"    => "is also bent"
+  "has a dent" => "also has a dent"
+  "leak"       => "also leak"
+}

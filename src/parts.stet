@@ -107,3 +107,16 @@ pub fn Inventory.find(self, id: Str) -> Size? { @by_id.get(id) }
 pub fn Inventory.plural_of(self, noun: Str) -> Text {
   @irregular_plurals.get(english.word_key(noun)) else english.regular_plural(noun)
 }
+
+// The parts whose noun, in the singular or the plural, is a word of this text.
+pub fn Inventory.alluded_to(self, text: Str) -> List<Size> {
+  var found = List<Size>()
+  for word in english.word_keys(text) {
+    // The plural finds both the singular parts and the plural ones.
+    for noun in [word, @plural_of(word)] {
+      if @by_noun.get(noun) is some(parts) { found.extend(parts) }
+    }
+  }
+
+  found
+}

@@ -2,6 +2,7 @@
 import ./clauses { Turns }
 import ./findings { Unhandled }
 import ./jottings { Jotting }
+import ./mentions { Context }
 import ./outline
 import ./prose { Written }
 import ./rules { Rules }
@@ -20,14 +21,14 @@ pub fn compose(rules: Rules, jottings: [Jotting]) -> Report {
 }
 
 fn write_section(rules: Rules, section: outline.Section, edit turns: Turns) -> Section {
-  var paragraphs = List<List<Written>>()
+  var paragraphs = List<List<Written>>(), context = Context.new()
   for passages in section.paragraphs {
     var paragraph = List<clauses.Clause>()
     for passage in passages {
       paragraph.append(clauses.of_passage(rules, passage, edit turns))
     }
 
-    paragraphs.push(prose.write_paragraph(rules.inventory, paragraph))
+    paragraphs.push(prose.write_paragraph(rules.inventory, paragraph, edit context))
   }
 
   Section { heading: rules.topics[section.topic].heading, paragraphs }

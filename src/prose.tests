@@ -1,0 +1,98 @@
+import ./report
+import ./samples
+
+// The report's paragraphs, with " / " between them.
+fn tell(more_rules: Str, lines: [Str]) -> Text {
+  composed = report.compose(samples.rules_with(more_rules), samples.jot(lines))
+  expect composed.unhandled == []
+  paragraphs = composed.sections.flat_map(section => section.paragraphs)
+  paragraphs.map(paragraph => paragraph.map(written => written.text).join(" ")).join(" / ")
+}
+
+test "a part is described in full, then by a pronoun, and later by a short name" {
+  expect tell("", [
+    "mast bent A replace",
+    "mast leaking B clean",
+    "boom bent B clean",
+    "mast rusty C clean",
+  ])
+    == "The main mast is bent, and must be replaced at once. "
+      + "It also leaks, and should be cleaned soon. "
+      + "The boom is bent, and should be cleaned soon. "
+      + "The mast is rusty, and could be cleaned."
+}
+
+test "a short name stops being used once it fits a second part" {
+  lines = ["inlet bent C", "inlet rusty C", "drain bent C", "inlet leaking C", "drain rusty C"]
+  expect tell("", lines).replace(" This is cosmetic.", "")
+    == "The bronze inlet seacock is bent. The seacock is also rusty. "
+      + "The drain seacock under the sink is bent. "
+      + "The inlet seacock leaks. The drain seacock is rusty."
+}
+
+test "a part later in the same sentence competes for a short name" {
+  expect tell("", ["port-plate bent C", "port-plate chafing C on=@stbd-plate"])
+    .contains("The port chainplate also chafes on the starboard chainplate.")
+}
+
+test "no pronoun follows a sentence that mentions another part" {
+  expect tell("", ["hose chafing A secure on=@inlet", "hose rusty B clean"])
+    .ends_with(" The hose is also rusty, and should be cleaned soon.")
+  expect tell("", ["hose bent A secure to=@mast", "hose rusty B clean"])
+    .contains(" The hose is also rusty")
+}
+
+test "a part's noun in the surveyor's own words counts as a mention" {
+  where = each("the rudder's heel", "a keel bolt", "the Seacocks")
+  expect tell("", ["hose bent A replace where=\"{where}\"", "hose rusty B clean"])
+    .contains(" The hose is also rusty")
+  expect tell("", [`inlet bent C where="the other seacock"`, "inlet rusty C"])
+    .contains(" The inlet seacock is also rusty")
+  expect tell("", [`hose bent A replace where="the end"`, "hose rusty B clean"])
+    .contains(" It is also rusty")
+}
+
+test "a pronoun stays in its paragraph, and a short name in its section" {
+  lines = ["mast bent A replace", "mast rusty B clean"]
+  expect tell("paragraphs by severity", lines)
+    .ends_with(" / The mast is rusty, and should be cleaned soon.")
+  sail = `part sail "storm jib" short "jib"`
+    + "\n"
+    + `topic a "A" when severity is A`
+    + "\n"
+    + `topic b "B"`
+  expect tell(sail, ["sail bent A replace", "sail rusty B clean"])
+    .contains(" / The storm jib is rusty")
+}
+
+test "a pronoun agrees with its parts, and stands for all of the last sentence's" {
+  expect tell("", ["bolts bent A replace", "bolts leaking B clean"])
+    .contains(" They also leak, and")
+  expect tell("combine by remedy", ["mast bent B clean", "boom rusty B clean"])
+    .ends_with(" Both should be cleaned soon.")
+  expect tell("combine by remedy", [
+    "mast bent B clean",
+    "boom rusty B clean",
+    "port-plate bent B clean",
+  ])
+    == "The main mast and the port chainplate are bent, and the boom is rusty. All three should be cleaned soon."
+  expect tell("combine by remedy", ["bolts bent B clean", "rudder rusty B clean"])
+    .contains(" All of them should")
+  expect tell("combine by defect", ["mast bent B clean", "boom bent B replace"])
+    .ends_with(" The mast should be cleaned soon. The boom should be replaced soon.")
+}
+
+test "names that differ only in their first word share the rest" {
+  expect tell("combine by defect", ["port-plate bent C", "boom bent C", "stbd-plate bent C"])
+    == "The port and starboard chainplates and the boom are bent. This is cosmetic."
+  shelves = """
+    part a "port shelf" in hull located "in the saloon"
+    part b "starboard shelf" in hull located "in the saloon"
+    part c "upper shelf" in hull located "in the heads"
+    noun shelf plural shelves
+    combine by defect
+    """
+  expect tell(shelves, ["a bent C", "b bent C", "c bent C"]).starts_with(
+    "The port and starboard shelves in the saloon and the upper shelf in the heads are bent."
+  )
+}
