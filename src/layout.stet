@@ -3,8 +3,9 @@ import printf
 import unicode
 import unicode/wrapping
 import ./findings { Unhandled }
-import ./prose { Written }
+import ./prose { Mention, Written }
 import ./report { Report }
+import ./rules { Rules }
 
 // Keeps what the surveyor's files hold from acting on a terminal.
 fn safe(text: Str) -> Text { printf.replace_control_chars(text.replace("\t", " ")) }
@@ -38,6 +39,42 @@ pub fn report_text(report: Report, width: Size) -> Text {
   if not report.unhandled.is_empty() {
     blocks.push(heading("Unhandled findings", "-"))
     blocks.push(report.unhandled.map(each => unhandled_text(each)).join(""))
+  }
+
+  blocks.join("\n")
+}
+
+fn mention_text(rules: Rules, mention: Mention) -> Text {
+  how = match mention.form {
+    :first => "in full, as it's new to the section"
+    :full => "in full, as no shorter name is clear"
+    :short(name) => "by the short name \"{name.text}\""
+    :pronoun => "by a pronoun"
+  }
+
+  "{rules.inventory.parts[mention.part].id} {how}"
+}
+
+fn clause_trace(rules: Rules, written: Written) -> Text {
+  labels = written.clause.findings.map(finding => finding.label).join(", ")
+  role = match written.clause.role {
+    :states => "states {labels}"
+    :judges(severity) => "judges {labels} as {rules.severities[severity].name}"
+  }
+
+  var text = "  {safe(role)}: {safe(written.text)}\n"
+  for mention in written.mentions { text.add("      {safe(mention_text(rules, mention))}\n") }
+  text
+}
+
+// Lists each clause with the findings that it expresses, and how it mentions each part.
+pub fn trace_text(rules: Rules, report: Report) -> Text {
+  var blocks: List<Text> = [heading("Trace", "-")]
+  for section in report.sections {
+    for index, paragraph in section.paragraphs {
+      clauses = paragraph.map(written => clause_trace(rules, written)).join("")
+      blocks.push("{safe(section.heading)}, paragraph {index + 1}\n{clauses}")
+    }
   }
 
   blocks.join("\n")

@@ -6,7 +6,7 @@ import io
 import system
 import ./jottings
 import ./layout
-import ./report { Report }
+import ./report
 import ./rule_reader { RuleError, Source }
 import ./tokens
 
@@ -15,12 +15,13 @@ data Options {
   findings: cli.FileOrDash,  // one finding on each line, or - for standard input
   rules: RuleFiles,          // the topics, phrasings and parts, in one file or several
   width: Size = 80,          // wrap paragraphs at this column, or 0 not to
+  trace: Bool,               // after the report, link each clause to its findings
 }
 
 type RuleFiles = List<cli.File> where it.size > 0
 
 Options is cli.Cli {
-  findings as "FINDINGS", rules as "RULES", width as "-w --width"
+  findings as "FINDINGS", rules as "RULES", width as "-w --width", trace as "-t --trace"
 }
 
 data InputNotUtf8 {}
@@ -30,11 +31,17 @@ fn read_findings(file: cli.FileOrDash) -> Text {
   io.read_stdin().into_text() else fail InputNotUtf8 {}
 }
 
-fn compose(options: Options) -> Report {
+data Output { text: Text, unhandled_count: Size }
+
+fn interpret(options: Options) -> Output {
   sources = options.rules.map(file => Source { file: file.text(), text: io.read_text(file.path()) })
   rules = rule_reader.read_rules(sources)
   lines = tokens.split_lines(read_findings(options.findings))
-  report.compose(rules, jottings.in_lines(lines))
+  composed = report.compose(rules, jottings.in_lines(lines))
+
+  var text = layout.report_text(composed, options.width)
+  if options.trace { text.add("\n{layout.trace_text(rules, composed)}") }
+  Output { text, unhandled_count: composed.unhandled.size }
 }
 
 fn complain(exit_code: u8, message: Str) -> u8 {
@@ -43,7 +50,7 @@ fn complain(exit_code: u8, message: Str) -> u8 {
 
 fn main() -> u8 {
   options = cli.read<Options>("fluent") catch e { return cli.report(e) }
-  composed = compose(options) catch e {
+  output = interpret(options) catch e {
     return match e {
       RuleError(error) => complain(2, "{error.place.file}:{error.place.line}: {error.message}")
       InputNotUtf8(_) => complain(2, "standard input isn't UTF-8")
@@ -51,10 +58,11 @@ fn main() -> u8 {
     }
   }
 
-  text = layout.report_text(composed, options.width)
-  io.with_stdout(add => add(text)) catch e { return complain(3, "the output is incomplete: {e}") }
+  io.with_stdout(add => add(output.text)) catch e {
+    return complain(3, "the output is incomplete: {e}")
+  }
 
-  count = composed.unhandled.size
+  count = output.unhandled_count
   if count == 0 {
     0
   } else {

@@ -56,6 +56,44 @@ test "findings from a file or standard input become a report" with scenarios {
   })
 }
 
+const expected_trace = """
+  Trace
+  -----
+
+  Rig, paragraph 1
+    states 1, 2: The mast and the boom are bent,
+        mast in full, as it's new to the section
+        boom in full, as it's new to the section
+    judges 1, 2 as A: and must be replaced at once.
+    states 3: The boom is rusty,
+        boom in full, as no shorter name is clear
+    judges 3 as A: and has to be replaced now.
+    states 4: It is also bent at the spinnaker pole.
+        boom by a pronoun
+        pole in full, as it's new to the section
+    judges 4 as C: This is cosmetic.
+    states 5: The pole is rusty.
+        pole by the short name "pole"
+    judges 5 as C: This is cosmetic.
+
+  """
+
+test "the trace follows the report, and links each clause to its findings" with scenarios {
+  with_tool(() => {
+    write_file("more", "combine by defect\npart pole \"spinnaker pole\" in rig short \"pole\"")
+    input = """
+      1 mast bent A replace
+      2 boom bent A replace
+      3 boom rusty A replace
+      4 boom bent C where=@pole
+      5 pole rusty C
+      """
+    plain = run_command("- house boat more", input: input).stdout
+    expect run_command("- house boat more --trace", input: input)
+      == CommandResult { stdout: "{plain}\n{expected_trace}" }
+  })
+}
+
 test "unhandled findings are listed after the body, and the exit code is 1" with scenarios {
   with_tool(() => {
     expect run_command("- house boat", input: "{notes}\n4 sail\ttorn\u{1b} A") == CommandResult {
