@@ -151,9 +151,14 @@ fn predicate_joiner(phrases: [Phrase], adjective_count: Size, at: Size) -> Joine
   :comma_and
 }
 
-// Returns whether advice can follow in the same sentence, as in "is bent, and must be replaced".
+// Returns whether advice can follow in the same sentence, as in "is bent and cracked, and must be
+// replaced". That takes one subject, one verb and few words.
 fn leaves_room_for_advice(statements: [Clause]) -> Bool {
-  statements[1..].all(clause => clause.subject.is_empty() and clause.joiner is not :comma_and)
+  findings = statements.flat_map(clause => clause.findings)
+  has_one_verb =
+    statements.size == 1 or findings.all(each => lone_adjective(each.observation) is not none)
+  has_one_verb
+    and statements[1..].all(clause => clause.subject.is_empty())
     and statements.sum(clause => words_of(clause.predicate, false).size) <= max_words_before_advice
 }
 

@@ -52,7 +52,7 @@ test "parts share advice only if they have the same remedies" {
   expect tell(["mast bent B replace", "boom bent B clean"])
     == "mast+boom are bent. mast should be replaced soon. boom should be cleaned soon"
   expect tell(["hose rusty B clean", "hose leaking B secure to=@mast"])
-    == "hose is rusty and leaks, and should be cleaned and secured to mast soon"
+    == "hose is rusty and leaks. hose should be cleaned and secured to mast soon"
 }
 
 test "advice after a long statement has its own sentence" {
