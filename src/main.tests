@@ -1,5 +1,5 @@
 // These tests run the real main on a simulated machine.
-import server/scenarios { CommandResult, run_command, start_command, write_file }
+import server/scenarios { CommandResult, read_file, run_command, start_command, write_file }
 
 const house = """
   severity A advise "must be \{remedy} at once" advise "\{has|have} to be \{remedy} now"
@@ -125,5 +125,14 @@ test "a reader that goes away ends the tool with 141" with scenarios {
     process = start_command("notes house boat")
     process.close_output()
     expect process.wait_for_exit(1m) == 141
+  })
+}
+
+const example: [(Str, [u8])] = embed "../examples/"
+
+test "the example's eighty findings give the report that's kept beside them" with scenarios {
+  scenarios.run(main, autostart: false, files: example, () => {
+    expect run_command("kittiwake.findings house.rules kittiwake.rules")
+      == CommandResult { stdout: read_file("kittiwake.txt") else panic("it's one of the examples") }
   })
 }
