@@ -1,0 +1,29 @@
+#!/bin/sh
+# Runs a survey hundreds of times the usual size, and counts its findings in the trace.
+set -eu
+
+cat > rules <<'END'
+severity A advise "must be {remedy}"
+severity B advise "should be {remedy}"
+topic all "Everything"
+combine by part
+combine by defect up to 4
+paragraphs up to 4
+defect bent say "{is|are} bent"
+defect worn say "{is|are} worn at frame {frame}"
+remedy replace "replaced"
+END
+
+awk 'BEGIN { for (i = 0; i < 2000; i++) print "part p" i " \"n" i " frame bolt\" short \"bolt\"" }' >> rules
+awk 'BEGIN {
+  for (i = 0; i < 20000; i++) {
+    severity = (i % 7 < 2) ? "A" : "B"
+    if (i % 3) print i, "p" (i * 31 % 2000), "worn", severity, "replace", "frame=" (i % 11)
+    else print i, "p" (i * 17 % 2000), "bent", severity, "replace"
+  }
+}' > findings
+
+"$PROGRAM" findings rules --trace > out
+cut -d ' ' -f 1 findings | sort > expected
+sed -n 's/^  states \([^:]*\):.*/\1/p' out | tr -d ' ' | tr ',' '\n' | sort | cmp - expected
+sed -n 's/^  judges \([^:]*\) as [AB]:.*/\1/p' out | tr -d ' ' | tr ',' '\n' | sort | cmp - expected
