@@ -17,6 +17,8 @@ pub type Context {
   pub readonly current: Sentence = Sentence {},
 }
 
+pub spec fn Sentence.mentions(self, part: Size) -> Bool { @subjects.has(part) or @others.has(part) }
+
 pub fn Context.new() -> Context { Context {} }
 
 // A pronoun doesn't reach back into another paragraph.
@@ -24,6 +26,12 @@ pub fn Context.begin_paragraph(edit self) { @current = Sentence {} }
 
 // A reader takes in a whole sentence, so all of its parts compete for a name from its start.
 pub fn Context.begin_sentence(edit self, take sentence: Sentence) {
+  claim every part: Size {
+    @present.has(part) == ((old @present).has(part) or (old sentence).mentions(part))
+  }
+
+  claim @previous == old @current and @current == old sentence and @described == old @described
+
   @present.extend(sentence.subjects)
   @present.extend(sentence.others)
   @previous = replace(edit @current, sentence)
@@ -31,6 +39,12 @@ pub fn Context.begin_sentence(edit self, take sentence: Sentence) {
 
 // Returns whether the sentence before had these parts as its subjects, and mentioned no other.
 pub fn Context.allows_pronoun(self, subject: [Size]) -> Bool {
+  claim if result {
+    every part: Size { subject.has(part) == @previous.mentions(part) }
+  }
+
+  claim if subject == @previous.subjects and @previous.others.is_empty() { result }
+
   subject.all(part => @previous.subjects.has(part))
     and @previous.subjects.all(part => subject.has(part))
     and @previous.others.all(part => subject.has(part))
@@ -42,6 +56,31 @@ fn Context.picks_out(self, parts: [Part], name: Name, part: Size) -> Bool {
 
 // Chooses the shortest name that's clear.
 pub fn Context.mention(edit self, parts: [Part], part: Size) -> Form {
+  require every other in @present { other < parts.size }
+
+  // A part is described in full the first time, and only then counts as described.
+  claim (result is :first) == not (old @described).has(part)
+  claim every other: Size {
+    @described.has(other) == (other == part or (old @described).has(other))
+  }
+
+  claim result is not :pronoun and @present == old @present
+
+  // A short name fits this part, and no other in context.
+  claim if result is :short(name) {
+    parts[part].short_names.has(name) and name.fits(parts[part]) and every other in @present {
+      if name.fits(parts[other]) { other == part }
+    }
+  }
+
+  // The full description is only repeated if no short name would do.
+  claim if result is :full {
+    every name in parts[part].short_names {
+      not name.fits(parts[part])
+        or any other in @present { other != part and name.fits(parts[other]) }
+    }
+  }
+
   if @described.add(part) { return :first }
   for name in parts[part].short_names {
     if @picks_out(parts, name, part) { return :short(name) }

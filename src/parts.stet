@@ -46,6 +46,11 @@ pub data Part {
 
 // Returns whether a reader could take the name to mean this part.
 pub fn Name.fits(self, part: Part) -> Bool {
+  claim result
+    == ((any noun in part.nouns { noun == @noun }) and every word in @modifiers {
+      any known in part.words { known == word }
+    })
+
   part.nouns.has(@noun) and @modifiers.all(word => part.words.has(word))
 }
 
