@@ -1,12 +1,15 @@
 import ./findings
+import ./outline
 import ./samples
 
 // Tells the findings as one passage. A part is shown by its id.
 fn tell(lines: [Str]) -> Text {
-  found = samples.rules_with("")
+  found = samples.rules_with("combine by severity")
   triage = findings.triage(found, samples.jot(lines))
   expect triage.unhandled == []
-  passage = Passage { severity: triage.findings[0].severity, findings: triage.findings }
+  passages = outline.arrange(found, triage.findings)
+    .flat_map(section => section.paragraphs.flat_map(each => each))
+  [passage] = passages else panic("the findings should make one passage")
   var turns = Turns.new(), text = ""
   for clause in of_passage(found, passage, edit turns) {
     if not text.is_empty() { text.add("{clause.joiner.mark} {clause.joiner.word}") }
@@ -47,8 +50,8 @@ test "parts share a statement only if the same is said of each" {
 }
 
 test "parts share advice only if they have the same remedies" {
-  expect tell(["mast bent B replace", "boom rusty B replace", "bolts leaking B replace"])
-    == "mast is bent, boom is rusty, and bolts leak. mast+boom+bolts should be replaced soon"
+  expect tell(["mast bent B replace", "boom rusty B replace", "port-plate leaking B replace"])
+    == "mast is bent, boom is rusty, and port-plate leaks. mast+boom+port-plate should be replaced soon"
   expect tell(["mast bent B replace", "boom bent B clean"])
     == "mast+boom are bent. mast should be replaced soon. boom should be cleaned soon"
   expect tell(["hose rusty B clean", "hose leaking B secure to=@mast"])

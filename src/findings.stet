@@ -32,6 +32,12 @@ fn unknown(kind: Str, name: Str) -> Inexpressible {
 }
 
 pub fn triage(rules: Rules, jottings: [Jotting]) -> Triage {
+  claim every line: Int {
+    result.findings.count(each => each.line == line)
+        + result.unhandled.count(each => each.jotting.line == line)
+      == jottings.count(each => each.line == line)
+  }
+
   var findings = List<Finding>(), unhandled = List<Unhandled>(), label_lines = Map<Text, Int>()
   for jotting in jottings {
     finding = interpret(rules, jotting, edit label_lines) catch e {
@@ -52,6 +58,8 @@ pub fn triage(rules: Rules, jottings: [Jotting]) -> Triage {
 }
 
 fn interpret(rules: Rules, jotting: Jotting, edit label_lines: Map<Text, Int>) -> Finding {
+  claim if succeeds { result.line == jotting.line }
+
   entry = jotting.parse()
   if label_lines.get(entry.label) is some(line) {
     fail Inexpressible { reason: "the label {entry.label} was already used on line {line}" }

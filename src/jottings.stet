@@ -8,6 +8,11 @@ pub data Jotting { line: Int, text: Text }
 
 // Every line that isn't blank or a comment is a finding, however malformed it is.
 pub fn in_lines(lines: [Text]) -> List<Jotting> {
+  claim every number: Int {
+    result.count(jotting => jotting.line == number)
+      == Int(1 <= number <= lines.size and not tokens.is_blank_or_comment(lines[number - 1]))
+  }
+
   var jottings = List<Jotting>()
   for index, text in lines {
     if not tokens.is_blank_or_comment(text) { jottings.push(Jotting { line: index + 1, text }) }

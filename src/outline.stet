@@ -1,49 +1,143 @@
 // Arranges the findings into sections, paragraphs and passages.
 import ./findings { Finding }
-import ./grouping
+import ./grouping { count_in }
 import ./rules { FindingKey, Paragraphs, Rules }
 
 // Findings that are told together, under one judgment. All have a remedy, or none has.
-pub data Passage { severity: Size, findings: List<Finding> }
+pub type Passage { pub readonly severity: Size, pub readonly findings: List<Finding> }
+  claim every finding in @findings { finding.severity == @severity }
 
 pub data Section { topic: Size, paragraphs: List<List<Passage>> }
 
+pub spec fn count_in_passages(passages: [Passage], finding: Finding) -> Int {
+  passages.sum(passage => passage.findings.count_of(finding))
+}
+
+pub spec fn Section.count_of(self, finding: Finding) -> Int {
+  @paragraphs.sum(passages => count_in_passages(passages, finding))
+}
+
 pub fn arrange(rules: Rules, findings: [Finding]) -> List<Section> {
+  claim every finding: Finding {
+    result.sum(section => section.count_of(finding)) == findings.count_of(finding)
+  }
+
   var by_topic = grouping.by_key(findings, finding => finding.topic)
+  spec unsorted = by_topic
   by_topic.sort_by(members => topic_rank(rules, members))
-  by_topic.map(members => arrange_section(rules, members))
+  prove every finding: Finding { count_in(by_topic, finding) == count_in(unsorted, finding) }
+
+  var sections = List<Section>()
+  for at, members in by_topic {
+    invariant every finding: Finding {
+      sections.sum(section => section.count_of(finding)) == count_in(by_topic[..at], finding)
+    }
+
+    sections.push(arrange_section(rules, members))
+  }
+
+  sections
 }
 
 fn arrange_section(rules: Rules, members: [Finding]) -> Section {
+  claim every finding: Finding { result.count_of(finding) == members.count_of(finding) }
+
   var passages = List<Passage>()
-  for alike in grouping.by_key(members, finding => (finding.severity, finding.treatment is none)) {
-    for group in combine(rules, alike) {
-      passages.push(Passage { severity: alike[0].severity, findings: group })
+  by_judgment = grouping.by_key(members, finding => (finding.severity, finding.treatment is none))
+  for at, alike in by_judgment {
+    invariant every finding: Finding {
+      count_in_passages(passages, finding) == count_in(by_judgment[..at], finding)
     }
+
+    passages.append(passages_of(rules, alike))
   }
 
+  spec unsorted = passages
   passages.sort_by(passage => finding_rank(rules, passage.findings[0]))
-  Section { topic: members[0].topic, paragraphs: break_paragraphs(rules.paragraphs, passages) }
+  prove every finding: Finding {
+    count_in_passages(passages, finding) == count_in_passages(unsorted, finding)
+  }
+
+  paragraphs = break_paragraphs(rules.paragraphs, passages)
+  prove every finding: Finding {
+    paragraphs.sum(paragraph => count_in_passages(paragraph, finding))
+      == count_in_passages(passages, finding)
+  } by {
+    sum_by_pieces(passages, paragraphs, passage => passage.findings.count_of(finding))
+  }
+
+  Section { topic: members[0].topic, paragraphs }
+}
+
+// It's only given findings that could share a judgment, so no rule can mix severities.
+fn passages_of(rules: Rules, alike: [Finding]) -> List<Passage> {
+  proved require every finding in alike { finding.severity == alike[0].severity }
+  claim every finding: Finding {
+    count_in_passages(result, finding) == alike.count_of(finding)
+  }
+
+  groups = combine(rules, alike)
+  var passages = List<Passage>()
+  for at, group in groups {
+    invariant every finding: Finding {
+      count_in_passages(passages, finding) == count_in(groups[..at], finding)
+    }
+
+    prove every finding in group { alike.count_of(finding) > 0 } by {
+      grouping.counts_members(groups, at, finding)
+    }
+
+    passages.push(Passage { severity: alike[0].severity, findings: group })
+  }
+
+  passages
 }
 
 // Tries each way of combining in turn, on the findings that the earlier ones left by themselves.
-// It's only given findings that could share a judgment, so no rule can mix severities.
-fn combine(rules: Rules, alike: [Finding]) -> List<List<Finding>> {
-  var groups = List<List<Finding>>(), alone = copy alike
-  for at, rule in rules.combining {
+fn combine(rules: Rules, findings: [Finding]) -> List<List<Finding>> {
+  claim every finding: Finding { count_in(result, finding) == findings.count_of(finding) }
+
+  var groups = List<List<Finding>>(), alone = copy findings
+  for number, rule in rules.combining {
+    invariant every finding: Finding {
+      count_in(groups, finding) + alone.count_of(finding) == findings.count_of(finding)
+    }
+
     alone.sort_by(finding => finding_rank(rules, finding))
-    proposed = propose_groups(alone, at, rule.max_findings)
-    groups.append(proposed.filter(group => group.size > 1))
-    alone = proposed.filter(group => group.size <= 1).flat_map(group => group)
+    proposed = propose_groups(alone, number, rule.max_findings)
+    prove every finding: Finding {
+      count_in(groups, finding) + count_in(proposed, finding) == findings.count_of(finding)
+    }
+
+    alone = []
+    for at, group in proposed {
+      invariant every finding: Finding {
+        count_in(groups, finding) + alone.count_of(finding) + count_in(proposed, finding)
+          == findings.count_of(finding) + count_in(proposed[..at], finding)
+      }
+
+      if group.size > 1 { groups.push(group) } else { alone.extend(group) }
+    }
   }
 
-  groups + alone.map(finding => [finding])
+  groups + grouping.split_evenly(alone, 1)
 }
 
 fn propose_groups(findings: [Finding], rule: Size, limit: Size?) -> List<List<Finding>> {
-  grouping.by_key(findings, finding => finding.shared_values[rule]).flat_map(group => {
-    grouping.split_evenly(group, if group[0].shared_values[rule] is none { 1 } else { limit })
-  })
+  claim every finding: Finding { count_in(result, finding) == findings.count_of(finding) }
+
+  by_values = grouping.by_key(findings, finding => finding.shared_values[rule])
+  var groups = List<List<Finding>>()
+  for at, sharing in by_values {
+    invariant every finding: Finding {
+      count_in(groups, finding) == count_in(by_values[..at], finding)
+    }
+
+    applies = sharing[0].shared_values[rule] is not none
+    groups.append(grouping.split_evenly(sharing, if applies { limit } else { 1 }))
+  }
+
+  groups
 }
 
 // Where the topic with these findings goes. Lower ranks come first.
@@ -76,8 +170,16 @@ fn finding_rank(rules: Rules, finding: Finding) -> List<Int> {
 
 // A run of passages that's too long is split evenly, so that one isn't left over by itself.
 fn break_paragraphs(rule: Paragraphs, passages: [Passage]) -> List<List<Passage>> {
+  claim identical(result.flat_map(paragraph => paragraph), passages)
+
   var paragraphs = List<List<Passage>>()
-  for run in passages.chunks_by(passage => ranks_by(rule.keys, passage.findings[0])) {
+  runs = passages.chunks_by(passage => ranks_by(rule.keys, passage.findings[0]))
+  for at, run in runs {
+    invariant identical(
+      paragraphs.flat_map(paragraph => paragraph),
+      runs[..at].flat_map(each => each),
+    )
+
     paragraphs.append(grouping.split_evenly(run, rule.max_passages))
   }
 
