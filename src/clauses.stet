@@ -1,6 +1,6 @@
 // Turns a passage into clauses: first those that state its findings, and then its judgment.
 import ./findings { Finding }
-import ./grouping
+import ./grouping { count_in }
 import ./outline { Passage }
 import ./parts { Inventory }
 import ./rules { Rules, remedy_slot }
@@ -17,13 +17,28 @@ pub table Joiner | mark: Str | word: Str {
 }
 
 // A clause has no subject if it shares that of the one before, or is a verdict.
-pub data Clause {
-  role: Role,
-  findings: List<Finding>,
-  joiner: Joiner,
-  subject: List<Size>,
-  predicate: Phrase,
-  is_plural: Bool,
+pub type Clause {
+  pub readonly role: Role,
+  pub readonly findings: List<Finding>,
+  pub readonly joiner: Joiner,
+  pub readonly subject: List<Size>,
+  pub readonly predicate: Phrase,
+  pub readonly is_plural: Bool,
+}
+  // A judgment covers findings of its own severity, and no other.
+  claim if @role is :judges(severity) {
+    every finding in @findings { finding.severity == severity }
+  }
+
+// The two things that a report does with each finding.
+pub type Act = stating | judging
+
+pub spec fn Clause.times(self, act: Act, finding: Finding) -> Int {
+  if (@role is :states) == (act is :stating) { @findings.count_of(finding) } else { 0 }
+}
+
+pub spec fn times(clauses: [Clause], act: Act, finding: Finding) -> Int {
+  clauses.sum(clause => clause.times(act, finding))
 }
 
 // Counts the uses of each severity's advice and verdicts, so that their wordings take turns.
@@ -50,6 +65,10 @@ const max_words_before_plain_and = 4
 const max_words_before_advice = 8
 
 pub fn of_passage(rules: Rules, passage: Passage, edit turns: Turns) -> List<Clause> {
+  claim every act: Act, finding: Finding {
+    times(result, act, finding) == passage.findings.count_of(finding)
+  }
+
   statements = state(rules.inventory, passage.findings)
   judgments = if passage.findings[0].treatment is none {
     [verdict(rules, passage, statements.size, edit turns)]
@@ -63,6 +82,8 @@ pub fn of_passage(rules: Rules, passage: Passage, edit turns: Turns) -> List<Cla
 // Gathers the findings of parts that can be one subject, which they can if exactly the same things
 // are to be said of each.
 fn by_subject(findings: [Finding], phrase_of: fn(Finding) -> Phrase) -> List<List<Finding>> {
+  claim every finding: Finding { count_in(result, finding) == findings.count_of(finding) }
+
   var numbers = Map<Phrase, Int>(), said_of = Map<Size, List<Int>>()
   for finding in findings {
     number = numbers.get_or_insert(phrase_of(finding), numbers.size)
@@ -89,22 +110,56 @@ fn words_of(phrase: [Piece], is_plural: Bool) -> List<Text> {
 
 // "The mast is bent, the boom is cracked, and the vang is missing."
 fn state(inventory: Inventory, findings: [Finding]) -> List<Clause> {
-  subjects = by_subject(findings, finding => finding.observation)
-  var statements = List<Clause>()
-  for batch in grouping.split_evenly(subjects, max_subjects_in_sentence) {
-    is_one_sentence =
-      batch.all(group => group.all(each => each.observation == group[0].observation))
-    for at, group in batch {
-      joiner: Joiner = if at == 0 or not is_one_sentence {
-        :new_sentence
-      } else if at == batch.size - 1 {
-        :comma_and
-      } else {
-        :comma
-      }
+  claim every finding: Finding {
+    times(result, :stating, finding) == findings.count_of(finding)
+      and times(result, :judging, finding) == 0
+  }
 
-      statements.append(state_of_subject(inventory, group, joiner))
+  subjects = by_subject(findings, finding => finding.observation)
+  batches = grouping.split_evenly(subjects, max_subjects_in_sentence)
+  var statements = List<Clause>()
+  for at, batch in batches {
+    invariant every finding: Finding {
+      times(statements, :stating, finding) == batches[..at].sum(done => count_in(done, finding))
+        and times(statements, :judging, finding) == 0
     }
+
+    statements.append(state_batch(inventory, batch))
+  }
+
+  prove every finding: Finding {
+    batches.sum(batch => count_in(batch, finding)) == count_in(subjects, finding)
+  } by {
+    sum_by_pieces(subjects, batches, group => group.count_of(finding))
+  }
+
+  statements
+}
+
+// A few subjects share a sentence if there's one thing to say of each.
+fn state_batch(inventory: Inventory, batch: [List<Finding>]) -> List<Clause> {
+  claim every finding: Finding {
+    times(result, :stating, finding) == count_in(batch, finding)
+      and times(result, :judging, finding) == 0
+  }
+
+  var statements = List<Clause>()
+  is_one_sentence = batch.all(group => group.all(each => each.observation == group[0].observation))
+  for at, group in batch {
+    invariant every finding: Finding {
+      times(statements, :stating, finding) == count_in(batch[..at], finding)
+        and times(statements, :judging, finding) == 0
+    }
+
+    joiner: Joiner = if at == 0 or not is_one_sentence {
+      :new_sentence
+    } else if at == batch.size - 1 {
+      :comma_and
+    } else {
+      :comma
+    }
+
+    statements.append(state_of_subject(inventory, group, joiner))
   }
 
   statements
@@ -119,14 +174,25 @@ fn lone_adjective(phrase: [Piece]) -> Text? {
 
 // "The mast is bent and cracked, has a dent, and leaks."
 fn state_of_subject(inventory: Inventory, findings: [Finding], opening: Joiner) -> List<Clause> {
+  claim every finding: Finding {
+    times(result, :stating, finding) == findings.count_of(finding)
+      and times(result, :judging, finding) == 0
+  }
+
   subject = parts_of(findings)
   var groups = grouping.by_key(findings, finding => finding.observation)
   groups.sort_by(group => lone_adjective(group[0].observation) is none)
+  prove every finding: Finding { count_in(groups, finding) == findings.count_of(finding) }
   phrases = groups.map(group => group[0].observation)
   adjectives = phrases.filter_map(phrase => lone_adjective(phrase))
 
   var statements = List<Clause>()
   for at, group in groups {
+    invariant every finding: Finding {
+      times(statements, :stating, finding) == count_in(groups[..at], finding)
+        and times(statements, :judging, finding) == 0
+    }
+
     statements.push(Clause {
       role: :states,
       findings: group,
@@ -181,10 +247,24 @@ fn list_phrases(phrases: [Phrase]) -> Phrase {
 }
 
 fn advise(rules: Rules, passage: Passage, has_room: Bool, edit turns: Turns) -> List<Clause> {
+  claim every finding: Finding {
+    times(result, :judging, finding) == passage.findings.count_of(finding)
+      and times(result, :stating, finding) == 0
+  }
+
   subjects = by_subject(passage.findings, finding => remedy_of(finding))
   continues_sentence = has_room and subjects.size == 1
   var judgments = List<Clause>()
-  for group in subjects {
+  for at, group in subjects {
+    invariant every finding: Finding {
+      times(judgments, :judging, finding) == count_in(subjects[..at], finding)
+        and times(judgments, :stating, finding) == 0
+    }
+
+    prove every finding in group { passage.findings.count_of(finding) > 0 } by {
+      grouping.counts_members(subjects, at, finding)
+    }
+
     subject = parts_of(group)
     remedies = list_phrases(distinct(group.map(finding => remedy_of(finding))))
     judgments.push(Clause {

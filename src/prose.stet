@@ -17,9 +17,13 @@ pub fn write_paragraph(
   paragraph: [Clause],
   edit context: Context,
 ) -> List<Written> {
+  claim identical(result.map(written => written.clause), paragraph)
+
   context.begin_paragraph()
   var written = List<Written>()
   for at, clause in paragraph {
+    invariant identical(written.map(each => each.clause), paragraph[..at])
+
     if clause.joiner is :new_sentence {
       context.begin_sentence(parts_in_sentence(inventory, paragraph[at..]))
     }
@@ -61,6 +65,8 @@ fn write_clause(
   at: Size,
   edit context: Context,
 ) -> Written {
+  claim identical(result.clause, paragraph[at])
+
   clause = paragraph[at]
   var text = copy clause.joiner.word, made = List<Mention>()
   if not clause.subject.is_empty() {

@@ -1,35 +1,74 @@
 // The whole interpreter, from rules and findings to a report that's ready to lay out.
-import ./clauses { Turns }
-import ./findings { Unhandled }
+import ./clauses { Act, Clause, Turns, times }
+import ./findings { Finding, Unhandled }
 import ./jottings { Jotting }
 import ./mentions { Context }
-import ./outline
+import ./outline { Passage, count_in_passages }
 import ./prose { Written }
 import ./rules { Rules }
 
 pub data Section { heading: Text, paragraphs: List<List<Written>> }
 pub data Report { title: Text?, sections: List<Section>, unhandled: List<Unhandled> }
 
+spec fn Section.times(self, act: Act, finding: Finding) -> Int {
+  @paragraphs.sum(paragraph => times(paragraph.map(written => written.clause), act, finding))
+}
+
 pub fn compose(rules: Rules, jottings: [Jotting]) -> Report {
   triage = findings.triage(rules, jottings)
-  var turns = Turns.new(), sections = List<Section>()
-  for section in outline.arrange(rules, triage.findings) {
-    sections.push(write_section(rules, section, edit turns))
-  }
-
+  sections = write_body(rules, triage.findings)
   Report { title: rules.title, sections, unhandled: triage.unhandled }
 }
 
-fn write_section(rules: Rules, section: outline.Section, edit turns: Turns) -> Section {
-  var paragraphs = List<List<Written>>(), context = Context.new()
-  for passages in section.paragraphs {
-    var paragraph = List<clauses.Clause>()
-    for passage in passages {
-      paragraph.append(clauses.of_passage(rules, passage, edit turns))
+fn write_body(rules: Rules, findings: [Finding]) -> List<Section> {
+  claim every act: Act, finding: Finding {
+    result.sum(section => section.times(act, finding)) == findings.count_of(finding)
+  }
+
+  planned = outline.arrange(rules, findings)
+  var turns = Turns.new(), sections = List<Section>()
+  for at, section in planned {
+    invariant every act: Act, finding: Finding {
+      sections.sum(done => done.times(act, finding))
+        == planned[..at].sum(done => done.count_of(finding))
     }
 
+    sections.push(write_section(rules, section, edit turns))
+  }
+
+  sections
+}
+
+fn write_section(rules: Rules, section: outline.Section, edit turns: Turns) -> Section {
+  claim every act: Act, finding: Finding { result.times(act, finding) == section.count_of(finding) }
+
+  var paragraphs = List<List<Written>>(), context = Context.new()
+  for at, passages in section.paragraphs {
+    invariant every act: Act, finding: Finding {
+      paragraphs.sum(paragraph => times(paragraph.map(written => written.clause), act, finding))
+        == section.paragraphs[..at].sum(done => count_in_passages(done, finding))
+    }
+
+    paragraph = clauses_of(rules, passages, edit turns)
     paragraphs.push(prose.write_paragraph(rules.inventory, paragraph, edit context))
   }
 
   Section { heading: rules.topics[section.topic].heading, paragraphs }
+}
+
+fn clauses_of(rules: Rules, passages: [Passage], edit turns: Turns) -> List<Clause> {
+  claim every act: Act, finding: Finding {
+    times(result, act, finding) == count_in_passages(passages, finding)
+  }
+
+  var paragraph = List<Clause>()
+  for at, passage in passages {
+    invariant every act: Act, finding: Finding {
+      times(paragraph, act, finding) == count_in_passages(passages[..at], finding)
+    }
+
+    paragraph.append(clauses.of_passage(rules, passage, edit turns))
+  }
+
+  paragraph
 }
