@@ -33,12 +33,12 @@ pub type Clause {
 // The two things that a report does with each finding.
 pub type Act = stating | judging
 
-pub spec fn Clause.times(self, act: Act, finding: Finding) -> Int {
-  if (@role is :states) == (act is :stating) { @findings.count_of(finding) } else { 0 }
+pub spec fn Clause.covered(self, act: Act) -> [Finding] {
+  if (@role is :states) == (act is :stating) { @findings } else { [] }
 }
 
 pub spec fn times(clauses: [Clause], act: Act, finding: Finding) -> Int {
-  clauses.sum(clause => clause.times(act, finding))
+  clauses.sum(clause => clause.covered(act).count_of(finding))
 }
 
 // Counts the uses of each severity's advice and verdicts, so that their wordings take turns.

@@ -1,4 +1,6 @@
 // The whole interpreter, from rules and findings to a report that's ready to lay out.
+part proofs/report
+
 import ./clauses { Act, Clause, Turns, times }
 import ./findings { Finding, Unhandled }
 import ./jottings { Jotting }
@@ -14,9 +16,46 @@ spec fn Section.times(self, act: Act, finding: Finding) -> Int {
   @paragraphs.sum(paragraph => times(paragraph.map(written => written.clause), act, finding))
 }
 
+pub spec fn covered_in(paragraph: [Written], act: Act) -> [Finding] {
+  paragraph.flat_map(written => written.clause.covered(act))
+}
+
+pub spec fn Section.covered(self, act: Act) -> [Finding] {
+  @paragraphs.flat_map(paragraph => covered_in(paragraph, act))
+}
+
+// The findings that the body's clauses state, or those that they judge, with any repeats.
+pub spec fn covered(sections: [Section], act: Act) -> [Finding] {
+  sections.flat_map(section => section.covered(act))
+}
+
 pub fn compose(rules: Rules, jottings: [Jotting]) -> Report {
+  // Each finding is either stated once and judged once, or else listed once as unhandled.
+  claim every act: Act, line: Int {
+    covered(result.sections, act).count(finding => finding.line == line)
+        + result.unhandled.count(each => each.jotting.line == line)
+      == jottings.count(jotting => jotting.line == line)
+  }
+
+  // Only the findings that the rules can't express are unhandled.
+  claim result.unhandled == findings.triage(rules, jottings).unhandled
+
   triage = findings.triage(rules, jottings)
   sections = write_body(rules, triage.findings)
+  prove every act: Act, line: Int {
+    covered(sections, act).count(finding => finding.line == line)
+      == triage.findings.count(finding => finding.line == line)
+  } by {
+    prove every finding: Finding {
+      covered(sections, act).count_of(finding) == triage.findings.count_of(finding)
+    } by {
+      count_covered(sections, act, finding)
+    }
+
+    prove is_permutation(covered(sections, act), triage.findings)
+    permutation_filter(covered(sections, act), triage.findings, finding => finding.line == line)
+  }
+
   Report { title: rules.title, sections, unhandled: triage.unhandled }
 }
 
