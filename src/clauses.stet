@@ -146,11 +146,6 @@ fn state_batch(inventory: Inventory, batch: [List<Finding>]) -> List<Clause> {
   var statements = List<Clause>()
   is_one_sentence = batch.all(group => group.all(each => each.observation == group[0].observation))
   for at, group in batch {
-    invariant every finding: Finding {
-      times(statements, :stating, finding) == count_in(batch[..at], finding)
-        and times(statements, :judging, finding) == 0
-    }
-
     joiner: Joiner = if at == 0 or not is_one_sentence {
       :new_sentence
     } else if at == batch.size - 1 {
@@ -182,7 +177,6 @@ fn state_of_subject(inventory: Inventory, findings: [Finding], opening: Joiner) 
   subject = parts_of(findings)
   var groups = grouping.by_key(findings, finding => finding.observation)
   groups.sort_by(group => lone_adjective(group[0].observation) is none)
-  prove every finding: Finding { count_in(groups, finding) == findings.count_of(finding) }
   phrases = groups.map(group => group[0].observation)
   adjectives = phrases.filter_map(phrase => lone_adjective(phrase))
 

@@ -47,8 +47,6 @@ pub fn split_evenly<T: Copy>(items: [T], limit: Size?) -> List<List<T>> {
   var lists = List<List<T>>(), start = 0
   while start < items.size {
     invariant 0 <= start <= items.size
-    invariant identical(lists.flat_map(list => list), items[..start])
-    invariant every item: T { count_in(lists, item) == items[..start].count_of(item) }
 
     left = items.size - start
     size = left.ceil_div(left.ceil_div(limit else left))

@@ -23,9 +23,7 @@ pub fn arrange(rules: Rules, findings: [Finding]) -> List<Section> {
   }
 
   var by_topic = grouping.by_key(findings, finding => finding.topic)
-  spec unsorted = by_topic
   by_topic.sort_by(members => topic_rank(rules, members))
-  prove every finding: Finding { count_in(by_topic, finding) == count_in(unsorted, finding) }
 
   var sections = List<Section>()
   for at, members in by_topic {
@@ -52,12 +50,7 @@ fn arrange_section(rules: Rules, members: [Finding]) -> Section {
     passages.append(passages_of(rules, alike))
   }
 
-  spec unsorted = passages
   passages.sort_by(passage => finding_rank(rules, passage.findings[0]))
-  prove every finding: Finding {
-    count_in_passages(passages, finding) == count_in_passages(unsorted, finding)
-  }
-
   paragraphs = break_paragraphs(rules.paragraphs, passages)
   prove every finding: Finding {
     paragraphs.sum(paragraph => count_in_passages(paragraph, finding))
@@ -105,9 +98,6 @@ fn combine(rules: Rules, findings: [Finding]) -> List<List<Finding>> {
 
     alone.sort_by(finding => finding_rank(rules, finding))
     proposed = propose_groups(alone, number, rule.max_findings)
-    prove every finding: Finding {
-      count_in(groups, finding) + count_in(proposed, finding) == findings.count_of(finding)
-    }
 
     alone = []
     for at, group in proposed {

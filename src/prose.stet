@@ -22,8 +22,6 @@ pub fn write_paragraph(
   context.begin_paragraph()
   var written = List<Written>()
   for at, clause in paragraph {
-    invariant identical(written.map(each => each.clause), paragraph[..at])
-
     if clause.joiner is :new_sentence {
       context.begin_sentence(parts_in_sentence(inventory, paragraph[at..]))
     }

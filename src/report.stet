@@ -52,6 +52,7 @@ pub fn compose(rules: Rules, jottings: [Jotting]) -> Report {
       count_covered(sections, act, finding)
     }
 
+    // The body holds the same findings in another order, so it has as many from each line.
     prove is_permutation(covered(sections, act), triage.findings)
     permutation_filter(covered(sections, act), triage.findings, finding => finding.line == line)
   }

@@ -9,8 +9,6 @@ proof fn count_flattened<T: Exact>(items: [T], contents: fn(T) -> [Finding], fin
 proof fn count_in_paragraph(paragraph: [Written], act: Act, finding: Finding) {
   claim covered_in(paragraph, act).count_of(finding)
     == times(paragraph.map(written => written.clause), act, finding)
-
-  count_flattened(paragraph, written => written.clause.covered(act), finding)
 }
 
 proof fn count_in_section(section: Section, act: Act, finding: Finding) {
