@@ -17,3 +17,25 @@
 5. No detail of a finding is silently dropped, and merging never pins a defect or a remedy on a part
    that I didn't note it for.
 6. The trace shows the report's own clauses, each with the findings that it expresses.
+
+## Other rules that a user would notice
+- A full description that fits another part, as "anchor" fits "kedge anchor", is an error in the rules.
+- A word in a phrasing, a detail or a location that is some part's noun counts as mentioning every
+  part with that noun. That can rule out a pronoun or a short name.
+- Findings with a remedy never combine with findings without one.
+- Findings that both lack a field, such as a remedy, don't combine by it.
+- A detail counts as expressed if the wording shows it, or if the phrasing's `when` tests it with `is`
+  or a comparison. `is not` doesn't count.
+- A finding is unhandled if it reuses a label, if a rule compares one of its values with a number and
+  it isn't one, or if its severity lacks the `advise` or `judge` that it needs.
+- Two findings in one passage that say the same of the same part share a clause, which the trace links
+  to both.
+- Parts share a subject only if exactly the same is said of each, and names that differ only in their
+  first word share the rest, as in "the port and starboard chainplates".
+- Only one-word states share a verb, as in "is bent and cracked", and they come before the part's other
+  defects.
+- `up to N` splits evenly, so five passages with a limit of four make paragraphs of three and two.
+- A topic with no findings is left out.
+- A rule may name a part, a noun or an area that the boat lacks. Any other unknown name is an error,
+  except that an unknown field in a phrasing's `when` is taken for a new detail.
+- Files have to be UTF-8. Control characters are printed as U+FFFD, and tabs as spaces.
