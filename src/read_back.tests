@@ -264,6 +264,7 @@ test "a reader gets back the findings that went in" (
   combining: List<Combine>,
   arrangement: Arrangement,
 ) {
+  set_time_limit(120s)
   check_reads_back(notes, combining, arrangement)
 }
 
@@ -273,6 +274,7 @@ test "a reader gets back a crowded survey" (
   combining: List<Combine>,
   arrangement: Arrangement,
 ) {
+  set_time_limit(120s)
   var rng = random.new(seed), notes = List<Noted>()
   for _ in 0..5 + rng.below(75) {
     notes.push(Noted {
