@@ -11,8 +11,8 @@
 ## Rules that must always hold
 1. Every finding that I noted is stated exactly once in the body, or else listed once as unhandled.
 2. Findings of different severity never share a judgment, and each gets its own severity's words.
-3. A short name is used only for a part that the section has described, and only when it fits no
-   other part in context.
+3. A short name is used only for a part that the section has described, and only when it could mean
+   no other part in context.
 4. A pronoun is used only when the sentence before was about those parts and no others.
 5. No detail of a finding is silently dropped, and merging never pins a defect or a remedy on a part
    that I didn't note it for.
@@ -20,6 +20,7 @@
 
 ## Other rules that a user would notice
 - A full description that fits another part, as "anchor" fits "kedge anchor", is an error in the rules.
+- A name that ends in a position, as "cleat aft" does, is an error in the rules.
 - A word in a phrasing, a detail or a location that is some part's noun counts as mentioning every
   part with that noun. That can rule out a pronoun or a short name.
 - Findings with a remedy never combine with findings without one.

@@ -116,9 +116,10 @@ appear only if the finding has their details.
 - A part is described **in full** the first time in each section.
 - A **pronoun** opens a sentence if the one before, in the same paragraph, had the same parts as its
   subjects and mentioned no others.
-- Otherwise the shortest **short name** is used that fits no other part in the section so far,
-  including the rest of the sentence. A name fits any part that has its noun and all of its words,
-  whether or not the part lists that name.
+- Otherwise the shortest **short name** is used that could mean no other part in the section so far,
+  including the rest of the sentence. A name could mean any part that has all of its words, and has
+  its noun anywhere in a name, whether or not the part lists that name. So "the pump" isn't used
+  after "the pump handle".
 - If no short name is clear, the full description is repeated.
 
 ## What's proved, and what's tested

@@ -51,7 +51,8 @@ pub fn Context.allows_pronoun(self, subject: [Size]) -> Bool {
 }
 
 fn Context.picks_out(self, parts: [Part], name: Name, part: Size) -> Bool {
-  name.fits(parts[part]) and @present.all(other => other == part or not name.fits(parts[other]))
+  name.fits(parts[part])
+    and @present.all(other => other == part or not name.could_mean(parts[other]))
 }
 
 // Chooses the shortest name that's clear.
@@ -66,10 +67,10 @@ pub fn Context.mention(edit self, parts: [Part], part: Size) -> Form {
 
   claim result is not :pronoun and @present == old @present
 
-  // A short name fits this part, and no other in context.
+  // A short name fits this part, and could mean no other in context.
   claim if result is :short(name) {
     parts[part].short_names.has(name) and name.fits(parts[part]) and every other in @present {
-      if name.fits(parts[other]) { other == part }
+      if name.could_mean(parts[other]) { other == part }
     }
   }
 
@@ -77,7 +78,7 @@ pub fn Context.mention(edit self, parts: [Part], part: Size) -> Form {
   claim if result is :full {
     every name in parts[part].short_names {
       not name.fits(parts[part])
-        or any other in @present { other != part and name.fits(parts[other]) }
+        or any other in @present { other != part and name.could_mean(parts[other]) }
     }
   }
 

@@ -11,6 +11,12 @@ const linking_words: List<Text> = [
   "beside", "between", "near",
 ]
 
+// These say where a part is, and are never its noun. "Port" and "outboard" can be.
+const position_words: List<Text> = [
+  "aft", "forward", "fwd", "starboard", "stbd", "portside", "amidships", "midships", "aloft",
+  "astern", "left", "right",
+]
+
 // Returns none unless the text looks as if it ends with its noun. If "seacock under the sink" were
 // taken for a kind of sink, "the seacock" would seem not to fit it.
 pub fn Name.parse(text: Str) -> Name? {
@@ -20,7 +26,10 @@ pub fn Name.parse(text: Str) -> Name? {
   is_plain =
     unicode.is_letter(try last.char_list().first()) and not last.bytes.any(b => b.is_digit())
   if not is_plain or text.has(',') or keys.any(key => linking_words.has(key)) { return none }
-  Name { text: words.join(" "), noun: try keys.last(), modifiers: keys[..keys.size - 1] }
+
+  noun = try keys.last()
+  if position_words.has(noun) { return none }
+  Name { text: words.join(" "), noun, modifiers: keys[..keys.size - 1] }
 }
 
 // A part as the rules declare it.
@@ -41,10 +50,11 @@ pub data Part {
   area: Text?,
   is_plural: Bool,
   nouns: List<Text>,  // Each noun that the part goes by, and the plurals that could include it.
+  possible_nouns: List<Text>,  // The same, if any word of its names might be the noun.
   words: List<Text>,  // Each word of its description and its short names.
 }
 
-// Returns whether a reader could take the name to mean this part.
+// Returns whether the name describes this part.
 pub fn Name.fits(self, part: Part) -> Bool {
   claim result
     == ((any noun in part.nouns { noun == @noun }) and every word in @modifiers {
@@ -52,6 +62,18 @@ pub fn Name.fits(self, part: Part) -> Bool {
     })
 
   part.nouns.has(@noun) and @modifiers.all(word => part.words.has(word))
+}
+
+// Returns whether a reader could take the name to mean this part. Without a dictionary, "pump
+// electric" can't be told from "pump handle", so "the pump" could mean either.
+pub fn Name.could_mean(self, part: Part) -> Bool {
+  claim if @fits(part) { result }
+  claim if part.possible_nouns.has(@noun) and every word in @modifiers { part.words.has(word) } {
+    result
+  }
+
+  (part.nouns.has(@noun) or part.possible_nouns.has(@noun))
+    and @modifiers.all(word => part.words.has(word))
 }
 
 pub fn Part.full_name(self) -> Name {
@@ -94,17 +116,36 @@ fn Inventory.add(edit self, declaration: Declaration) {
   if location is not none { short_names.push(name) }
   short_names.sort_by(short => short.modifiers.size)
 
-  var nouns = List<Text>(), words = english.word_keys(location else "")
-  for each_name in short_names + [name] {
-    words.extend(each_name.modifiers + [each_name.noun])
-    nouns.push_unique(each_name.noun)
-    if not is_plural { nouns.push_unique(@plural_of(each_name.noun)) }
-  }
+  names = short_names + [name]
+  name_words = names.flat_map(each => each.modifiers + [each.noun])
+  nouns = @with_plurals(names.map(each => each.noun), is_plural)
+  possible_nouns = @with_plurals(name_words, is_plural)
+  words = english.word_keys(location else "") + name_words
 
   at = @parts.size
   @by_id[id] = at
   for noun in nouns { @by_noun.get_or_insert(noun, []).push(at) }
-  @parts.push(Part { id, name, location, short_names, area, is_plural, nouns, words })
+  @parts.push(Part {
+    id,
+    name,
+    location,
+    short_names,
+    area,
+    is_plural,
+    nouns,
+    possible_nouns,
+    words,
+  })
+}
+
+fn Inventory.with_plurals(self, nouns: [Text], are_plural: Bool) -> List<Text> {
+  var forms = List<Text>()
+  for noun in nouns {
+    forms.push_unique(noun)
+    if not are_plural { forms.push_unique(@plural_of(noun)) }
+  }
+
+  forms
 }
 
 pub fn Inventory.find(self, id: Str) -> Size? { @by_id.get(id) }

@@ -24,9 +24,18 @@ test "a name fits by a part's short names, its location or its plural" {
   expect fits("winches", declare("port winch")) and fits("shelves", declare("port shelf"))
 }
 
+test "a name could mean a part that has its noun anywhere in a name, but not in its location" {
+  declaration = Declaration { ..declare("bilge pump electric"), location: "by the engine" }
+  part = Inventory.new([declaration], Map()).parts[0]
+  expect name(each("pump", "pumps", "bilge pump", "electric pump")).could_mean(part)
+  expect not name(each("manual pump", "engine", "handle")).could_mean(part)
+}
+
 test "a name has to end with its noun" {
   expect Name.parse(each("seacock under sink", "winch 2", "winch, port", "cleat (aft)", "-", ""))
     is none
+  expect Name.parse(each("cleat aft", "cleat Forward", "winch stbd")) is none
+  expect Name.parse(each("aft cleat", "opening port", "spare outboard")) is not none
   expect Name.parse("No. 2  genoa")
     == Name { text: "No. 2 genoa", noun: "genoa", modifiers: ["no", "2"] }
 }

@@ -30,6 +30,15 @@ test "a short name stops being used once it fits a second part" {
       + "The inlet seacock leaks. The drain seacock is rusty."
 }
 
+test "a short name isn't used beside a part whose name has that noun before its last word" {
+  pumps = """
+    part a "manual pump" in plumbing short "pump"
+    part b "pump electric" in plumbing
+    """
+  expect tell(pumps, ["a bent C", "b bent C", "a rusty C"]).contains(" The manual pump is rusty.")
+  expect tell(pumps, ["a bent C", "hose bent C", "a rusty C"]).contains(" The pump is rusty.")
+}
+
 test "a part later in the same sentence competes for a short name" {
   expect tell("", ["port-plate bent C", "port-plate chafing C on=@stbd-plate"])
     .contains("The port chainplate also chafes on the starboard chainplate.")

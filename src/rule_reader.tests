@@ -44,6 +44,7 @@ test "a mistake is reported with its line" {
   expect error_in(`topic t "T" when aera is rig`)
     == "1: no defect or remedy uses a detail named aera"
   expect error_in(`part p "seacock under the sink"`).contains("has to end with its noun")
+  expect error_in(`part b "cleat aft"`).contains("has to end with its noun")
   expect error_in(`part p "mast" in rig in deck`).contains("one each of in and located")
   expect error_in("part a \"mizzen mast\"\npart b \"mast\"")
     == "2: the description of b also fits a; add a word that tells them apart"
