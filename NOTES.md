@@ -22,7 +22,8 @@
 - A full description that fits another part, as "anchor" fits "kedge anchor", is an error in the rules.
 - A name that ends in a position, as "cleat aft" does, is an error in the rules.
 - A word in a phrasing, a detail or a location that is some part's noun counts as mentioning every
-  part with that noun. That can rule out a pronoun or a short name.
+  part with that noun, even inside "mast/boom" or "mast-mounted". That can rule out a pronoun or a
+  short name.
 - Findings with a remedy never combine with findings without one.
 - Findings that both lack a field, such as a remedy, don't combine by it.
 - A detail counts as expressed if the wording shows it, or if the phrasing's `when` tests it with `is`

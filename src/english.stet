@@ -11,6 +11,27 @@ pub fn word_keys(text: Str) -> List<Text> {
   unicode.words(text).map(word => word_key(word)).filter(key => not key.is_empty())
 }
 
+// The keys of a text's words, and of the words that punctuation joins within them.
+pub fn inner_word_keys(text: Str) -> List<Text> {
+  var keys = List<Text>()
+  for key in word_keys(text) {
+    keys.push(key)
+    keys.append(inner_words(key, c => c != '-' and unicode.is_punctuation_or_symbol(c)))
+  }
+
+  keys + keys.flat_map(key => inner_words(key, c => c == '-'))
+}
+
+// Returns nothing for a word that has no joint.
+fn inner_words(word: Str, is_joint: fn(Char) -> Bool) -> List<Text> {
+  pieces = unicode.split_where(word, is_joint)
+  if pieces.size == 1 { return [] }
+  pieces.filter(piece => not piece.is_empty()).map(piece => copy piece)
+}
+
+expect inner_word_keys("at Mast/boom") == ["at", "mast/boom", "mast", "boom"]
+expect inner_word_keys("hose/through-hull").has(each("hose", "through-hull", "hull"))
+
 pub fn regular_plural(noun: Str) -> Text {
   if ["s", "x", "z", "ch", "sh"].any(ending => noun.ends_with(ending)) { return "{noun}es" }
   if noun.strip_suffix("y") is some(stem) {

@@ -157,7 +157,7 @@ pub fn Inventory.plural_of(self, noun: Str) -> Text {
 // The parts whose noun, in the singular or the plural, is a word of this text.
 pub fn Inventory.alluded_to(self, text: Str) -> List<Size> {
   var found = List<Size>()
-  for word in english.word_keys(text) {
+  for word in english.inner_word_keys(text) {
     // The plural finds both the singular parts and the plural ones.
     for noun in [word, @plural_of(word)] {
       if @by_noun.get(noun) is some(parts) { found.extend(parts) }

@@ -52,7 +52,15 @@ test "no pronoun follows a sentence that mentions another part" {
 }
 
 test "a part's noun in the surveyor's own words counts as a mention" {
-  where = each("the rudder's heel", "a keel bolt", "the Seacocks")
+  where = each(
+    "the rudder's heel",
+    "a keel bolt",
+    "the Seacocks",
+    "the RUDDER'S heel",
+    "the mast/boom joint",
+    "the rudder—just",
+    "a mast-mounted clip",
+  )
   expect tell("", ["hose bent A replace where=\"{where}\"", "hose rusty B clean"])
     .contains(" The hose is also rusty")
   expect tell("", [`inlet bent C where="the other seacock"`, "inlet rusty C"])
