@@ -7,6 +7,10 @@
   finding is listed as unhandled.
 - **Is advice a second expression of a finding?** It's taken not to be. One clause states a finding,
   and one clause judges it.
+- **Should details be declared?** They aren't, so a phrasing's field is only caught as a mistake if
+  it's close to a known one. `raeding` for `reading` is refused, but `meter` for `reading` is taken
+  for a new detail, and that phrasing is never chosen. Declaring them would catch both, but would
+  break rule files that work today.
 
 ## Rules that must always hold
 1. Every finding that I noted is stated exactly once in the body, or else listed once as unhandled.
@@ -39,5 +43,8 @@
 - `up to N` splits evenly, so five passages with a limit of four make paragraphs of three and two.
 - A topic with no findings is left out.
 - A rule may name a part, a noun or an area that the boat lacks. Any other unknown name is an error,
-  except that an unknown field in a phrasing's `when` is taken for a new detail.
+  except that an unknown field in a phrasing is taken for a new detail.
+- Two fields of one defect that are spelled almost alike are an error, unless one wording shows both.
+  So is a tested detail that nothing shows, if it's almost a built-in field or a remedy's detail.
+  "Almost" is a difference of case, one slip in four letters or more, or two in seven or more.
 - Files have to be UTF-8. Control characters are printed as U+FFFD, and tabs as spaces.

@@ -106,7 +106,8 @@ files, such as one for the house style and one for the boat's parts.
 
 **Conditions** are always optional. They look like `when area is rig or deck and reading >= 30`, and
 also have `is not`, `<`, `<=` and `>`. A field is `part`, `noun` (in lower case), `area`, `defect`,
-`severity`, `remedy` or the name of a detail.
+`severity`, `remedy` or the name of a detail. A field in a phrasing that looks like a misspelling of
+another is an error.
 
 **In wording,** `{is|are}` agrees with the subject, `{at}` is a detail, and words in square brackets
 appear only if the finding has their details.

@@ -5,6 +5,8 @@ import ./tokens { Cursor }
 // Something that a rule can ask about a finding.
 pub type Field = part | noun | area | defect | severity | remedy | detail(Text)
 
+pub const built_in_names: List<Text> = ["part", "noun", "area", "defect", "severity", "remedy"]
+
 pub fn Field.named(name: Str) -> Field {
   match name {
     "part" => :part
@@ -88,6 +90,10 @@ fn Test.holds(self, facts: Facts) -> Bool {
 }
 
 pub fn Condition.holds(self, facts: Facts) -> Bool { @tests.all(test => test.holds(facts)) }
+
+pub fn Condition.tested_details(self) -> List<Text> {
+  @tests.filter_map(test => if test.field is :detail(name) { copy name } else { none })
+}
 
 // The details that a phrasing conveys by having been chosen. `is not` conveys nothing, since it
 // would let a misspelled value through.

@@ -41,6 +41,8 @@ test "a malformed condition is refused" {
   expect parse(text) fails tokens.Mistake { .. }
 }
 
+expect built_in_names.all(name => Field.named(name) is not :detail(_))
+
 test "a detail is conveyed by what it is, and not by what it isn't" {
   expect parse("when a is x and b is not y and c > 1 and area is rig").conveyed_details()
     == ["a", "c"]

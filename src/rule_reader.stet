@@ -1,6 +1,7 @@
 // Reads the rule language. A rule starts in the first column, and indented lines continue it.
 import ./conditions { Condition, Field }
 import ./english
+import ./misspellings
 import ./parts { Inventory, Name }
 import ./rules {
   Combining, Defect, FindingKey, Phrasing, Remedy, Rules, Severity, Topic, TopicKey, remedy_slot,
@@ -23,6 +24,7 @@ type Reader {
   declared: Map<(Text, Text), Place> = Map(),  // The key is a kind of rule and a name.
   details: Set<Text> = Set(),  // The details that some phrasing or remedy can express.
   references: List<Reference> = [],
+  phrasing_places: List<List<Place>> = [],  // For each defect, where each of its phrasings starts.
   file: Text = "",
 }
 
@@ -36,6 +38,7 @@ pub fn read_rules(sources: [Source]) -> Rules {
   }
 
   reader.check_references()
+  reader.check_spelling()
   Rules { ..reader.rules, inventory: reader.inventory() }
 }
 
@@ -139,6 +142,16 @@ fn Reader.check_references(self) {
   }
 }
 
+fn Reader.check_spelling(self) {
+  for at, defect in @rules.defects {
+    slip = misspellings.find(defect, @rules.remedies) else continue
+    fail RuleError {
+      place: @phrasing_places[at][slip.phrasing],
+      message: "{slip.written} and {slip.meant} are spelled almost alike; correct or rename one",
+    }
+  }
+}
+
 fn Reader.read_title(edit self, edit cursor: Cursor) {
   @declare("title", "", cursor)
   @rules.title = cursor.quoted("a title")
@@ -198,8 +211,10 @@ fn Reader.read_detail_template(edit self, edit cursor: Cursor) -> Template {
 
 fn Reader.read_defect(edit self, edit cursor: Cursor) {
   var defect = Defect { name: @read_new_name("defect", edit cursor), phrasings: [] }
+  var places = List<Place>()
   loop {
     cursor.keyword("say")
+    places.push(@place(cursor.line))
     template = @read_detail_template(edit cursor)
     condition = @read_condition(edit cursor)
     @details.extend(condition.conveyed_details())
@@ -208,6 +223,7 @@ fn Reader.read_defect(edit self, edit cursor: Cursor) {
   }
 
   @rules.defects.push(defect)
+  @phrasing_places.push(places)
 }
 
 fn Reader.read_remedy(edit self, edit cursor: Cursor) {

@@ -50,6 +50,38 @@ test "a mistake is reported with its line" {
     == "2: the description of b also fits a; add a word that tells them apart"
 }
 
+// The error in a defect whose first phrasing is this one, and whose second is milder.
+fn error_in_phrasing(phrasing: Str) -> Text {
+  error_in("""
+    defect damp
+      say {phrasing}
+      say "is damp (\{reading})"
+    remedy dry "dried [for \{weeks}]"
+    """)
+}
+
+test "a misspelled field in a phrasing is refused, and doesn't leave a finding to a milder one" {
+  expect error_in_phrasing(`"{is|are} sodden" when raeding >= 30`)
+    == "2: raeding and reading are spelled almost alike; correct or rename one"
+  expect error_in_phrasing(`"is sodden ({raeding})" when reading >= 30`).starts_with("2: raeding")
+  expect error_in_phrasing(`"is sodden [{raeding}]" when raeding >= 30`).starts_with("2: raeding")
+  expect error_in_phrasing(`"is sodden" when weks > 4`).starts_with("2: weks and weeks")
+  expect error_in_phrasing(`"is sodden" when sevrity is A`).starts_with("2: sevrity and severity")
+  expect error_in(`defect damp say "x" when moistrue >= 25 say "y" when moisture >= 10`)
+    .starts_with("1: moistrue and moisture")
+}
+
+test "a phrasing may test a detail that nothing shows, or show two that look alike" {
+  phrasing = each(
+    `"is sodden" when reading >= 30`,
+    `"is sodden" when extent is wide`,
+    `"is sodden" when weeks > 4`,
+    `"is sodden for {size} on the {side} side" when side is port`,
+    `"is sodden at the {port}" when port is open`,
+  )
+  expect error_in_phrasing(phrasing) == "no error"
+}
+
 test "advice can't lose or repeat the remedy" {
   advice = each("must be seen to", `must be [{remedy}]`, `{remedy} {remedy}`, `{remedy} {when}`)
   expect error_in("severity A advise \"{advice}\"").starts_with("1: advice needs")
