@@ -37,7 +37,8 @@
 - Two findings in one passage that say the same of the same part share a clause, which the trace links
   to both.
 - Parts share a subject only if exactly the same is said of each, and names that differ only in their
-  first word share the rest, as in "the port and starboard chainplates".
+  first word share the rest, as in "the port and starboard chainplates". They don't if "the port
+  chainplates" could mean a plural part.
 - Only one-word states share a verb, as in "is bent and cracked", and they come before the part's other
   defects.
 - `up to N` splits evenly, so five passages with a limit of four make paragraphs of three and two.

@@ -90,6 +90,7 @@ pub type Inventory {
   pub readonly parts: List<Part> = [],
   by_id: Map<Text, Size> = Map(),
   by_noun: Map<Text, List<Size>> = Map(),
+  plural_parts: List<Size> = [],
   irregular_plurals: Map<Text, Text>,
 }
 
@@ -124,6 +125,7 @@ fn Inventory.add(edit self, declaration: Declaration) {
 
   at = @parts.size
   @by_id[id] = at
+  if is_plural { @plural_parts.push(at) }
   for noun in nouns { @by_noun.get_or_insert(noun, []).push(at) }
   @parts.push(Part {
     id,
@@ -152,6 +154,13 @@ pub fn Inventory.find(self, id: Str) -> Size? { @by_id.get(id) }
 
 pub fn Inventory.plural_of(self, noun: Str) -> Text {
   @irregular_plurals.get(english.word_key(noun)) else english.regular_plural(noun)
+}
+
+// Returns whether a singular name, if it were made plural, could mean one part such as "keel
+// bolts".
+pub fn Inventory.has_plural_namesake(self, name: Name) -> Bool {
+  plural = Name { ..name, noun: @plural_of(name.noun) }
+  @plural_parts.any(at => plural.could_mean(@parts[at]))
 }
 
 // The parts whose noun, in the singular or the plural, is a word of this text.

@@ -117,7 +117,7 @@ fn pronoun(inventory: Inventory, subject: [Size]) -> Str {
 }
 
 // A name that's split after its first word, so that two names can share the rest.
-data Wording { first: Text, ending: Ending }
+data Wording { first: Text, ending: Ending, can_share: Bool }
 data Ending { words: List<Text>, location: Text?, is_plural: Bool }
 
 fn wording_of(inventory: Inventory, mention: Mention) -> Wording {
@@ -128,6 +128,9 @@ fn wording_of(inventory: Inventory, mention: Mention) -> Wording {
   Wording {
     first: words[0],
     ending: Ending { words: copy words[1..], location, is_plural: part.is_plural },
+
+    // "The main and spare winches" would be unclear if one part were "the main winches".
+    can_share: words.size > 1 and (part.is_plural or not inventory.has_plural_namesake(name)),
   }
 }
 
@@ -135,7 +138,7 @@ fn wording_of(inventory: Inventory, mention: Mention) -> Wording {
 fn name_all(inventory: Inventory, made: [Mention]) -> Text {
   wordings = made.map(mention => wording_of(inventory, mention))
   groups = grouping.by_key(wordings, wording => {
-    (wording.ending, if wording.ending.words.is_empty() { wording.first } else { "" })
+    (wording.ending, if wording.can_share { "" } else { wording.first })
   })
 
   english.list(groups.map(group => {

@@ -113,3 +113,14 @@ test "names that differ only in their first word share the rest" {
     "The port and starboard shelves in the saloon and the upper shelf in the heads are bent."
   )
 }
+
+test "a noun isn't shared if its plural would name another part" {
+  winches = """
+    part a "main winch" in rig
+    part b "spare winch" in rig
+    part c "main halyard winches" in rig plural short "main winches"
+    combine by defect
+    """
+  expect tell(winches, ["c rusty C", "a bent C", "b bent C"])
+    .contains(" The main winch and the spare winch are bent.")
+}
