@@ -153,6 +153,13 @@ fn Reader.resolve(edit self, name: Name) -> Int {
 fn Reader.take_in(edit self, tokens: [Token]) {
   @in_last_sentence = replace(edit @in_sentence, Set())
   for token in tokens {
+    if token is :word(word) {
+      for piece in word.trim_suffix("'s").split('/') {
+        noun = noun_in(piece) else continue
+        @in_sentence.extend(@things_where(thing => thing.noun == noun))
+      }
+    }
+
     if token is not :names(names) { continue }
     for name in names {
       if @described_by(name) is some(thing) { @in_sentence.add(thing) }
@@ -206,7 +213,7 @@ fn Reader.agreed(self, subject: [Int], word: Str) -> Text? {
   }
 
   verb = word.trim_suffix("s")
-  if ["leak", "chafe"].has(verb) {
+  if ["leak", "weep", "chafe"].has(verb) {
     expect is_plural == (word == verb)
     return verb
   }

@@ -1,6 +1,6 @@
 // Prints generated surveys, and checks that a reader gets back the findings that went in.
 import random
-import ./boats { Thing }
+import ./boats { Noun, Thing }
 import ./human_reader { Level, Reader, Reading }
 import ./layout
 import ./report
@@ -14,12 +14,18 @@ const house_rules = """
   topic rig "Rig" when area is rig
   topic hull "Hull" when area is hull
   topic plumbing "Plumbing" when area is plumbing
-  defect bent say "\{is|are} bent"
+  defect bent say "\{is|are} [\{degree}] bent [at \{where}]"
   defect rusty say "\{is|are} rusty"
-  defect leaking say "leak\{s|}"
+  defect leaking
+    say "weep\{s|}" when rate is slow
+    say "leak\{s|}"
+  defect damp
+    say "\{is|are} sodden" when reading >= 30
+    say "\{is|are} damp (reading \{reading})"
   defect chafing say "chafe\{s|} on \{on}"
-  remedy replace "replaced"
+  remedy replace "replaced [with \{with}]"
   remedy clean "cleaned"
+  remedy secure "secured to \{to}"
   """
 
 table Combine | rule: Str {
@@ -29,6 +35,7 @@ table Combine | rule: Str {
   pairs       | "combine by remedy up to 2"
   noun        | "combine by noun, defect"
   area        | "combine by area"
+  place       | "combine by where when severity is not A"
 }
 
 table Arrangement | rules: Str {
@@ -40,21 +47,73 @@ table Arrangement | rules: Str {
 // With no seed, the boat is the sample one.
 data Setting { boat_seed: u64?, combining: List<Combine>, arrangement: Arrangement }
 
-// A u8 picks one of the boat's parts.
-type Fault = bent | rusty | leaking | chafing(on: u8)
-type Cure = replace | clean
+type Degree = badly | slightly
+type Rate = slow | fast
+type Material = bronze | steel
+type MeterReading = Int where 27 <= it <= 32
+
+// The last two have a part's noun in the surveyor's own words.
+type Spot = heel | frame(u8) | foot_of(Noun) | joint(Noun, Noun)
+
+// A u8 picks one of the boat's parts. No wording has a place for rust's degree.
+type Fault =
+  | bent(Degree?, Spot?)
+  | rusty(Degree?)
+  | leaking(Rate?)
+  | damp(MeterReading?)
+  | chafing(on: u8)
+
+type Cure = replace(Material?) | clean | secure(to: u8?)
 data Noted { thing: u8, fault: Fault, level: Level, cure: Cure? }
 
 fn id(boat: [Thing], thing: u8) -> Text { "p{Int(thing) % boat.size}" }
 
+fn Spot.words(self) -> Text {
+  match self {
+    :heel => "its heel"
+    :frame(number) => "frame {number}.5"
+    :foot_of(noun) => "a {noun.name}'s foot"
+    :joint(one, other) => "a {one.name}/{other.name} joint"
+  }
+}
+
 // How a fault or a cure is jotted down, and what a reader should make of the report's words for it.
-data Wording { name: Text, details: Text = "", meaning: Text }
+// It has no meaning if the rules can't express it.
+data Wording { name: Text, details: Text = "", meaning: Text? }
+
+fn bent(degree: Degree?, spot: Spot?) -> Wording {
+  var details = "", meaning = "bent"
+  if degree is some(how) {
+    details.add("degree={how.name} ")
+    meaning = "{how.name} bent"
+  }
+
+  if spot is some(place) {
+    details.add("where=\"{place.words()}\"")
+    meaning.add(" at {place.words()}")
+  }
+
+  Wording { name: "bent", details, meaning }
+}
 
 fn Fault.wording(self, boat: [Thing]) -> Wording {
   match self {
-    :bent => Wording { name: "bent", meaning: "bent" }
-    :rusty => Wording { name: "rusty", meaning: "rusty" }
-    :leaking => Wording { name: "leaking", meaning: "leak" }
+    :bent(degree, spot) => bent(degree, spot)
+    :rusty(none) => Wording { name: "rusty", meaning: "rusty" }
+    :rusty(some(degree)) => Wording {
+      name: "rusty",
+      details: "degree={degree.name}",
+      meaning: none,
+    }
+    :leaking(none) => Wording { name: "leaking", meaning: "leak" }
+    :leaking(some(:slow)) => Wording { name: "leaking", details: "rate=slow", meaning: "weep" }
+    :leaking(some(:fast)) => Wording { name: "leaking", details: "rate=fast", meaning: none }
+    :damp(none) => Wording { name: "damp", details: "reading=high", meaning: none }
+    :damp(some(reading)) => Wording {
+      name: "damp",
+      details: "reading={reading}",
+      meaning: if reading >= 30 { "sodden" } else { "damp (reading {reading})" },
+    }
     :chafing(on) => Wording {
       name: "chafing",
       details: "on=@{id(boat, on)}",
@@ -63,10 +122,21 @@ fn Fault.wording(self, boat: [Thing]) -> Wording {
   }
 }
 
-fn Cure.wording(self) -> Wording {
+fn Cure.wording(self, boat: [Thing]) -> Wording {
   match self {
-    :replace => Wording { name: "replace", meaning: "replaced" }
+    :replace(none) => Wording { name: "replace", meaning: "replaced" }
+    :replace(some(new)) => Wording {
+      name: "replace",
+      details: "with={new.name}",
+      meaning: "replaced with {new.name}",
+    }
     :clean => Wording { name: "clean", meaning: "cleaned" }
+    :secure(none) => Wording { name: "secure", meaning: none }
+    :secure(some(to)) => Wording {
+      name: "secure",
+      details: "to=@{id(boat, to)}",
+      meaning: "secured to {id(boat, to)}",
+    }
   }
 }
 
@@ -74,14 +144,16 @@ fn Cure.wording(self) -> Wording {
 data Expected { line: Text, is_handled: Bool, level: Level, fault: Text, cure: Text? }
 
 fn Noted.expected(self, boat: [Thing]) -> Expected {
-  (part, fault, cure) = (id(boat, @thing), @fault.wording(boat), @cure.map(each => each.wording()))
+  (part, fault, cure) =
+    (id(boat, @thing), @fault.wording(boat), @cure.map(each => each.wording(boat)))
   details = "{fault.details} {cure?.details else ""}"
+  can_be_judged = if cure is some(given) { given.meaning is not none } else { @level is not :a }
   Expected {
     line: "{part} {fault.name} {@level.name.upper_ascii()} {cure?.name else ""} {details}",
-    is_handled: @level is not :a or cure is not none,
+    is_handled: fault.meaning is not none and can_be_judged,
     level: @level,
-    fault: "{part} {fault.meaning}",
-    cure: cure.map(each => "{part} {each.meaning}"),
+    fault: "{part} {fault.meaning else ""}",
+    cure: cure.map(each => "{part} {each.meaning else ""}"),
   }
 }
 
@@ -154,8 +226,9 @@ fn check_reads_back(generated: [Noted], setting: Setting) {
 
   // A repeat may be merged with the original or not, so the words alone can't count it.
   var seen = Set<(Text, Level)>()
-  notes =
-    generated.map(noted => noted.expected(boat)).filter(note => seen.add((note.fault, note.level)))
+  notes = generated
+    .map(noted => noted.expected(boat))
+    .filter(note => not note.is_handled or seen.add((note.fault, note.level)))
 
   composed = report.compose(rules, samples.jot(notes.map(note => note.line[..])))
   found = read_report(boat, layout.report_text(composed, 0))
@@ -170,13 +243,46 @@ test "a reader gets back the findings that went in" (notes: List<Noted>, setting
 
 fn any_thing(edit rng: random.Rng) -> u8 { u8(rng.below(256)) }
 
+fn one_of<T: Copy>(edit rng: random.Rng, choices: [T]) -> T { choices[rng.below(choices.size)] }
+
+fn one_or_none<T: Copy>(edit rng: random.Rng, choices: [T]) -> T? {
+  if rng.below(2) == 0 { one_of(edit rng, choices) } else { none }
+}
+
+fn any_fault(edit rng: random.Rng) -> Fault {
+  (noun, other) = (one_of(edit rng, Noun.all), one_of(edit rng, Noun.all))
+  spots: List<Spot> = [:heel, :frame(u8(rng.below(3))), :foot_of(noun), :joint(noun, other)]
+  faults: List<Fault> = [
+    :bent(none, none),
+    :bent(one_or_none(edit rng, Degree.all), one_or_none(edit rng, spots)),
+    :bent(none, one_of(edit rng, spots)),
+    :rusty(none),
+    :rusty(one_or_none(edit rng, Degree.all)),
+    :leaking(one_or_none(edit rng, Rate.all)),
+    :damp(MeterReading.of(26 + rng.below(7))),
+    :chafing(any_thing(edit rng)),
+  ]
+
+  one_of(edit rng, faults)
+}
+
 fn any_noted(edit rng: random.Rng) -> Noted {
-  faults: List<Fault> = [:bent, :rusty, :leaking, :chafing(any_thing(edit rng))]
+  cures: List<Cure?> = [
+    none,
+    none,
+    :clean,
+    :clean,
+    :replace(none),
+    :replace(one_of(edit rng, Material.all)),
+    :secure(any_thing(edit rng)),
+    :secure(one_or_none(edit rng, [any_thing(edit rng)])),
+  ]
+
   Noted {
     thing: any_thing(edit rng),
-    fault: faults[rng.below(faults.size)],
-    level: Level.all[rng.below(Level.all.size)],
-    cure: Cure.all.get(rng.below(Cure.all.size + 1)),
+    fault: any_fault(edit rng),
+    level: one_of(edit rng, Level.all),
+    cure: one_of(edit rng, cures),
   }
 }
 
