@@ -5,7 +5,12 @@ import ./boats { Location, Modifier, Noun, Thing }
 pub type Level = a | b | c
 
 // What one clause says. A fault is written as "p1 chafe on p2", and a cure as "p1 replaced".
-pub data Reading { level: Level?, faults: Set<Text> = Set(), cures: Set<Text> = Set() }
+pub data Reading {
+  level: Level?,
+  faults: Set<Text> = Set(),
+  cures: Set<Text> = Set(),
+  mentions: List<Text> = [],  // How it mentions each part, in the trace's words.
+}
 
 // One part as a sentence names it. "The port and starboard winches" holds two of these.
 data Name { modifiers: List<Modifier>, noun: Noun, may_be_plural: Bool, location: Location? }
@@ -96,6 +101,7 @@ pub type Reader {
   in_sentence: Set<Int> = Set(),
   in_last_sentence: Set<Int> = Set(),
   unjudged: List<(Int, Text)> = [],
+  mentions: List<Text> = [],  // Those of the clause that's being read.
 }
 
 pub fn Reader.new(boat: [Thing]) -> Reader { Reader { boat } }
@@ -140,13 +146,16 @@ fn Reader.described_by(self, name: Name) -> Int? {
 
 fn Reader.resolve(edit self, name: Name) -> Int {
   if @described_by(name) is some(thing) {
-    @described.add(thing)
+    why = if @described.add(thing) { "it's new to the section" } else { "no shorter name is clear" }
+    @mentions.push("p{thing} in full, as {why}")
     return thing
   }
 
   candidates = @things_where(thing => name.fits(thing)).filter(thing => @in_section.has(thing))
   expect candidates.size == 1 and @described.has(candidates[0])
-  candidates[0]
+  thing = candidates[0]
+  @mentions.push("p{thing} by the short name \"{@boat[thing].name_with(name.modifiers)}\"")
+  thing
 }
 
 // A person takes in the whole sentence first. "A winch" could be any of the winches.
@@ -183,6 +192,7 @@ fn Reader.read_sentence(edit self, sentence: Str) {
         subject = @in_last_sentence.keys()
         expect subject.size > 0 and subject.size == (count else subject.size)
         @in_sentence.extend(subject)
+        @mentions.extend(subject.map(thing => "p{thing} by a pronoun"))
       }
       :names(names) => {
         things = names.map(name => @resolve(name))
@@ -197,6 +207,7 @@ fn Reader.read_sentence(edit self, sentence: Str) {
       :word(word) => if @agreed(subject, word) is some(plain) { words.push(plain) }
       :pause => if not words.is_empty() {
         @read_predicate(subject, words.join(" "), edit is_judging)
+        @readings[@readings.size - 1].mentions.append(replace(edit @mentions, []))
         words.clear()
         has_verb = true
       }

@@ -45,7 +45,7 @@ table Arrangement | rules: Str {
 }
 
 // With no seed, the boat is the sample one.
-data Setting { boat_seed: u64?, combining: List<Combine>, arrangement: Arrangement }
+data Setting { boat_seed: u64?, combining: List<Combine>, arrangement: Arrangement, width: u8 }
 
 type Degree = badly | slightly
 type Rate = slow | fast
@@ -157,22 +157,40 @@ fn Noted.expected(self, boat: [Thing]) -> Expected {
   }
 }
 
-// What a reader finds in the body, and the lines that are listed as unhandled.
-data Found { readings: List<Reading>, unhandled: List<Int> }
+// A paragraph, and where it is in the trace's words.
+data Paragraph { place: Text, text: Text }
 
-fn read_report(boat: [Thing], text: Str) -> Found {
-  var reader = Reader(boat), unhandled = List<Int>()
-  for line in text.lines() {
-    if line.starts_with("---") {
+// What a reader finds in the body, and the lines that are listed as unhandled.
+data Found { paragraphs: List<Paragraph>, readings: List<Reading>, unhandled: List<Int> }
+
+fn read_report(boat: [Thing], text: Str, width: Int) -> Found {
+  var reader = Reader(boat), paragraphs = List<Paragraph>(), unhandled = List<Int>()
+  var heading = "", number = 0
+  for block in text.split_text("\n\n") {
+    rows = block.lines()
+    if rows is [title, underline] and underline.starts_with("---") {
       reader.begin_section()
-    } else if line.strip_prefix("- Line ") is some(rest) {
-      unhandled.push(rest.cut(':').0.to_int() else panic("a line number comes next"))
-    } else if line.ends_with(".") {
-      reader.read_paragraph(line)
+      heading = title
+      number = 0
+    } else if heading == "Unhandled findings" {
+      for row in rows {
+        rest = row.strip_prefix("- Line ") else continue
+        unhandled.push(rest.cut(':').0.to_int() else panic("a line number comes next"))
+      }
+    } else if not rows.is_empty() {
+      expect if width == 0 {
+        rows.size == 1
+      } else {
+        rows.all(row => row.size <= width or not row.has(' '))
+      }
+
+      number += 1
+      paragraphs.push(Paragraph { place: "{heading}, paragraph {number}", text: rows.join(" ") })
+      reader.read_paragraph(rows.join(" "))
     }
   }
 
-  Found { readings: reader.readings, unhandled }
+  Found { paragraphs, readings: reader.readings, unhandled }
 }
 
 fn check_findings(found: Found, notes: [Expected]) {
@@ -199,19 +217,68 @@ fn check_findings(found: Found, notes: [Expected]) {
   expect cures_read == cures
 }
 
-// The trace's links are what the reader found.
-fn check_links(composed: report.Report, found: Found, notes: [Expected]) {
-  written = composed.sections.flat_map(section => section.paragraphs.flat_map(each => each))
-  expect written.size == found.readings.size
-  for index, note in notes {
-    var roles = List<Level?>()
-    for at, reading in found.readings {
-      if not written[at].clause.findings.any(each => each.label == "{index + 1}") { continue }
-      expect reading.faults.has(note.fault)
-      roles.push(reading.level)
+// One clause of the printed trace.
+data Link { level: Level?, labels: List<Int>, text: Text, mentions: List<Text> = [] }
+
+data Trace { paragraphs: List<Paragraph>, links: List<Link> }
+
+// Reads "states 1, 2: ..." or "judges 1, 2 as A: ...".
+fn read_link(row: Str) -> Link {
+  (role, some(text)) = row.cut_text(": ") else panic("a clause follows its role")
+  (verb, some(rest)) = role.cut(' ') else panic("a role has labels")
+  (labels, severity) = rest.cut_text(" as ")
+  level = Level.from_name((severity else "").lower_ascii())
+  expect verb == if level is none { "states" } else { "judges" }
+  Link {
+    level,
+    labels: labels.split_text(", ").map(label => label.to_int() else panic("labels are numbers")),
+    text,
+  }
+}
+
+fn read_trace(text: Str) -> Trace {
+  var paragraphs = List<Paragraph>(), links = List<Link>()
+  for block in text.split_text("\n\n").list()[1..] {
+    rows = block.lines()
+    start = links.size
+    for row in rows[1..] {
+      if row.strip_prefix("      ") is some(mention) {
+        links[links.size - 1].mentions.push(mention)
+      } else {
+        links.push(read_link(row.trim()))
+      }
     }
 
-    expect roles == if note.is_handled { [none, note.level] } else { [] }
+    paragraphs.push(Paragraph {
+      place: rows[0],
+      text: links[start..].map(link => link.text).join(" "),
+    })
+  }
+
+  Trace { paragraphs, links }
+}
+
+// The trace has the report's own words, and links each clause to just what the reader found in it.
+fn check_trace(printed: Trace, found: Found, notes: [Expected]) {
+  expect printed.paragraphs == found.paragraphs
+  expect printed.links.size == found.readings.size
+
+  var roles = List.filled(notes.size, List<Level?>())
+  for at, link in printed.links {
+    reading = found.readings[at]
+    linked = link.labels.map(label => notes[label - 1])
+    expect link.level == reading.level
+    expect link.mentions.sorted() == reading.mentions.sorted()
+    expect Set.of(linked.map(note => note.fault)) == reading.faults
+    if link.level is not none {
+      expect Set.of(linked.filter_map(note => note.cure)) == reading.cures
+    }
+
+    for label in link.labels { roles[label - 1].push(link.level) }
+  }
+
+  for index, note in notes {
+    expect roles[index] == if note.is_handled { [none, note.level] } else { [] }
   }
 }
 
@@ -231,9 +298,9 @@ fn check_reads_back(generated: [Noted], setting: Setting) {
     .filter(note => not note.is_handled or seen.add((note.fault, note.level)))
 
   composed = report.compose(rules, samples.jot(notes.map(note => note.line[..])))
-  found = read_report(boat, layout.report_text(composed, 0))
+  found = read_report(boat, layout.report_text(composed, setting.width), setting.width)
   check_findings(found, notes)
-  check_links(composed, found, notes)
+  check_trace(read_trace(layout.trace_text(rules, composed)), found, notes)
 }
 
 test "a reader gets back the findings that went in" (notes: List<Noted>, setting: Setting) {
