@@ -41,12 +41,28 @@ pub spec fn times(clauses: [Clause], act: Act, finding: Finding) -> Int {
   clauses.sum(clause => clause.covered(act).count_of(finding))
 }
 
+// Whether the phrase is one of this severity's own wordings, with its slots filled in.
+pub spec fn is_wording_of(rules: Rules, severity: Size, phrase: Phrase) -> Bool {
+  severity < rules.severities.size and any values: Map<Text, Phrase> {
+    any wording in rules.severities[severity].advice + rules.severities[severity].verdicts {
+      phrase == wording.spelled(values)
+    }
+  }
+}
+
+// Whether a judgment has the words of each of its findings' severities.
+pub spec fn Clause.judges_fairly(self, rules: Rules) -> Bool {
+  every finding in @covered(:judging) { is_wording_of(rules, finding.severity, @predicate) }
+}
+
 // Counts the uses of each severity's advice and verdicts, so that their wordings take turns.
 pub type Turns { taken: Map<(Size, Bool), Int> = Map() }
 
 pub fn Turns.new() -> Turns { Turns {} }
 
 fn Turns.judgment(edit self, rules: Rules, severity: Size, remedy: Phrase?) -> Phrase {
+  claim is_wording_of(rules, severity, result)
+
   var values = Map<Text, Phrase>()
   if remedy is some(phrase) { values[remedy_slot] = phrase }
 
@@ -68,6 +84,8 @@ pub fn of_passage(rules: Rules, passage: Passage, edit turns: Turns) -> List<Cla
   claim every act: Act, finding: Finding {
     times(result, act, finding) == passage.findings.count_of(finding)
   }
+
+  claim every clause in result { clause.judges_fairly(rules) }
 
   statements = state(rules.inventory, passage.findings)
   judgments = if passage.findings[0].treatment is none {
@@ -115,6 +133,8 @@ fn state(inventory: Inventory, findings: [Finding]) -> List<Clause> {
       and times(result, :judging, finding) == 0
   }
 
+  claim every clause in result { clause.role is :states }
+
   subjects = by_subject(findings, finding => finding.observation)
   batches = grouping.split_evenly(subjects, max_subjects_in_sentence)
   var statements = List<Clause>()
@@ -142,6 +162,8 @@ fn state_batch(inventory: Inventory, batch: [List<Finding>]) -> List<Clause> {
     times(result, :stating, finding) == count_in(batch, finding)
       and times(result, :judging, finding) == 0
   }
+
+  claim every clause in result { clause.role is :states }
 
   var statements = List<Clause>()
   is_one_sentence = batch.all(group => group.all(each => each.observation == group[0].observation))
@@ -173,6 +195,8 @@ fn state_of_subject(inventory: Inventory, findings: [Finding], opening: Joiner) 
     times(result, :stating, finding) == findings.count_of(finding)
       and times(result, :judging, finding) == 0
   }
+
+  claim every clause in result { clause.role is :states }
 
   subject = parts_of(findings)
   var groups = grouping.by_key(findings, finding => finding.observation)
@@ -245,6 +269,8 @@ fn advise(rules: Rules, passage: Passage, has_room: Bool, edit turns: Turns) -> 
     times(result, :judging, finding) == passage.findings.count_of(finding)
       and times(result, :stating, finding) == 0
   }
+
+  claim every clause in result { clause.judges_fairly(rules) }
 
   subjects = by_subject(passage.findings, finding => remedy_of(finding))
   continues_sentence = has_room and subjects.size == 1

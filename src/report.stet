@@ -29,6 +29,12 @@ pub spec fn covered(sections: [Section], act: Act) -> [Finding] {
   sections.flat_map(section => section.covered(act))
 }
 
+pub spec fn Section.judges_fairly(self, rules: Rules) -> Bool {
+  every paragraph in @paragraphs {
+    every written in paragraph { written.clause.judges_fairly(rules) }
+  }
+}
+
 pub fn compose(rules: Rules, jottings: [Jotting]) -> Report {
   // Each finding is either stated once and judged once, or else listed once as unhandled.
   claim every act: Act, line: Int {
@@ -36,6 +42,9 @@ pub fn compose(rules: Rules, jottings: [Jotting]) -> Report {
         + result.unhandled.count(each => each.jotting.line == line)
       == jottings.count(jotting => jotting.line == line)
   }
+
+  // Each finding is judged in the words of its own severity.
+  claim every section in result.sections { section.judges_fairly(rules) }
 
   // Only the findings that the rules can't express are unhandled.
   claim result.unhandled == findings.triage(rules, jottings).unhandled
@@ -65,6 +74,8 @@ fn write_body(rules: Rules, findings: [Finding]) -> List<Section> {
     result.sum(section => section.times(act, finding)) == findings.count_of(finding)
   }
 
+  claim every section in result { section.judges_fairly(rules) }
+
   planned = outline.arrange(rules, findings)
   var turns = Turns.new(), sections = List<Section>()
   for at, section in planned {
@@ -81,6 +92,7 @@ fn write_body(rules: Rules, findings: [Finding]) -> List<Section> {
 
 fn write_section(rules: Rules, section: outline.Section, edit turns: Turns) -> Section {
   claim every act: Act, finding: Finding { result.times(act, finding) == section.count_of(finding) }
+  claim result.judges_fairly(rules)
 
   var paragraphs = List<List<Written>>(), context = Context.new()
   for at, passages in section.paragraphs {
@@ -100,6 +112,8 @@ fn clauses_of(rules: Rules, passages: [Passage], edit turns: Turns) -> List<Clau
   claim every act: Act, finding: Finding {
     times(result, act, finding) == count_in_passages(passages, finding)
   }
+
+  claim every clause in result { clause.judges_fairly(rules) }
 
   var paragraph = List<Clause>()
   for at, passage in passages {

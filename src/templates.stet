@@ -80,11 +80,35 @@ fn Segment.always_speaks(self) -> Bool {
 
 pub fn Template.slots(self) -> List<Text> { @segments.flat_map(segment => segment.slots()) }
 
+spec fn Segment.is_complete(self, values: Map<Text, Phrase>) -> Bool {
+  every item in @items {
+    if item is :slot(name) { values.has(name) }
+  }
+}
+
+spec fn Item.spelled(self, values: Map<Text, Phrase>) -> [Piece] {
+  match self {
+    :piece(piece) => [piece]
+    :slot(name) => if values.has(name) { values[name] } else { [] }
+  }
+}
+
+spec fn Segment.spelled(self, values: Map<Text, Phrase>) -> [Piece] {
+  if @is_complete(values) { @items.flat_map(item => item.spelled(values)) } else { [] }
+}
+
+// The template's words with the values in its slots, leaving out any brackets that lack one.
+pub spec fn Template.spelled(self, values: Map<Text, Phrase>) -> [Piece] {
+  @segments.flat_map(segment => segment.spelled(values))
+}
+
 // A template's phrase, and the names of the values that it shows.
 pub data Filled { phrase: Phrase, used: List<Text> }
 
 // Returns none if a slot outside square brackets has no value.
 pub fn Template.fill(self, values: Map<Text, Phrase>) -> Filled? {
+  claim if result is some(filled) { filled.phrase == @spelled(values) }
+
   var phrase = List<Piece>(), used = List<Text>()
   for segment in @segments {
     if not segment.slots().all(name => values.has(name)) {
