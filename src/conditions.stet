@@ -72,7 +72,28 @@ pub fn parse_when(edit cursor: Cursor) -> Condition {
   Condition { tests }
 }
 
+// Whether the test would compare this value with a number, when it isn't one.
+pub spec fn Test.is_puzzled_by(self, value: Text?) -> Bool {
+  @check is :compare(_, _) and value is some(text) and text.to_float() is none
+}
+
+// Whether a field with this value, or with none, passes the test.
+pub spec fn Test.accepts(self, value: Text?) -> Bool {
+  match @check {
+    :one_of(values) => value is some(text) and values.has(text)
+    :none_of(values) => not (value is some(text) and values.has(text))
+    :compare(comparison, limit) => value is some(text)
+      and text.to_float() is some(number)
+      and ((number < limit and comparison is :below | :at_most)
+        or (number == limit and comparison is :at_most | :at_least)
+        or (number > limit and comparison is :at_least | :above))
+  }
+}
+
 fn Test.holds(self, facts: Facts) -> Bool {
+  claim fails == @is_puzzled_by(facts.get(@field))
+  claim if succeeds { result == @accepts(facts.get(@field)) }
+
   value = facts.get(@field) else return @check is :none_of(_)
   match @check {
     :one_of(values) => values.has(value)
@@ -89,15 +110,33 @@ fn Test.holds(self, facts: Facts) -> Bool {
   }
 }
 
-pub fn Condition.holds(self, facts: Facts) -> Bool { @tests.all(test => test.holds(facts)) }
+pub fn Condition.holds(self, facts: Facts) -> Bool {
+  claim if fails {
+    any test in @tests { test.is_puzzled_by(facts.get(test.field)) }
+  }
+
+  claim if succeeds {
+    result == every test in @tests { test.accepts(facts.get(test.field)) }
+  }
+
+  @tests.all(test => test.holds(facts))
+}
 
 pub fn Condition.tested_details(self) -> List<Text> {
   @tests.filter_map(test => if test.field is :detail(name) { copy name } else { none })
 }
 
+pub spec fn Condition.conveys(self, name: Text) -> Bool {
+  any test in @tests {
+    test.field == :detail(name) and test.check is :one_of(_) | :compare(_, _)
+  }
+}
+
 // The details that a phrasing conveys by having been chosen. `is not` conveys nothing, since it
 // would let a misspelled value through.
 pub fn Condition.conveyed_details(self) -> List<Text> {
+  claim every name: Text { result.has(name) == @conveys(name) }
+
   @tests.filter_map(test => {
     if test.field is :detail(name) and test.check is not :none_of(_) { copy name } else { none }
   })

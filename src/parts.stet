@@ -93,6 +93,8 @@ pub type Inventory {
   plural_parts: List<Size> = [],
   irregular_plurals: Map<Text, Text>,
 }
+  claim every id, at in @by_id { at < @parts.size and @parts[at].id == id }
+  claim every part in @parts { @by_id.has(part.id) }
 
 // The full description of `part` fits `other` too, so nothing could tell a reader which is meant.
 pub data Clash { part: Size, other: Size }
@@ -150,7 +152,14 @@ fn Inventory.with_plurals(self, nouns: [Text], are_plural: Bool) -> List<Text> {
   forms
 }
 
-pub fn Inventory.find(self, id: Str) -> Size? { @by_id.get(id) }
+pub fn Inventory.find(self, id: Str) -> Size? {
+  claim if result is some(at) { at < @parts.size and @parts[at].id == id }
+  claim if result is none {
+    every part in @parts { part.id != id }
+  }
+
+  @by_id.get(id)
+}
 
 pub fn Inventory.plural_of(self, noun: Str) -> Text {
   @irregular_plurals.get(english.word_key(noun)) else english.regular_plural(noun)

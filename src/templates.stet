@@ -67,6 +67,8 @@ pub fn parse(text: Str) -> Template {
 }
 
 fn Segment.slots(self) -> List<Text> {
+  claim every name: Text { result.has(name) == @items.has(:slot(name)) }
+
   @items.filter_map(item => if item is :slot(name) { copy name } else { none })
 }
 
@@ -80,10 +82,14 @@ fn Segment.always_speaks(self) -> Bool {
 
 pub fn Template.slots(self) -> List<Text> { @segments.flat_map(segment => segment.slots()) }
 
-spec fn Segment.is_complete(self, values: Map<Text, Phrase>) -> Bool {
+spec fn Segment.is_complete<V>(self, values: Map<Text, V>) -> Bool {
   every item in @items {
     if item is :slot(name) { values.has(name) }
   }
+}
+
+spec fn Segment.shows<V>(self, values: Map<Text, V>, name: Text) -> Bool {
+  @is_complete(values) and @items.has(:slot(name))
 }
 
 spec fn Item.spelled(self, values: Map<Text, Phrase>) -> [Piece] {
@@ -102,32 +108,71 @@ pub spec fn Template.spelled(self, values: Map<Text, Phrase>) -> [Piece] {
   @segments.flat_map(segment => segment.spelled(values))
 }
 
+// Whether each slot outside square brackets has a value.
+pub spec fn Template.can_take<V>(self, values: Map<Text, V>) -> Bool {
+  every segment in @segments { segment.is_optional or segment.is_complete(values) }
+}
+
+// Whether this name has a slot that isn't in brackets that are left out.
+pub spec fn Template.shows<V>(self, values: Map<Text, V>, name: Text) -> Bool {
+  any segment in @segments { segment.shows(values, name) }
+}
+
 // A template's phrase, and the names of the values that it shows.
 pub data Filled { phrase: Phrase, used: List<Text> }
 
 // Returns none if a slot outside square brackets has no value.
 pub fn Template.fill(self, values: Map<Text, Phrase>) -> Filled? {
+  claim (result is not none) == @can_take(values)
   claim if result is some(filled) { filled.phrase == @spelled(values) }
+  claim if result is some(filled) {
+    every name: Text { filled.used.has(name) == @shows(values, name) }
+  }
+
+  // A value that counts as used is really in the phrase.
+  claim if result is some(filled) {
+    every name in filled.used {
+      values.has(name) and every piece in values[name] { filled.phrase.has(piece) }
+    }
+  }
 
   var phrase = List<Piece>(), used = List<Text>()
-  for segment in @segments {
-    if not segment.slots().all(name => values.has(name)) {
-      if segment.is_optional { continue }
-      return none
+  for at, segment in @segments {
+    invariant phrase == @segments[..at].flat_map(done => done.spelled(values))
+    invariant every name: Text {
+      used.has(name) == any done in @segments[..at] { done.shows(values, name) }
     }
 
-    for item in segment.items {
-      match item {
-        :piece(piece) => phrase.push(piece)
-        :slot(name) => {
-          phrase.extend(values[name])
-          used.push(name)
-        }
-      }
+    slots = segment.slots()
+    if slots.all(name => values.has(name)) {
+      phrase.append(segment.fill(values))
+      used.append(slots)
+    } else if not segment.is_optional {
+      return none
     }
   }
 
   Filled { phrase, used }
+}
+
+fn Segment.fill(self, values: Map<Text, Phrase>) -> Phrase {
+  proved require @is_complete(values)
+  claim result == @spelled(values)
+  claim every item in @items {
+    if item is :slot(name) {
+      every piece in values[name] { result.has(piece) }
+    }
+  }
+
+  var phrase = List<Piece>()
+  for item in @items {
+    match item {
+      :piece(piece) => phrase.push(piece)
+      :slot(name) => phrase.extend(values[name])
+    }
+  }
+
+  phrase
 }
 
 // Writes a phrase out, with one space between its words.
