@@ -1,8 +1,10 @@
 // Applies the rules to each finding on its own, to choose its topic and its wording. A finding that
 // they can't express in full is set aside, with the reason.
-import ./conditions { Facts, NotANumber }
+import ./conditions { Facts, Field, NotANumber }
+import ./expressing
 import ./jottings { Entry, Jotting }
-import ./rules { Combining, Defect, Rules }
+import ./parts { Part }
+import ./rules { Combining, Defect, Phrasing, Rules }
 import ./templates { Filled, Phrase }
 import ./tokens { Mistake }
 
@@ -38,8 +40,18 @@ pub fn triage(rules: Rules, jottings: [Jotting]) -> Triage {
       == jottings.count(each => each.line == line)
   }
 
+  claim every at, jotting in jottings {
+    if expressing.is_good(rules, jotting, jottings[..at]) {
+      any finding in result.findings { finding.line == jotting.line }
+    }
+  }
+
   var findings = List<Finding>(), unhandled = List<Unhandled>(), label_lines = Map<Text, Int>()
-  for jotting in jottings {
+  for at, jotting in jottings {
+    invariant every label, _ in label_lines {
+      any earlier in jottings[..at] { expressing.has_label(earlier, label) }
+    }
+
     finding = interpret(rules, jotting, edit label_lines) catch e {
       reason = match e {
         Mistake(mistake) => mistake.message
@@ -59,6 +71,13 @@ pub fn triage(rules: Rules, jottings: [Jotting]) -> Triage {
 
 fn interpret(rules: Rules, jotting: Jotting, edit label_lines: Map<Text, Int>) -> Finding {
   claim if succeeds { result.line == jotting.line }
+  claim every label, _ in label_lines {
+    (old label_lines).has(label) or expressing.has_label(jotting, label)
+  }
+
+  claim if expressing.entry_in(jotting) is some(entry) and not (old label_lines).has(entry.label) {
+    if expressing.can_express(rules, entry) { succeeds }
+  }
 
   entry = jotting.parse()
   if label_lines.get(entry.label) is some(line) {
@@ -66,20 +85,26 @@ fn interpret(rules: Rules, jotting: Jotting, edit label_lines: Map<Text, Int>) -
   }
 
   label_lines[entry.label] = jotting.line
+  express(rules, entry, jotting.line)
+}
+
+fn express(rules: Rules, entry: Entry, line: Int) -> Finding {
+  claim if succeeds { result.line == line }
+  claim if expressing.can_express(rules, entry) { succeeds }
+
   part = rules.inventory.find(entry.part) else fail unknown("part", entry.part)
   defect = rules.defects.find_where(each => each.name == entry.defect)
     else fail unknown("defect", entry.defect)
   severity = choose_severity(rules, entry)
 
-  facts = facts_of(rules, entry, part)
+  facts = facts_of(entry, rules.inventory.parts[part])
   values = values_of(rules, entry)
   (treatment, in_remedy) = choose_treatment(rules, entry, values)
   observation = choose_phrasing(rules.defects[defect], facts, values, in_remedy)
-  topic = rules.topics.find_where(each => each.condition.holds(facts))
-    else fail Inexpressible { reason: "no topic takes it" }
+  topic = choose_topic(rules, facts)
 
   Finding {
-    line: jotting.line,
+    line,
     label: entry.label,
     topic,
     part,
@@ -87,11 +112,13 @@ fn interpret(rules: Rules, jotting: Jotting, edit label_lines: Map<Text, Int>) -
     severity,
     observation,
     treatment,
-    shared_values: rules.combining.map(rule => shared_values(rule, facts)),
+    shared_values: shared_values(rules.combining, facts),
   }
 }
 
 fn choose_severity(rules: Rules, entry: Entry) -> Size {
+  claim succeeds == expressing.severity_can_judge(rules, entry)
+
   at = rules.severities.find_where(each => each.name == entry.severity)
     else fail unknown("severity", entry.severity)
   if entry.remedy is none and rules.severities[at].verdicts.is_empty() {
@@ -105,28 +132,57 @@ fn choose_severity(rules: Rules, entry: Entry) -> Size {
   at
 }
 
-fn facts_of(rules: Rules, entry: Entry, part: Size) -> Facts {
+fn choose_topic(rules: Rules, facts: Facts) -> Size {
+  for at, topic in rules.topics {
+    if topic.condition.holds(facts) { return at }
+  }
+
+  fail Inexpressible { reason: "no topic takes it" }
+}
+
+fn facts_of(entry: Entry, part: Part) -> Facts {
+  claim every field: Field { result.get(field) == expressing.fact(entry, part, field) }
+
   var facts = Facts()
   facts[:part] = entry.part
-  facts[:noun] = rules.inventory.parts[part].name.noun
+  facts[:noun] = part.name.noun
   facts[:defect] = entry.defect
   facts[:severity] = entry.severity
-  if rules.inventory.parts[part].area is some(area) { facts[:area] = area }
+  if part.area is some(area) { facts[:area] = area }
   if entry.remedy is some(remedy) { facts[:remedy] = remedy }
-  for name, detail in entry.details { facts[:detail(name)] = detail.text }
+  for name, detail in entry.details {
+    invariant every field: Field {
+      facts.get(field)
+        == if field is :detail(left) and _rest.has(left) {
+          none
+        } else {
+          expressing.fact(entry, part, field)
+        }
+    }
+
+    facts[:detail(name)] = detail.text
+  }
+
   facts
 }
 
-fn shared_values(rule: Combining, facts: Facts) -> List<Text>? {
-  if not rule.shared.all(field => facts.has(field)) or not rule.condition.holds(facts) {
-    return none
+fn shared_values(combining: [Combining], facts: Facts) -> List<List<Text>?> {
+  var values = List<List<Text>?>()
+  for rule in combining {
+    applies = rule.shared.all(field => facts.has(field)) and rule.condition.holds(facts)
+    values.push(if applies { rule.shared.map(field => facts[field]) } else { none })
   }
 
-  rule.shared.map(field => facts[field])
+  values
 }
 
 // What each detail puts in a template's slot.
 fn values_of(rules: Rules, entry: Entry) -> Map<Text, Phrase> {
+  claim succeeds == expressing.names_known_parts(rules.inventory, entry)
+  claim if succeeds {
+    every name: Text { result.has(name) == entry.details.has(name) }
+  }
+
   var values = Map<Text, Phrase>()
   for name, detail in entry.details {
     values[name] = if detail.names_part {
@@ -145,11 +201,34 @@ fn choose_treatment(
   entry: Entry,
   values: Map<Text, Phrase>,
 ) -> (Treatment?, List<Text>) {
+  proved require every name: Text { values.has(name) == entry.details.has(name) }
+  claim succeeds == expressing.remedy_can_be_worded(rules, entry)
+  claim if succeeds {
+    every name: Text {
+      result.1.has(name) == expressing.remedy_shows(rules, entry, name)
+    }
+  }
+
   name = entry.remedy else return (none, [])
   remedy = rules.remedies.find_where(each => each.name == name) else fail unknown("remedy", name)
   Filled { phrase, used } = rules.remedies[remedy].template.fill(values)
     else fail Inexpressible { reason: "the remedy {name} needs a detail that's missing" }
   (Treatment { remedy, phrase }, used)
+}
+
+spec fn says_all(
+  phrasing: Phrasing,
+  facts: Facts,
+  values: Map<Text, Phrase>,
+  in_remedy: [Text],
+) -> Bool {
+  (every test in phrasing.condition.tests { test.accepts(facts.get(test.field)) })
+    and phrasing.template.can_take(values)
+    and every name, _ in values {
+      phrasing.template.shows(values, name)
+        or phrasing.condition.conveys(name)
+        or in_remedy.has(name)
+    }
 }
 
 // Returns the first phrasing that applies and leaves no detail unsaid.
@@ -159,6 +238,13 @@ fn choose_phrasing(
   values: Map<Text, Phrase>,
   in_remedy: [Text],
 ) -> Phrase {
+  claim if fails {
+    (every phrasing in defect.phrasings { not says_all(phrasing, facts, values, in_remedy) })
+      or any phrasing in defect.phrasings {
+        any test in phrasing.condition.tests { test.is_puzzled_by(facts.get(test.field)) }
+      }
+  }
+
   var first_unsaid: Text? = none
   for phrasing in defect.phrasings {
     filled = phrasing.template.fill(values) else continue

@@ -2,6 +2,7 @@
 part proofs/report
 
 import ./clauses { Act, Clause, Turns, times }
+import ./expressing
 import ./findings { Finding, Unhandled }
 import ./jottings { Jotting }
 import ./mentions { Context }
@@ -46,7 +47,14 @@ pub fn compose(rules: Rules, jottings: [Jotting]) -> Report {
   // Each finding is judged in the words of its own severity.
   claim every section in result.sections { section.judges_fairly(rules) }
 
-  // Only the findings that the rules can't express are unhandled.
+  // A finding that the rules can express is stated in the body.
+  claim every at, jotting in jottings {
+    if expressing.is_good(rules, jotting, jottings[..at]) {
+      covered(result.sections, :stating).count(finding => finding.line == jotting.line) > 0
+    }
+  }
+
+  // The list of unhandled findings keeps their order and their reasons.
   claim result.unhandled == findings.triage(rules, jottings).unhandled
 
   triage = findings.triage(rules, jottings)

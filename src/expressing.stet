@@ -1,0 +1,96 @@
+// Says what it takes for the rules to express a finding, and what the result has to hold. Only
+// claims use this, and it shares no code with src/findings, which it checks.
+import ./conditions { Condition, Field }
+import ./jottings { Detail, Entry, Jotting }
+import ./parts { Inventory, Part }
+import ./rules { Defect, Phrasing, Rules }
+
+// The finding's value for a field, if it has one.
+pub spec fn fact(entry: Entry, part: Part, field: Field) -> Text? {
+  match field {
+    :part => entry.part
+    :noun => part.name.noun
+    :area => part.area
+    :defect => entry.defect
+    :severity => entry.severity
+    :remedy => entry.remedy
+    :detail(name) => entry.details.get(name)?.text
+  }
+}
+
+pub spec fn meets(entry: Entry, part: Part, condition: Condition) -> Bool {
+  every test in condition.tests { test.accepts(fact(entry, part, test.field)) }
+}
+
+// Whether the finding has a number for each field that the condition compares with one.
+pub spec fn has_numbers_for(entry: Entry, part: Part, condition: Condition) -> Bool {
+  every test in condition.tests { not test.is_puzzled_by(fact(entry, part, test.field)) }
+}
+
+pub spec fn severity_can_judge(rules: Rules, entry: Entry) -> Bool {
+  at = rules.severities.find_where(each => each.name == entry.severity) else return false
+  if entry.remedy is none {
+    rules.severities[at].verdicts.size > 0
+  } else {
+    rules.severities[at].advice.size > 0
+  }
+}
+
+pub spec fn names_known_parts(inventory: Inventory, entry: Entry) -> Bool {
+  every _, detail in entry.details {
+    not detail.names_part or inventory.find(detail.text) is not none
+  }
+}
+
+pub spec fn remedy_can_be_worded(rules: Rules, entry: Entry) -> Bool {
+  name = entry.remedy else return true
+  at = rules.remedies.find_where(each => each.name == name) else return false
+  rules.remedies[at].template.can_take(entry.details)
+}
+
+pub spec fn remedy_shows(rules: Rules, entry: Entry, detail: Text) -> Bool {
+  name = entry.remedy else return false
+  at = rules.remedies.find_where(each => each.name == name) else return false
+  rules.remedies[at].template.shows(entry.details, detail)
+}
+
+// Whether the phrasing applies to the finding, and leaves none of its details out.
+pub spec fn suits(phrasing: Phrasing, rules: Rules, entry: Entry, part: Part) -> Bool {
+  meets(entry, part, phrasing.condition)
+    and phrasing.template.can_take(entry.details)
+    and every name, _ in entry.details {
+      phrasing.template.shows(entry.details, name)
+        or phrasing.condition.conveys(name)
+        or remedy_shows(rules, entry, name)
+    }
+}
+
+pub spec fn can_express(rules: Rules, entry: Entry) -> Bool {
+  part_at = rules.inventory.find(entry.part) else return false
+  defect_at = rules.defects.find_where(each => each.name == entry.defect) else return false
+  (part, phrasings) = (rules.inventory.parts[part_at], rules.defects[defect_at].phrasings)
+  severity_can_judge(rules, entry)
+    and names_known_parts(rules.inventory, entry)
+    and remedy_can_be_worded(rules, entry)
+    and (any phrasing in phrasings { suits(phrasing, rules, entry, part) })
+    and (any topic in rules.topics { meets(entry, part, topic.condition) })
+    and (every phrasing in phrasings { has_numbers_for(entry, part, phrasing.condition) })
+    and (every topic in rules.topics { has_numbers_for(entry, part, topic.condition) })
+    and every rule in rules.combining { has_numbers_for(entry, part, rule.condition) }
+}
+
+// What the line holds, if it's well formed.
+pub spec fn entry_in(jotting: Jotting) -> Entry? {
+  if jotting.parse() returns entry { entry } else { none }
+}
+
+pub spec fn has_label(jotting: Jotting, label: Text) -> Bool {
+  entry_in(jotting) is some(entry) and entry.label == label
+}
+
+// Whether the line is well formed, has a new label, and is one that the rules can express.
+pub spec fn is_good(rules: Rules, jotting: Jotting, earlier: [Jotting]) -> Bool {
+  entry_in(jotting) is some(entry)
+    and can_express(rules, entry)
+    and every other in earlier { not has_label(other, entry.label) }
+}
