@@ -1,9 +1,11 @@
 // Says what it takes for the rules to express a finding, and what the result has to hold. Only
 // claims use this, and it shares no code with src/findings, which it checks.
 import ./conditions { Condition, Field }
+import ./findings { Finding, Treatment }
 import ./jottings { Detail, Entry, Jotting }
 import ./parts { Inventory, Part }
 import ./rules { Defect, Phrasing, Rules }
+import ./templates { Phrase }
 
 // The finding's value for a field, if it has one.
 pub spec fn fact(entry: Entry, part: Part, field: Field) -> Text? {
@@ -65,16 +67,21 @@ pub spec fn suits(phrasing: Phrasing, rules: Rules, entry: Entry, part: Part) ->
     }
 }
 
+pub spec fn can_be_worded(rules: Rules, entry: Entry, part: Part, defect: Defect) -> Bool {
+  opaque
+  names_known_parts(rules.inventory, entry)
+    and remedy_can_be_worded(rules, entry)
+    and (any phrasing in defect.phrasings { suits(phrasing, rules, entry, part) })
+    and every phrasing in defect.phrasings { has_numbers_for(entry, part, phrasing.condition) }
+}
+
 pub spec fn can_express(rules: Rules, entry: Entry) -> Bool {
   part_at = rules.inventory.find(entry.part) else return false
   defect_at = rules.defects.find_where(each => each.name == entry.defect) else return false
-  (part, phrasings) = (rules.inventory.parts[part_at], rules.defects[defect_at].phrasings)
+  part = rules.inventory.parts[part_at]
   severity_can_judge(rules, entry)
-    and names_known_parts(rules.inventory, entry)
-    and remedy_can_be_worded(rules, entry)
-    and (any phrasing in phrasings { suits(phrasing, rules, entry, part) })
+    and can_be_worded(rules, entry, part, rules.defects[defect_at])
     and (any topic in rules.topics { meets(entry, part, topic.condition) })
-    and (every phrasing in phrasings { has_numbers_for(entry, part, phrasing.condition) })
     and (every topic in rules.topics { has_numbers_for(entry, part, topic.condition) })
     and every rule in rules.combining { has_numbers_for(entry, part, rule.condition) }
 }
@@ -93,4 +100,61 @@ pub spec fn is_good(rules: Rules, jotting: Jotting, earlier: [Jotting]) -> Bool 
   entry_in(jotting) is some(entry)
     and can_express(rules, entry)
     and every other in earlier { not has_label(other, entry.label) }
+}
+
+// Whether the phrase has the detail's own words, or mentions the part that it names.
+pub spec fn has_detail(phrase: Phrase, inventory: Inventory, detail: Detail) -> Bool {
+  if detail.names_part {
+    inventory.find(detail.text) is some(part) and phrase.has(:part(part))
+  } else {
+    phrase.has(:words(detail.text))
+  }
+}
+
+pub spec fn is_right_remedy(treatment: Treatment?, rules: Rules, entry: Entry) -> Bool {
+  given = treatment else return entry.remedy is none
+  remedy = rules.remedies.get(given.remedy) else return false
+  entry.remedy == remedy.name
+    and any values: Map<Text, Phrase> { given.phrase == remedy.template.spelled(values) }
+}
+
+// Whether these are the words of the first phrasing that suits the finding, and of its remedy. Each
+// detail has to be in one of them, or else be what chose the phrasing.
+pub spec fn has_right_words(
+  observation: Phrase,
+  treatment: Treatment?,
+  rules: Rules,
+  entry: Entry,
+  part: Part,
+  defect: Defect,
+) -> Bool {
+  opaque
+  at = defect.phrasings.find_where(each => suits(each, rules, entry, part)) else return false
+  phrasing = defect.phrasings[at]
+  is_right_remedy(treatment, rules, entry)
+    and (any values: Map<Text, Phrase> { observation == phrasing.template.spelled(values) })
+    and every name, detail in entry.details {
+      has_detail(observation, rules.inventory, detail)
+        or (treatment is some(given) and has_detail(given.phrase, rules.inventory, detail))
+        or phrasing.condition.conveys(name)
+    }
+}
+
+// Whether the finding is what the surveyor wrote.
+pub spec fn is_true_to(finding: Finding, rules: Rules, entry: Entry) -> Bool {
+  part = rules.inventory.parts.get(finding.part) else return false
+  defect = rules.defects.get(finding.defect) else return false
+  severity = rules.severities.get(finding.severity) else return false
+  finding.label == entry.label
+    and part.id == entry.part
+    and defect.name == entry.defect
+    and severity.name == entry.severity
+    and has_right_words(finding.observation, finding.treatment, rules, entry, part, defect)
+}
+
+pub spec fn comes_from(finding: Finding, rules: Rules, jotting: Jotting) -> Bool {
+  opaque
+  finding.line == jotting.line
+    and entry_in(jotting) is some(entry)
+    and is_true_to(finding, rules, entry)
 }

@@ -46,6 +46,10 @@ pub fn triage(rules: Rules, jottings: [Jotting]) -> Triage {
     }
   }
 
+  claim every finding in result.findings {
+    any jotting in jottings { expressing.comes_from(finding, rules, jotting) }
+  }
+
   var findings = List<Finding>(), unhandled = List<Unhandled>(), label_lines = Map<Text, Int>()
   for at, jotting in jottings {
     invariant every label, _ in label_lines {
@@ -71,6 +75,7 @@ pub fn triage(rules: Rules, jottings: [Jotting]) -> Triage {
 
 fn interpret(rules: Rules, jotting: Jotting, edit label_lines: Map<Text, Int>) -> Finding {
   claim if succeeds { result.line == jotting.line }
+  claim if succeeds { expressing.comes_from(result, rules, jotting) }
   claim every label, _ in label_lines {
     (old label_lines).has(label) or expressing.has_label(jotting, label)
   }
@@ -89,7 +94,10 @@ fn interpret(rules: Rules, jotting: Jotting, edit label_lines: Map<Text, Int>) -
 }
 
 fn express(rules: Rules, entry: Entry, line: Int) -> Finding {
-  claim if succeeds { result.line == line }
+  claim if succeeds {
+    result.line == line and expressing.is_true_to(result, rules, entry)
+  }
+
   claim if expressing.can_express(rules, entry) { succeeds }
 
   part = rules.inventory.find(entry.part) else fail unknown("part", entry.part)
@@ -98,9 +106,13 @@ fn express(rules: Rules, entry: Entry, line: Int) -> Finding {
   severity = choose_severity(rules, entry)
 
   facts = facts_of(entry, rules.inventory.parts[part])
-  values = values_of(rules, entry)
-  (treatment, in_remedy) = choose_treatment(rules, entry, values)
-  observation = choose_phrasing(rules.defects[defect], facts, values, in_remedy)
+  (observation, treatment) = choose_words(
+    rules,
+    entry,
+    rules.defects[defect],
+    facts,
+    proof_only(rules.inventory.parts[part]),
+  )
   topic = choose_topic(rules, facts)
 
   Finding {
@@ -114,6 +126,37 @@ fn express(rules: Rules, entry: Entry, line: Int) -> Finding {
     treatment,
     shared_values: shared_values(rules.combining, facts),
   }
+}
+
+fn choose_words(
+  rules: Rules,
+  entry: Entry,
+  defect: Defect,
+  facts: Facts,
+  part: ProofOnly<Part>,
+) -> (Phrase, Treatment?) {
+  proved require every field: Field { facts.get(field) == expressing.fact(entry, part, field) }
+  claim if expressing.can_be_worded(rules, entry, part, defect) { succeeds }
+  claim if succeeds {
+    expressing.has_right_words(result.0, result.1, rules, entry, part, defect)
+  }
+
+  values = values_of(rules, entry)
+  (treatment, in_remedy) = choose_treatment(rules, entry, values)
+  prove every phrasing: Phrasing {
+    says_all(phrasing, facts, values, in_remedy) == expressing.suits(phrasing, rules, entry, part)
+  }
+
+  prove every name, detail in entry.details {
+    if in_remedy.has(name) {
+      treatment is some(given) and expressing.has_detail(given.phrase, rules.inventory, detail)
+    }
+  }
+
+  observation = choose_phrasing(defect, facts, values, in_remedy)
+  prove defect.phrasings.find_where(each => says_all(each, facts, values, in_remedy))
+    == defect.phrasings.find_where(each => expressing.suits(each, rules, entry, part))
+  (observation, treatment)
 }
 
 fn choose_severity(rules: Rules, entry: Entry) -> Size {
@@ -183,6 +226,12 @@ fn values_of(rules: Rules, entry: Entry) -> Map<Text, Phrase> {
     every name: Text { result.has(name) == entry.details.has(name) }
   }
 
+  claim if succeeds {
+    every name, detail in entry.details {
+      expressing.has_detail(result[name], rules.inventory, detail)
+    }
+  }
+
   var values = Map<Text, Phrase>()
   for name, detail in entry.details {
     values[name] = if detail.names_part {
@@ -245,14 +294,33 @@ fn choose_phrasing(
       }
   }
 
+  claim if succeeds {
+    defect.phrasings.find_where(each => says_all(each, facts, values, in_remedy)) is some(at)
+      and result == defect.phrasings[at].template.spelled(values)
+      and every name, value in values {
+        if defect.phrasings[at].template.shows(values, name) {
+          every piece in value { result.has(piece) }
+        }
+      }
+  }
+
   var first_unsaid: Text? = none
-  for phrasing in defect.phrasings {
+  for at, phrasing in defect.phrasings {
+    invariant every earlier in defect.phrasings[..at] {
+      not says_all(earlier, facts, values, in_remedy)
+    }
+
     filled = phrasing.template.fill(values) else continue
     if not phrasing.condition.holds(facts) { continue }
 
     said = filled.used + phrasing.condition.conveyed_details() + in_remedy
     names = values.keys()
-    unsaid = names.first_where(name => not said.has(name)) else return filled.phrase
+    unsaid = names.first_where(name => not said.has(name)) else {
+      prove says_all(phrasing, facts, values, in_remedy)
+      prove defect.phrasings.find_where(each => says_all(each, facts, values, in_remedy)) == at
+      return filled.phrase
+    }
+
     if first_unsaid is none { first_unsaid = unsaid }
   }
 

@@ -54,6 +54,13 @@ pub fn compose(rules: Rules, jottings: [Jotting]) -> Report {
     }
   }
 
+  // What the body states and judges is what was noted, with no detail left out.
+  claim every act: Act {
+    every finding in covered(result.sections, act) {
+      any jotting in jottings { expressing.comes_from(finding, rules, jotting) }
+    }
+  }
+
   // The list of unhandled findings keeps their order and their reasons.
   claim result.unhandled == findings.triage(rules, jottings).unhandled
 
@@ -72,6 +79,12 @@ pub fn compose(rules: Rules, jottings: [Jotting]) -> Report {
     // The body holds the same findings in another order, so it has as many from each line.
     prove is_permutation(covered(sections, act), triage.findings)
     permutation_filter(covered(sections, act), triage.findings, finding => finding.line == line)
+  }
+
+  prove every act: Act, finding: Finding {
+    covered(sections, act).count_of(finding) == triage.findings.count_of(finding)
+  } by {
+    count_covered(sections, act, finding)
   }
 
   Report { title: rules.title, sections, unhandled: triage.unhandled }
