@@ -22,66 +22,84 @@ pub fn write_paragraph(
   context.begin_paragraph()
   var written = List<Written>()
   for at, clause in paragraph {
-    if clause.joiner is :new_sentence {
-      context.begin_sentence(parts_in_sentence(inventory, paragraph[at..]))
+    if at == 0 or clause.joiner is :new_sentence {
+      context.begin_sentence(
+        parts_in_sentence(inventory, paragraph[at..sentence_end(paragraph, at)])
+      )
     }
 
-    written.push(write_clause(inventory, paragraph, at, edit context))
+    made = choose_mentions(inventory, clause, edit context)
+    written.push(Written { clause, text: text_of(inventory, paragraph, at, made), mentions: made })
   }
 
   written
 }
 
-// Gathers the parts in the sentence that these clauses start with. The surveyor's own words, as in
-// "is split beside the engine", count as mentioning every part that has one of them for its noun.
-fn parts_in_sentence(inventory: Inventory, rest: [Clause]) -> Sentence {
-  var sentence = Sentence {}, named = List<Size>()
-  for at, clause in rest {
-    if at > 0 and clause.joiner is :new_sentence { break }
+// Where the sentence that this clause is in ends.
+fn sentence_end(paragraph: [Clause], at: Size) -> Size {
+  var end = at + 1
+  while end < paragraph.size and paragraph[end].joiner is not :new_sentence { end += 1 }
+  end
+}
+
+fn parts_in_sentence(inventory: Inventory, clauses: [Clause]) -> Sentence {
+  var sentence = Sentence {}
+  for clause in clauses {
     sentence.subjects.extend(clause.subject)
-    own_words = templates.render(clause.predicate, clause.is_plural, part => {
-      named.push(part)
-      " "
-    })
-
-    sentence.others.extend(inventory.alluded_to(own_words))
+    sentence.others.append(other_parts(inventory, clause))
   }
 
-  for part in sentence.subjects + named {
-    if inventory.parts[part].location is some(location) {
-      sentence.others.extend(inventory.alluded_to(location))
-    }
-  }
-
-  sentence.others.extend(named)
   sentence
 }
 
-fn write_clause(
-  inventory: Inventory,
-  paragraph: [Clause],
-  at: Size,
-  edit context: Context,
-) -> Written {
-  claim identical(result.clause, paragraph[at])
-
-  clause = paragraph[at]
-  var text = copy clause.joiner.word, made = List<Mention>()
-  if not clause.subject.is_empty() {
-    if clause.joiner is :new_sentence and context.allows_pronoun(clause.subject) {
-      made = clause.subject.map(part => Mention { part, form: :pronoun })
-      text.add("{pronoun(inventory, clause.subject)} ")
-    } else {
-      made =
-        clause.subject.map(part => Mention { part, form: context.mention(inventory.parts, part) })
-      text.add("{name_all(inventory, made)} ")
+// The surveyor's own words, as in "is split beside the engine", count as mentioning every part that
+// has one of them for its noun. So do those of a part's location.
+fn other_parts(inventory: Inventory, clause: Clause) -> List<Size> {
+  objects = templates.parts_in(clause.predicate)
+  var others = objects + inventory.alluded_to(own_words(clause))
+  for part in clause.subject + objects {
+    if inventory.parts[part].location is some(location) {
+      others.append(inventory.alluded_to(location))
     }
   }
 
-  predicate = templates.render(clause.predicate, clause.is_plural, part => {
-    mention = Mention { part, form: context.mention(inventory.parts, part) }
-    made.push(mention)
-    name_all(inventory, [mention])
+  others
+}
+
+pub fn own_words(clause: Clause) -> Text {
+  templates.render(clause.predicate, clause.is_plural, _ => " ")
+}
+
+// Chooses a form for each part of the subject, and then for each in the predicate.
+fn choose_mentions(inventory: Inventory, clause: Clause, edit context: Context) -> List<Mention> {
+  var made = List<Mention>()
+  if clause.joiner is :new_sentence and context.allows_pronoun(clause.subject) {
+    made = clause.subject.map(part => Mention { part, form: :pronoun })
+  }
+
+  named = clause.subject + templates.parts_in(clause.predicate)
+  for at in made.size..named.size {
+    made.push(Mention { part: named[at], form: context.mention(inventory.parts, named[at]) })
+  }
+
+  made
+}
+
+// This has no context to consult, so it can only mention parts as `made` says.
+pub fn text_of(inventory: Inventory, paragraph: [Clause], at: Size, made: [Mention]) -> Text {
+  clause = paragraph[at]
+  var text = copy clause.joiner.word, used = clause.subject.size
+  if not clause.subject.is_empty() {
+    if made[0].form is :pronoun {
+      text.add("{pronoun(inventory, clause.subject)} ")
+    } else {
+      text.add("{name_all(inventory, made[..used])} ")
+    }
+  }
+
+  predicate = templates.render(clause.predicate, clause.is_plural, _ => {
+    used += 1
+    name_all(inventory, made[used - 1..used])
   })
 
   text.add(
@@ -89,7 +107,7 @@ fn write_clause(
   )
 
   next = paragraph.get(at + 1)?.joiner else Joiner.new_sentence
-  Written { clause, text: punctuate(text, clause.joiner, next), mentions: made }
+  punctuate(text, clause.joiner, next)
 }
 
 // Returns whether this clause states more about the subject of the statement before it.

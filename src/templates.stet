@@ -175,6 +175,10 @@ fn Segment.fill(self, values: Map<Text, Phrase>) -> Phrase {
   phrase
 }
 
+pub fn parts_in(phrase: [Piece]) -> List<Size> {
+  phrase.filter_map(piece => if piece is :part(part) { part } else { none })
+}
+
 // Writes a phrase out, with one space between its words.
 pub fn render(phrase: [Piece], is_plural: Bool, mention: fn(Size) -> Text) -> Text {
   var text = ""
