@@ -43,6 +43,10 @@ pub fn Context.allows_pronoun(self, subject: [Size]) -> Bool {
     every part: Size { subject.has(part) == @previous.mentions(part) }
   }
 
+  claim if result {
+    every part in subject { @previous.subjects.has(part) }
+  }
+
   claim if subject == @previous.subjects and @previous.others.is_empty() { result }
 
   subject.all(part => @previous.subjects.has(part))
@@ -65,7 +69,9 @@ pub fn Context.mention(edit self, parts: [Part], part: Size) -> Form {
     @described.has(other) == (other == part or (old @described).has(other))
   }
 
-  claim result is not :pronoun and @present == old @present
+  claim result is not :pronoun and identical(@present, old @present) and @current == old @current
+
+  claim result is :first or part < parts.size
 
   // A short name fits this part, and could mean no other in context.
   claim if result is :short(name) {

@@ -1,4 +1,5 @@
 // Puts a paragraph's clauses into words.
+import ./clarity { View, clauses_in, mentions_in }
 import ./clauses { Clause, Joiner }
 import ./english
 import ./grouping
@@ -16,19 +17,54 @@ pub fn write_paragraph(
   inventory: Inventory,
   paragraph: [Clause],
   edit context: Context,
+  earlier: ProofOnly<List<Written>>,
 ) -> List<Written> {
+  proved require tracks(context, inventory, mentions_in(earlier), clauses_in(earlier))
   claim identical(result.map(written => written.clause), paragraph)
+  claim clarity.is_clear_paragraph(inventory, earlier, result)
+  claim tracks(context, inventory, mentions_in(earlier + result), clauses_in(earlier + result))
 
   context.begin_paragraph()
-  var written = List<Written>()
+  var written = List<Written>(), end = 0
+  spec var start = 0
   for at, clause in paragraph {
-    if at == 0 or clause.joiner is :new_sentence {
-      context.begin_sentence(
-        parts_in_sentence(inventory, paragraph[at..sentence_end(paragraph, at)])
-      )
+    invariant identical(clauses_in(written), paragraph[..at])
+    invariant 0 <= start <= at <= end <= paragraph.size
+    invariant if at == 0 {
+      end == 0
+    } else {
+      start == clarity.sentence_start(paragraph, at - 1)
+        and end == clarity.sentence_end(paragraph, at - 1)
     }
 
-    made = choose_mentions(inventory, clause, edit context)
+    invariant is_about(context.current, inventory, paragraph[start..end])
+    invariant tracks(
+      context,
+      inventory,
+      mentions_in(earlier + written),
+      clauses_in(earlier) + paragraph[..end],
+    )
+    invariant every done in 0..at {
+      clarity.are_clear(
+        inventory,
+        clarity.view_of(earlier + written[..done], clauses_in(earlier), paragraph, done),
+        paragraph[done],
+        written[done].mentions,
+      ) and clarity.follows_mentions(inventory, paragraph, done, written[done])
+    }
+
+    if at == end {
+      end = sentence_end(paragraph, at)
+      context.begin_sentence(parts_in_sentence(inventory, paragraph[at..end]))
+      spec start = at
+    }
+
+    made = choose_mentions(
+      inventory,
+      clause,
+      edit context,
+      proof_only(clarity.view_of(earlier + written, clauses_in(earlier), paragraph, at)),
+    )
     written.push(Written { clause, text: text_of(inventory, paragraph, at, made), mentions: made })
   }
 
@@ -37,12 +73,23 @@ pub fn write_paragraph(
 
 // Where the sentence that this clause is in ends.
 fn sentence_end(paragraph: [Clause], at: Size) -> Size {
+  require at < paragraph.size
+  claim result == clarity.sentence_end(paragraph, at)
+
   var end = at + 1
   while end < paragraph.size and paragraph[end].joiner is not :new_sentence { end += 1 }
   end
 }
 
 fn parts_in_sentence(inventory: Inventory, clauses: [Clause]) -> Sentence {
+  claim every part: Size {
+    result.mentions(part) == clarity.bring_in(inventory, clauses, part)
+  }
+
+  claim every part in result.subjects {
+    any clause in clauses { clause.subject.has(part) }
+  }
+
   var sentence = Sentence {}
   for clause in clauses {
     sentence.subjects.extend(clause.subject)
@@ -55,9 +102,22 @@ fn parts_in_sentence(inventory: Inventory, clauses: [Clause]) -> Sentence {
 // The surveyor's own words, as in "is split beside the engine", count as mentioning every part that
 // has one of them for its noun. So do those of a part's location.
 fn other_parts(inventory: Inventory, clause: Clause) -> List<Size> {
+  claim every part: Size {
+    (clause.subject.has(part) or result.has(part)) == clarity.brings_in(inventory, clause, part)
+  }
+
   objects = templates.parts_in(clause.predicate)
   var others = objects + inventory.alluded_to(own_words(clause))
-  for part in clause.subject + objects {
+  named = clause.subject + objects
+  prove named == clarity.named_in(clause)
+  spec in_words = others
+  for at, part in named {
+    invariant every other: Size {
+      others.has(other)
+        == (in_words.has(other)
+          or any done in named[..at] { clarity.location_alludes_to(inventory, done, other) })
+    }
+
     if inventory.parts[part].location is some(location) {
       others.append(inventory.alluded_to(location))
     }
@@ -70,16 +130,70 @@ pub fn own_words(clause: Clause) -> Text {
   templates.render(clause.predicate, clause.is_plural, _ => " ")
 }
 
+spec fn is_about(sentence: Sentence, inventory: Inventory, clauses: [Clause]) -> Bool {
+  (every part: Size {
+    sentence.mentions(part) == clarity.bring_in(inventory, clauses, part)
+  })
+    and every part in sentence.subjects {
+      any clause in clauses { clause.subject.has(part) }
+    }
+}
+
+// Whether the context has just the parts that these mentions describe and these clauses bring in.
+pub spec fn tracks(
+  context: Context,
+  inventory: Inventory,
+  made: [Mention],
+  clauses: [Clause],
+) -> Bool {
+  (every part: Size { context.described.has(part) == clarity.describe(made, part) })
+    and every part: Size {
+      context.present.has(part) == clarity.bring_in(inventory, clauses, part)
+    }
+}
+
 // Chooses a form for each part of the subject, and then for each in the predicate.
-fn choose_mentions(inventory: Inventory, clause: Clause, edit context: Context) -> List<Mention> {
-  var made = List<Mention>()
-  if clause.joiner is :new_sentence and context.allows_pronoun(clause.subject) {
-    made = clause.subject.map(part => Mention { part, form: :pronoun })
+fn choose_mentions(
+  inventory: Inventory,
+  clause: Clause,
+  edit context: Context,
+  view: ProofOnly<View>,
+) -> List<Mention> {
+  proved require tracks(context, inventory, view.mentions, view.clauses)
+  proved require if clause.joiner is :new_sentence {
+    is_about(context.previous, inventory, view.last_sentence)
   }
 
+  claim clarity.are_clear(inventory, view, clause, result)
+  claim tracks(context, inventory, view.mentions + result, view.clauses)
+  claim context.current == old context.current
+
+  takes_pronoun = clause.joiner is :new_sentence and context.allows_pronoun(clause.subject)
+  prove if takes_pronoun { clarity.was_just_about(inventory, view, clause.subject) }
   named = clause.subject + templates.parts_in(clause.predicate)
-  for at in made.size..named.size {
-    made.push(Mention { part: named[at], form: context.mention(inventory.parts, named[at]) })
+  prove named == clarity.named_in(clause)
+  var made = List<Mention>()
+  for at, part in named {
+    invariant made.map(mention => mention.part) == named[..at]
+    invariant identical(context.present, old context.present)
+      and context.current == old context.current
+    invariant every other: Size {
+      context.described.has(other)
+        == (clarity.describe(view.mentions, other) or clarity.describe(made, other))
+    }
+
+    invariant every done in 0..made.size {
+      clarity.is_clear(inventory, view, clause, made[..done], made[done])
+    }
+
+    form: Form = if takes_pronoun and at < clause.subject.size {
+      :pronoun
+    } else {
+      context.mention(inventory.parts, part)
+    }
+
+    prove clarity.is_clear(inventory, view, clause, made, Mention { part, form })
+    made.push(Mention { part, form })
   }
 
   made

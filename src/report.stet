@@ -1,6 +1,7 @@
 // The whole interpreter, from rules and findings to a report that's ready to lay out.
 part proofs/report
 
+import ./clarity { clauses_in, mentions_in }
 import ./clauses { Act, Clause, Turns, times }
 import ./expressing
 import ./findings { Finding, Unhandled }
@@ -46,6 +47,11 @@ pub fn compose(rules: Rules, jottings: [Jotting]) -> Report {
 
   // Each finding is judged in the words of its own severity.
   claim every section in result.sections { section.judges_fairly(rules) }
+
+  // A short name or a pronoun is only used where it's clear, given the section's own clauses.
+  claim every section in result.sections {
+    clarity.is_clear_section(rules.inventory, section.paragraphs)
+  }
 
   // A finding that the rules can express is stated in the body.
   claim every at, jotting in jottings {
@@ -96,6 +102,9 @@ fn write_body(rules: Rules, findings: [Finding]) -> List<Section> {
   }
 
   claim every section in result { section.judges_fairly(rules) }
+  claim every section in result {
+    clarity.is_clear_section(rules.inventory, section.paragraphs)
+  }
 
   planned = outline.arrange(rules, findings)
   var turns = Turns.new(), sections = List<Section>()
@@ -114,6 +123,7 @@ fn write_body(rules: Rules, findings: [Finding]) -> List<Section> {
 fn write_section(rules: Rules, section: outline.Section, edit turns: Turns) -> Section {
   claim every act: Act, finding: Finding { result.times(act, finding) == section.count_of(finding) }
   claim result.judges_fairly(rules)
+  claim clarity.is_clear_section(rules.inventory, result.paragraphs)
 
   var paragraphs = List<List<Written>>(), context = Context.new()
   for at, passages in section.paragraphs {
@@ -122,8 +132,19 @@ fn write_section(rules: Rules, section: outline.Section, edit turns: Turns) -> S
         == section.paragraphs[..at].sum(done => count_in_passages(done, finding))
     }
 
+    invariant clarity.is_clear_section(rules.inventory, paragraphs)
+    invariant prose.tracks(
+      context,
+      rules.inventory,
+      mentions_in(paragraphs.flat_map(each => each)),
+      clauses_in(paragraphs.flat_map(each => each)),
+    )
+
     paragraph = clauses_of(rules, passages, edit turns)
-    paragraphs.push(prose.write_paragraph(rules.inventory, paragraph, edit context))
+    spec earlier = paragraphs.flat_map(each => each)
+    paragraphs.push(
+      prose.write_paragraph(rules.inventory, paragraph, edit context, proof_only(earlier))
+    )
   }
 
   Section { heading: rules.topics[section.topic].heading, paragraphs }
