@@ -317,7 +317,6 @@ fn choose_phrasing(
     names = values.keys()
     unsaid = names.first_where(name => not said.has(name)) else {
       prove says_all(phrasing, facts, values, in_remedy)
-      prove defect.phrasings.find_where(each => says_all(each, facts, values, in_remedy)) == at
       return filled.phrase
     }
 

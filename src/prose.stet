@@ -109,7 +109,6 @@ fn other_parts(inventory: Inventory, clause: Clause) -> List<Size> {
   objects = templates.parts_in(clause.predicate)
   var others = objects + inventory.alluded_to(own_words(clause))
   named = clause.subject + objects
-  prove named == clarity.named_in(clause)
   spec in_words = others
   for at, part in named {
     invariant every other: Size {
@@ -169,7 +168,6 @@ fn choose_mentions(
   claim context.current == old context.current
 
   takes_pronoun = clause.joiner is :new_sentence and context.allows_pronoun(clause.subject)
-  prove if takes_pronoun { clarity.was_just_about(inventory, view, clause.subject) }
   named = clause.subject + templates.parts_in(clause.predicate)
   prove named == clarity.named_in(clause)
   var made = List<Mention>()

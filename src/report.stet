@@ -72,25 +72,21 @@ pub fn compose(rules: Rules, jottings: [Jotting]) -> Report {
 
   triage = findings.triage(rules, jottings)
   sections = write_body(rules, triage.findings)
-  prove every act: Act, line: Int {
-    covered(sections, act).count(finding => finding.line == line)
-      == triage.findings.count(finding => finding.line == line)
-  } by {
-    prove every finding: Finding {
-      covered(sections, act).count_of(finding) == triage.findings.count_of(finding)
-    } by {
-      count_covered(sections, act, finding)
-    }
 
-    // The body holds the same findings in another order, so it has as many from each line.
-    prove is_permutation(covered(sections, act), triage.findings)
-    permutation_filter(covered(sections, act), triage.findings, finding => finding.line == line)
-  }
-
+  // The body holds the same findings in another order.
   prove every act: Act, finding: Finding {
     covered(sections, act).count_of(finding) == triage.findings.count_of(finding)
   } by {
     count_covered(sections, act, finding)
+  }
+
+  // So it has as many from each line.
+  prove every act: Act, line: Int {
+    covered(sections, act).count(finding => finding.line == line)
+      == triage.findings.count(finding => finding.line == line)
+  } by {
+    prove is_permutation(covered(sections, act), triage.findings)
+    permutation_filter(covered(sections, act), triage.findings, finding => finding.line == line)
   }
 
   Report { title: rules.title, sections, unhandled: triage.unhandled }
@@ -109,6 +105,7 @@ fn write_body(rules: Rules, findings: [Finding]) -> List<Section> {
   planned = outline.arrange(rules, findings)
   var turns = Turns.new(), sections = List<Section>()
   for at, section in planned {
+    // The sections so far have just the findings that were planned for them.
     invariant every act: Act, finding: Finding {
       sections.sum(done => done.times(act, finding))
         == planned[..at].sum(done => done.count_of(finding))
