@@ -68,9 +68,11 @@ pub fn Name.fits(self, part: Part) -> Bool {
 // electric" can't be told from "pump handle", so "the pump" could mean either.
 pub fn Name.could_mean(self, part: Part) -> Bool {
   claim if @fits(part) { result }
-  claim if part.possible_nouns.has(@noun) and every word in @modifiers { part.words.has(word) } {
-    result
-  }
+  claim result
+    == ((any noun in part.nouns + part.possible_nouns { noun == @noun })
+      and every word in @modifiers {
+        any known in part.words { known == word }
+      })
 
   (part.nouns.has(@noun) or part.possible_nouns.has(@noun))
     and @modifiers.all(word => part.words.has(word))

@@ -93,6 +93,12 @@ test "a pronoun agrees with its parts, and stands for all of the last sentence's
     "port-plate bent B clean",
   ])
     == "The main mast and the port chainplate are bent, and the boom is rusty. All three should be cleaned soon."
+  expect tell("combine by remedy", [
+    "mast bent B clean",
+    "boom rusty B clean",
+    "port-plate bent B clean",
+    "stbd-plate bent B clean",
+  ]).ends_with(" All four should be cleaned soon.")
   expect tell("combine by remedy", ["bolts bent B clean", "rudder rusty B clean"])
     .contains(" All of them should")
   expect tell("combine by defect", ["mast bent B clean", "boom bent B replace"])

@@ -37,5 +37,14 @@ expect_text out 'Line 2: 2 boom bent A replace'
 expect_exit 2 "$PROGRAM" missing rules
 expect_text err 'no such file or folder'
 
+printf '1 mast bent A replace \351\n' > latin
+expect_exit 2 "$PROGRAM" - rules < latin
+expect_text err "standard input isn't UTF-8"
+
+if [ -w /dev/full ]; then
+  expect_exit 3 sh -c '"$PROGRAM" findings rules > /dev/full'
+  expect_text err 'the output is incomplete'
+fi
+
 expect_exit 0 "$PROGRAM" --help
 expect_text out usage
