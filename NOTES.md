@@ -14,6 +14,7 @@
 
 ## Rules that must always hold
 1. Every finding that I noted is stated exactly once in the body, or else listed once as unhandled.
+   One that the rules can express is in the body.
 2. Findings of different severity never share a judgment, and each gets its own severity's words.
 3. A short name is used only for a part that the section has described, and only when it could mean
    no other part in context.

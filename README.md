@@ -125,20 +125,33 @@ appear only if the finding has their details.
 
 ## What's proved, and what's tested
 
-Proved, for any rules and findings from which a report is made:
+These are proved of the report that `compose` makes, for any rules and findings. They're about its
+clauses, the findings that each is linked to and the form of each mention, which the trace prints.
 
-- Each line that isn't blank or a comment is either stated by exactly one clause and judged by exactly
-  one clause, or else listed once as unhandled.
-- All the findings under one judgment have that judgment's severity.
-- Given the parts in context, a short name is chosen only for a part that's been described and only if
-  it fits no other, and a full description is repeated only if no short name would do.
-- Given the parts in the previous sentence, a pronoun is allowed only for exactly those.
+| What's proved | Where the proof stops |
+|-|-|
+| Each line that isn't blank or a comment is either stated by exactly one clause and judged by exactly one clause, or else listed once as unhandled. | Splitting the file into lines, and telling comments from findings, are only tested. |
+| A finding is in the body if its line parses, its label is new, and the rules can express it, as [src/expressing.stet](src/expressing.stet) spells out. | Parsing the line, and the reason that's given for an unhandled one, are only tested. |
+| A finding in the body has the label, part, defect, severity and remedy that were noted, and the first phrasing that applies and leaves no detail out. Each detail is in that wording or the remedy's, or is tested by the phrasing's `when`. | This is the finding's own wording. That it survives being merged into clauses, with the right subject, is only tested. |
+| All the findings under one judgment have that judgment's severity, and its words are one of that severity's `advise` or `judge` wordings. | Which of them is chosen, and what fills `{remedy}`, are only tested. |
+| A part is described in full the first time that a section names it. A short name is used only after that, and only if it could mean no other part that the section has brought in by the end of that sentence. The full description is repeated only if no short name would do. | Gathering a part's words from its names, and finding parts' nouns in the surveyor's own words, are only tested. So is sharing a noun, as in "the port and starboard chainplates". |
+| A pronoun only opens a sentence, and only if the one before, in the same paragraph, had just those parts as its subjects and brought in no other. | The same limit applies to the surveyor's own words. That a pronoun is used where it could be, and which one, are only tested. |
 
-The first two are about the links from clauses to findings, which the trace prints. These are only
-tested: reading the files and telling comments from findings, deciding which findings can be
-expressed, keeping their details, gathering the parts in context, ordering, the words of each clause
-and judgment, and printing the report and the trace. The main test has a separate reader recover the
-findings from the printed words of generated surveys.
+The proofs say nothing about a run that panics, and they end before the text. Turning clauses and
+mentions into words, wrapping, and printing the report and the trace are only tested. So are reading
+the rules, choosing topics, ordering and combining.
+
+The main test prints generated surveys of generated boats, at widths from 0 to 255, with details in
+defects and remedies. A separate reader recovers the findings from the printed words alone, and the
+printed trace has to agree with it, clause by clause.
+
+These are checked each time that the rules are read, by code that's only tested:
+
+- No part's full description fits another part.
+- A name seems to end with its noun. That goes by a list of words, so "cleat aft" is refused and
+  "pump electric" isn't. "The pump" is still not used as a short name beside the second, but "a pump"
+  in a detail doesn't count as mentioning it.
+- No field in a phrasing is spelled almost like another. A wholly wrong word isn't caught.
 
 Nothing checks that the surveyor's own wording is good English, or that the wordings of one severity
 mean the same.

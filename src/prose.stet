@@ -13,6 +13,7 @@ pub data Mention { part: Size, form: Form }
 // between each two.
 pub data Written { clause: Clause, text: Text, mentions: List<Mention> }
 
+// `earlier` holds the clauses of the section's earlier paragraphs.
 pub fn write_paragraph(
   inventory: Inventory,
   paragraph: [Clause],
