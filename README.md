@@ -151,7 +151,8 @@ These are checked each time that the rules are read, by code that's only tested:
 - A name seems to end with its noun. That goes by a list of words, so "cleat aft" is refused and
   "pump electric" isn't. "The pump" is still not used as a short name beside the second, but "a pump"
   in a detail doesn't count as mentioning it.
-- No field in a phrasing is spelled almost like another. A wholly wrong word isn't caught.
+- No field in a phrasing looks like a misspelling of another, as NOTES.md defines that. A wholly wrong
+  word isn't caught.
 
 Nothing checks that the surveyor's own wording is good English, or that the wordings of one severity
 mean the same.
