@@ -106,6 +106,13 @@ test "unhandled findings are listed after the body, and the exit code is 1" with
   })
 }
 
+test "a finding after a comment and a word processor's line break is reported" with scenarios {
+  with_tool(() => {
+    expect run_command("- house boat", input: "# Aloft\u{2028}{notes}")
+      == CommandResult { stdout: expected }
+  })
+}
+
 test "bad rules, files or arguments give no report, and the exit code is 2" with scenarios {
   with_tool(() => {
     write_file("latin", [0xe9])
