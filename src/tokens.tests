@@ -1,3 +1,5 @@
+import unicode
+
 fn texts(line: Str) -> List<Text> { split(line, 1).map(token => token.text) }
 
 test "a line splits into words, quotations and symbols" {
@@ -15,6 +17,15 @@ test "a comment needs a space after its #" {
 
 test "any kind of line ending ends a line" {
   expect split_lines("\u{feff}a\r\nb\rc\nd") == ["a", "b", "c", "d"]
+}
+
+test "a comment ends at any whitespace that isn't a space or a tab, and at nothing else" {
+  for code in 0..0x3100 {
+    c = Char.of(u32(code)) else panic("surrogates come later")
+    is_break = c.is_space() and c != '\t' and unicode.category(c) is not :space_separator
+    kept = split_lines("# note{c}1 mast bent").filter(line => not is_blank_or_comment(line))
+    expect (code, kept) == (code, if is_break { ["1 mast bent"] } else { [] })
+  }
 }
 
 test "any text reads back from a quotation" (text: Text) {
