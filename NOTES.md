@@ -50,3 +50,5 @@
   So is a tested detail that nothing shows, if it's almost a built-in field or a remedy's detail.
   "Almost" is a difference of case, one slip in four letters or more, or two in seven or more.
 - Files have to be UTF-8. Control characters are printed as U+FFFD, and tabs as spaces.
+- Any of Unicode's line breaks ends a line, and counts in line numbers. That includes a vertical tab,
+  a form feed and U+2028.

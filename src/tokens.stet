@@ -11,10 +11,14 @@ const word_ends = ascii_set(" \t\",=<>")
 const quote_stops = ascii_set("\"\\")
 const blanks = ascii_set(" \t")
 const symbols: List<Text> = ["<=", ">=", "<", ">", "=", ","]
+const line_endings: List<Text> = ["\r\n", "\r", "\u{b}", "\u{c}", "\u{85}", "\u{2028}", "\u{2029}"]
 
-// A lone CR ends a line too. Otherwise a comment could swallow the findings after it.
+// Whatever an editor may show as a line break ends a line. Otherwise a comment could swallow the
+// findings after it.
 pub fn split_lines(text: Str) -> List<Text> {
-  text.replace("\r\n", "\n").replace("\r", "\n").lines().map(line => copy line)
+  var plain = copy text
+  for ending in line_endings { plain = plain.replace(ending, "\n") }
+  plain.lines().map(line => copy line)
 }
 
 // A comment's # needs a space after it, so that a finding labeled #12 isn't taken for one.
