@@ -39,6 +39,30 @@ test "a short name isn't used beside a part whose name has that noun before its 
   expect tell(pumps, ["a bent C", "hose bent C", "a rusty C"]).contains(" The pump is rusty.")
 }
 
+// Tells of a part that has a short name, then of another part, and then of the first again.
+fn tell_of_rivals(name: Str, short: Str, other: Str) -> Text {
+  rules = "part a \"{name}\" in rig short \"{short}\"\npart b \"{other}\" in rig"
+  tell(rules, ["a bent C", "b bent C", "a rusty C"])
+}
+
+test "a short name isn't used beside a part that has its words in a compound" {
+  (name, short, other) = each(
+    ("fresh water pump", "water pump", "raw-water pump"),
+    ("fuel pump", "pump", "bilge-pump"),
+    ("manual freshwater pump", "freshwater pump", "electric fresh water pump"),
+    ("baby stay", "stay", "forestay"),
+    ("forward heads valve", "heads valve", "aft head valve"),
+    ("upper SKIPPER'S berth", "SKIPPER'S berth", "lower skipper's berth"),
+  )
+  expect tell_of_rivals(name, short, other).contains(" The {name} is rusty.")
+  expect tell_of_rivals(name, short, "sea-cock").contains(" The {short} is rusty.")
+}
+
+test "a noun in the surveyor's own words mentions a part whose name ends with it after a hyphen" {
+  lines = [`mast bent A replace where="the pump"`, "mast rusty B clean"]
+  expect tell(`part p "bilge-pump"`, lines).contains(" The mast is also rusty")
+}
+
 test "a part later in the same sentence competes for a short name" {
   expect tell("", ["port-plate bent C", "port-plate chafing C on=@stbd-plate"])
     .contains("The port chainplate also chafes on the starboard chainplate.")
