@@ -58,6 +58,21 @@ test "a short name isn't used beside a part that has its words in a compound" {
   expect tell_of_rivals(name, short, "sea-cock").contains(" The {short} is rusty.")
 }
 
+// The ways to write one name, with any two of its words joined.
+fn any_spelling(words: [Str], joints: [Str]) -> Text {
+  (at, joint) = (each(0..words.size), joints[each(0..joints.size)])
+  if at == 0 { words.join(" ") } else { words[..at].join(" ") + joint + words[at..].join(" ") }
+}
+
+test "how words are joined never makes a short name seem clear" {
+  words: List<Str> = ["raw", "water", "feed", "pump"]
+  marks: List<Str> = ["-", "/", "\u{2011}"]
+  (short_joints, other_joints) = each((marks + [""], marks), (marks, marks + [""]))
+  short = any_spelling(words[each(1..4)..], short_joints)
+  other = any_spelling(words, other_joints)
+  expect tell_of_rivals("manual {short}", short, other).contains(" The manual {short} is rusty.")
+}
+
 test "a noun in the surveyor's own words mentions a part whose name ends with it after a hyphen" {
   lines = [`mast bent A replace where="the pump"`, "mast rusty B clean"]
   expect tell(`part p "bilge-pump"`, lines).contains(" The mast is also rusty")
