@@ -29,6 +29,8 @@
 - A word in a phrasing, a detail or a location that is some part's noun counts as mentioning every
   part with that noun, even inside "mast/boom" or "mast-mounted". That can rule out a pronoun or a
   short name.
+- For ruling out a short name, a word also counts as its plural, as any three letters or more that it
+  starts or ends with, and as one word with its neighbor. So "the ring" isn't used after "the bearing".
 - Findings with a remedy never combine with findings without one.
 - Findings that both lack a field, such as a remedy, don't combine by it.
 - A detail counts as expressed if the wording shows it, or if the phrasing's `when` tests it with `is`

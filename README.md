@@ -120,7 +120,8 @@ appear only if the finding has their details.
 - Otherwise the shortest **short name** is used that could mean no other part in the section so far,
   including the rest of the sentence. A name could mean any part that has all of its words, and has
   its noun anywhere in a name, whether or not the part lists that name. So "the pump" isn't used
-  after "the pump handle".
+  after "the pump handle". Words count inside compounds too, so "the stay" isn't used after "the
+  forestay", nor "the water pump" after "the raw-water pump".
 - If no short name is clear, the full description is repeated.
 
 ## What's proved, and what's tested

@@ -4,7 +4,7 @@ import unicode
 // A word as it's compared with others: without its case, a possessive 's or punctuation around it.
 pub fn word_key(word: Str) -> Text {
   bare = unicode.trim_where(word, c => unicode.is_punctuation_or_symbol(c))
-  unicode.name_key(bare.trim_suffix("'s").trim_suffix("’s"))
+  unicode.name_key(bare).trim_suffix("'s").trim_suffix("’s")
 }
 
 pub fn word_keys(text: Str) -> List<Text> {
@@ -31,6 +31,41 @@ fn inner_words(word: Str, is_joint: fn(Char) -> Bool) -> List<Text> {
 
 expect inner_word_keys("at Mast/boom") == ["at", "mast/boom", "mast", "boom"]
 expect inner_word_keys("hose/through-hull").has(each("hose", "through-hull", "hull"))
+
+// The keys of a text's words, split wherever punctuation joins them.
+pub fn plain_words(text: Str) -> List<Text> {
+  word_keys(text).flat_map(key => {
+    unicode
+      .split_where(key, c => unicode.is_punctuation_or_symbol(c))
+      .filter(piece => not piece.is_empty())
+      .map(piece => copy piece)
+  })
+}
+
+expect plain_words("Skipper's raw-water pump") == ["skipper", "raw", "water", "pump"]
+
+const shortest_stem = 3  // as "top" is in "topmast"
+
+// Every word that a reader might find in the text. Without a dictionary, any word might be a
+// compound, as "forestay" is, and any two might be one, as "fresh water" is.
+pub fn possible_words(text: Str) -> List<Text> {
+  words = plain_words(text)
+  var found = List<Text>()
+  for at, word in words {
+    found.push(word)
+    if at > 0 { found.push(words[at - 1] + word) }
+    for (cut, _) in unicode.char_indices(word) {
+      if cut >= shortest_stem { found.push(word[..cut]) }
+      if cut > 0 and word.size - cut >= shortest_stem { found.push(word[cut..]) }
+    }
+  }
+
+  found
+}
+
+expect possible_words("a topmast") == [
+  "a", "topmast", "atopmast", "opmast", "pmast", "top", "mast", "topm", "ast", "topma", "topmas",
+]
 
 pub fn regular_plural(noun: Str) -> Text {
   if ["s", "x", "z", "ch", "sh"].any(ending => noun.ends_with(ending)) { return "{noun}es" }

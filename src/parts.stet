@@ -3,7 +3,10 @@ import unicode
 import ./english
 
 // A noun with the words before it, such as "port chainplate". `noun` and `modifiers` are word keys.
-pub data Name { text: Text, noun: Text, modifiers: List<Text> }
+pub data Name { text: Text, noun: Text, modifiers: List<Text>, plain: PlainName }
+
+// A name's words with their hyphens taken for spaces, so that the noun of "bilge-pump" is "pump".
+pub data PlainName { noun: Text, modifiers: List<Text> }
 
 // These start a phrase that comes after a noun.
 const linking_words: List<Text> = [
@@ -29,7 +32,15 @@ pub fn Name.parse(text: Str) -> Name? {
 
   noun = try keys.last()
   if position_words.has(noun) { return none }
-  Name { text: words.join(" "), noun, modifiers: keys[..keys.size - 1] }
+
+  var plain_words = english.plain_words(text)
+  plain_noun = try plain_words.pop()
+  Name {
+    text: words.join(" "),
+    noun,
+    modifiers: keys[..keys.size - 1],
+    plain: PlainName { noun: plain_noun, modifiers: plain_words },
+  }
 }
 
 // A part as the rules declare it.
@@ -50,8 +61,9 @@ pub data Part {
   area: Text?,
   is_plural: Bool,
   nouns: List<Text>,  // Each noun that the part goes by, and the plurals that could include it.
-  possible_nouns: List<Text>,  // The same, if any word of its names might be the noun.
   words: List<Text>,  // Each word of its description and its short names.
+  possible_nouns: Set<Text>,  // Each word that a reader might find in its names, and the plurals.
+  possible_words: Set<Text>,  // The same, with those in its location.
 }
 
 // Returns whether the name describes this part.
@@ -67,15 +79,14 @@ pub fn Name.fits(self, part: Part) -> Bool {
 // Returns whether a reader could take the name to mean this part. Without a dictionary, "pump
 // electric" can't be told from "pump handle", so "the pump" could mean either.
 pub fn Name.could_mean(self, part: Part) -> Bool {
-  claim if @fits(part) { result }
   claim result
-    == ((any noun in part.nouns + part.possible_nouns { noun == @noun })
-      and every word in @modifiers {
-        any known in part.words { known == word }
-      })
+    == (@fits(part)
+      or (part.possible_nouns.has(@plain.noun)
+        and every word in @plain.modifiers { part.possible_words.has(word) }))
 
-  (part.nouns.has(@noun) or part.possible_nouns.has(@noun))
-    and @modifiers.all(word => part.words.has(word))
+  @fits(part)
+    or (part.possible_nouns.has(@plain.noun)
+      and @plain.modifiers.all(word => part.possible_words.has(word)))
 }
 
 pub fn Part.full_name(self) -> Name {
@@ -84,6 +95,10 @@ pub fn Part.full_name(self) -> Name {
     text: "{@name.text} {location}",
     noun: @name.noun,
     modifiers: @name.modifiers + english.word_keys(location),
+    plain: PlainName {
+      ..@name.plain,
+      modifiers: @name.plain.modifiers + english.plain_words(location),
+    },
   }
 }
 
@@ -124,13 +139,18 @@ fn Inventory.add(edit self, declaration: Declaration) {
   names = short_names + [name]
   name_words = names.flat_map(each => each.modifiers + [each.noun])
   nouns = @with_plurals(names.map(each => each.noun), is_plural)
-  possible_nouns = @with_plurals(name_words, is_plural)
   words = english.word_keys(location else "") + name_words
+  in_names = names.flat_map(each => english.possible_words(each.text))
+  possible_nouns = Set.of(@with_plurals(in_names, is_plural))
+  possible_words = Set.of(@with_plurals(in_names + english.possible_words(location else ""), false))
 
   at = @parts.size
   @by_id[id] = at
   if is_plural { @plural_parts.push(at) }
-  for noun in nouns { @by_noun.get_or_insert(noun, []).push(at) }
+  for noun in @with_plurals(names.flat_map(each => [each.noun, each.plain.noun]), is_plural) {
+    @by_noun.get_or_insert(noun, []).push(at)
+  }
+
   @parts.push(Part {
     id,
     name,
@@ -139,8 +159,9 @@ fn Inventory.add(edit self, declaration: Declaration) {
     area,
     is_plural,
     nouns,
-    possible_nouns,
     words,
+    possible_nouns,
+    possible_words,
   })
 }
 
@@ -170,7 +191,12 @@ pub fn Inventory.plural_of(self, noun: Str) -> Text {
 // Returns whether a singular name, if it were made plural, could mean one part such as "keel
 // bolts".
 pub fn Inventory.has_plural_namesake(self, name: Name) -> Bool {
-  plural = Name { ..name, noun: @plural_of(name.noun) }
+  plural = Name {
+    ..name,
+    noun: @plural_of(name.noun),
+    plain: PlainName { ..name.plain, noun: @plural_of(name.plain.noun) },
+  }
+
   @plural_parts.any(at => plural.could_mean(@parts[at]))
 }
 

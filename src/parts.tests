@@ -36,8 +36,12 @@ test "a name has to end with its noun" {
     is none
   expect Name.parse(each("cleat aft", "cleat Forward", "winch stbd")) is none
   expect Name.parse(each("aft cleat", "opening port", "spare outboard")) is not none
-  expect Name.parse("No. 2  genoa")
-    == Name { text: "No. 2 genoa", noun: "genoa", modifiers: ["no", "2"] }
+  expect Name.parse("No. 2  genoa") == Name {
+    text: "No. 2 genoa",
+    noun: "genoa",
+    modifiers: ["no", "2"],
+    plain: PlainName { noun: "genoa", modifiers: ["no", "2"] },
+  }
 }
 
 test "a full description that fits another part is refused" {
