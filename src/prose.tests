@@ -108,6 +108,17 @@ test "a part's noun in the surveyor's own words counts as a mention" {
     .contains(" It is also rusty")
 }
 
+test "the surveyor's own words may name another hose, which the rules don't declare" {
+  expect tell("", [`hose chafing A replace on="the fuel hose"`, "hose rusty B clean"])
+    .contains(" The inlet hose is also rusty")
+  expect tell("", [`mast chafing C on="a fuel hose"`, "hose bent C", "hose rusty C"])
+    .contains(" The inlet hose is also rusty")
+
+  clip = `part clip "clip" in rig located "on the mizzen mast"`
+  expect tell(clip, ["mast bent C", "clip bent C", "mast rusty C"])
+    .contains(" The main mast is rusty")
+}
+
 test "a pronoun stays in its paragraph, and a short name in its section" {
   lines = ["mast bent A replace", "mast rusty B clean"]
   expect tell("paragraphs by severity", lines)
