@@ -139,6 +139,7 @@ fn Inventory.add(edit self, declaration: Declaration) {
   names = short_names + [name]
   name_words = names.flat_map(each => each.modifiers + [each.noun])
   nouns = @with_plurals(names.map(each => each.noun), is_plural)
+  nouns_in_prose = @with_plurals(names.flat_map(each => [each.noun, each.plain.noun]), is_plural)
   words = english.word_keys(location else "") + name_words
   in_names = names.flat_map(each => english.possible_words(each.text))
   possible_nouns = Set.of(@with_plurals(in_names, is_plural))
@@ -147,10 +148,7 @@ fn Inventory.add(edit self, declaration: Declaration) {
   at = @parts.size
   @by_id[id] = at
   if is_plural { @plural_parts.push(at) }
-  for noun in @with_plurals(names.flat_map(each => [each.noun, each.plain.noun]), is_plural) {
-    @by_noun.get_or_insert(noun, []).push(at)
-  }
-
+  for noun in nouns_in_prose { @by_noun.get_or_insert(noun, []).push(at) }
   @parts.push(Part {
     id,
     name,
