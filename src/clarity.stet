@@ -20,16 +20,52 @@ pub spec fn location_alludes_to(inventory: Inventory, named: Size, part: Size) -
     and alludes_to(inventory, location, part)
 }
 
-// Whether the clause names the part, or has its noun in the surveyor's words or in a location.
+// Whether the clause has the part's noun in the surveyor's words or in a location. That may mean
+// the part, or another of its kind that the rules don't declare.
+pub spec fn hints_at(inventory: Inventory, clause: Clause, part: Size) -> Bool {
+  opaque
+  (if prose.own_words(clause) returns words { alludes_to(inventory, words, part) })
+    or any named in named_in(clause) { location_alludes_to(inventory, named, part) }
+}
+
+pub spec fn hint_at(inventory: Inventory, clauses: [Clause], part: Size) -> Bool {
+  any clause in clauses { hints_at(inventory, clause, part) }
+}
+
 pub spec fn brings_in(inventory: Inventory, clause: Clause, part: Size) -> Bool {
   opaque
-  named_in(clause).has(part)
-    or (if prose.own_words(clause) returns words { alludes_to(inventory, words, part) })
-    or any named in named_in(clause) { location_alludes_to(inventory, named, part) }
+  named_in(clause).has(part) or hints_at(inventory, clause, part)
 }
 
 pub spec fn bring_in(inventory: Inventory, clauses: [Clause], part: Size) -> Bool {
   any clause in clauses { brings_in(inventory, clause, part) }
+}
+
+pub spec fn text_has(inventory: Inventory, text: Str, word: Text) -> Bool {
+  if inventory.possible_words(text) returns found { found.has(word) }
+}
+
+pub spec fn location_has(inventory: Inventory, named: Size, word: Text) -> Bool {
+  inventory.parts.get(named) is some(each)
+    and each.location is some(location)
+    and text_has(inventory, location, word)
+}
+
+// Whether a reader might find the word in the surveyor's words or in a location.
+pub spec fn says(inventory: Inventory, clause: Clause, word: Text) -> Bool {
+  opaque
+  (if prose.own_words(clause) returns words { text_has(inventory, words, word) })
+    or any named in named_in(clause) { location_has(inventory, named, word) }
+}
+
+pub spec fn say(inventory: Inventory, clauses: [Clause], word: Text) -> Bool {
+  any clause in clauses { says(inventory, clause, word) }
+}
+
+// Whether the name could be that of something in the surveyor's words, declared or not.
+pub spec fn is_taken(inventory: Inventory, clauses: [Clause], name: Name) -> Bool {
+  say(inventory, clauses, name.plain.noun)
+    and every word in name.plain.modifiers { say(inventory, clauses, word) }
 }
 
 pub spec fn describe(mentions: [Mention], part: Size) -> Bool {
@@ -46,6 +82,7 @@ pub spec data View {
 pub spec fn picks_out(inventory: Inventory, view: View, name: Name, part: Size) -> Bool {
   part < inventory.parts.size
     and name.fits(inventory.parts[part])
+    and not is_taken(inventory, view.clauses, name)
     and every other in 0..inventory.parts.size {
       if bring_in(inventory, view.clauses, other) and name.could_mean(inventory.parts[other]) {
         other == part
@@ -53,11 +90,12 @@ pub spec fn picks_out(inventory: Inventory, view: View, name: Name, part: Size) 
     }
 }
 
-// Whether the last sentence had just these parts for its subjects, and brought in no other.
+// Whether the last sentence had just these parts for its subjects, and brought in nothing else.
 pub spec fn was_just_about(inventory: Inventory, view: View, subject: [Size]) -> Bool {
   (every part in subject {
     any clause in view.last_sentence { clause.subject.has(part) }
   })
+    and (every part: Size { not hint_at(inventory, view.last_sentence, part) })
     and every part: Size {
       if bring_in(inventory, view.last_sentence, part) { subject.has(part) }
     }

@@ -100,6 +100,8 @@ pub type Reader {
   in_section: Set<Int> = Set(),
   in_sentence: Set<Int> = Set(),
   in_last_sentence: Set<Int> = Set(),
+  strangers: Set<Noun> = Set(),  // Things that the section speaks of, and the boat may not list.
+  has_stranger: Bool = false,    // Whether the latest sentence has one.
   unjudged: List<(Int, Text)> = [],
   mentions: List<Text> = [],  // Those of the clause that's being read.
 }
@@ -109,6 +111,7 @@ pub fn Reader.new(boat: [Thing]) -> Reader { Reader { boat } }
 pub fn Reader.begin_section(edit self) {
   @described = Set()
   @in_section = Set()
+  @strangers = Set()
 }
 
 pub fn Reader.read_paragraph(edit self, text: Str) {
@@ -153,28 +156,36 @@ fn Reader.resolve(edit self, name: Name) -> Int {
 
   candidates = @things_where(thing => name.fits(thing)).filter(thing => @in_section.has(thing))
   expect candidates.size == 1 and @described.has(candidates[0])
+  expect not (name.modifiers.is_empty() and @strangers.has(name.noun))
   thing = candidates[0]
   @mentions.push("p{thing} by the short name \"{@boat[thing].name_with(name.modifiers)}\"")
   thing
 }
 
-// A person takes in the whole sentence first. "A winch" could be any of the winches.
+// "A winch" could be any of the boat's winches, or one that it doesn't list.
+fn Reader.hear_of(edit self, noun: Noun) {
+  known = @things_where(thing => thing.noun == noun)
+  @in_sentence.extend(known)
+  @strangers.add(noun)
+  if not known.is_empty() { @has_stranger = true }
+}
+
+// A person takes in the whole sentence first.
 fn Reader.take_in(edit self, tokens: [Token]) {
+  expect not (@has_stranger and tokens[0] is :pronoun(_))
+  @has_stranger = false
   @in_last_sentence = replace(edit @in_sentence, Set())
   for token in tokens {
     if token is :word(word) {
       for piece in word.trim_suffix("'s").split('/') {
-        noun = noun_in(piece) else continue
-        @in_sentence.extend(@things_where(thing => thing.noun == noun))
+        if noun_in(piece) is some(noun) { @hear_of(noun) }
       }
     }
 
     if token is not :names(names) { continue }
     for name in names {
       if @described_by(name) is some(thing) { @in_sentence.add(thing) }
-      if name.location is :winch {
-        @in_sentence.extend(@things_where(each => each.noun is :winch))
-      }
+      if name.location is :winch { @hear_of(:winch) }
     }
   }
 

@@ -198,6 +198,11 @@ pub fn Inventory.has_plural_namesake(self, name: Name) -> Bool {
   @plural_parts.any(at => plural.could_mean(@parts[at]))
 }
 
+// Each word that a reader might find in this text, and its plural.
+pub fn Inventory.possible_words(self, text: Str) -> List<Text> {
+  english.possible_words(text).flat_map(word => [word, @plural_of(word)])
+}
+
 // The parts whose noun, in the singular or the plural, is a word of this text.
 pub fn Inventory.alluded_to(self, text: Str) -> List<Size> {
   var found = List<Size>()
