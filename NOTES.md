@@ -17,7 +17,7 @@
    One that the rules can express is in the body.
 2. Findings of different severity never share a judgment, and each gets its own severity's words.
 3. A short name is used only for a part that the section has described, and only when it could mean
-   no other part in context.
+   no other part in context, and nothing in the surveyor's own words.
 4. A pronoun is used only when the sentence before was about those parts and no others.
 5. No detail of a finding is silently dropped, and merging never pins a defect or a remedy on a part
    that I didn't note it for.

@@ -116,12 +116,15 @@ appear only if the finding has their details.
 
 - A part is described **in full** the first time in each section.
 - A **pronoun** opens a sentence if the one before, in the same paragraph, had the same parts as its
-  subjects and mentioned no others.
+  subjects and mentioned no others, and the surveyor's own words in it had no part's noun.
 - Otherwise the shortest **short name** is used that could mean no other part in the section so far,
   including the rest of the sentence. A name could mean any part that has all of its words, and has
   its noun anywhere in a name, whether or not the part lists that name. So "the pump" isn't used
   after "the pump handle". Words count inside compounds too, so "the stay" isn't used after "the
   forestay", nor "the water pump" after "the raw-water pump".
+- The surveyor's own words may name a thing that the rules don't declare. So a short name isn't used
+  once the section's phrasings, details and locations have had all of its words, as "the hose" isn't
+  after `on="the fuel hose"`. Write `on=@ID` for a declared part, and the short names are kept.
 - If no short name is clear, the full description is repeated.
 
 ## What's proved, and what's tested

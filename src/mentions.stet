@@ -7,17 +7,25 @@ pub type Form =
   | short(Name)
   | pronoun
 
-// `others` are the parts that a sentence names outside its subjects, or may be taken to.
-pub data Sentence { subjects: List<Size> = [], others: List<Size> = [] }
+// The last two come from the surveyor's own words, which may speak of things that aren't declared.
+pub data Sentence {
+  subjects: List<Size> = [],
+  objects: List<Size> = [],  // The parts that its predicates name.
+  alluded: List<Size> = [],  // The parts whose nouns it uses, for them or for others of their kind.
+  words: List<Text> = [],
+}
 
 pub type Context {
   pub readonly described: Set<Size> = Set(),
   pub readonly present: Set<Size> = Set(),  // Every part of every sentence, including this one.
+  pub readonly said: Set<Text> = Set(),     // Their words, likewise.
   pub readonly previous: Sentence = Sentence {},
   pub readonly current: Sentence = Sentence {},
 }
 
-pub spec fn Sentence.mentions(self, part: Size) -> Bool { @subjects.has(part) or @others.has(part) }
+pub spec fn Sentence.mentions(self, part: Size) -> Bool {
+  @subjects.has(part) or @objects.has(part) or @alluded.has(part)
+}
 
 pub fn Context.new() -> Context { Context {} }
 
@@ -30,14 +38,20 @@ pub fn Context.begin_sentence(edit self, take sentence: Sentence) {
     @present.has(part) == ((old @present).has(part) or (old sentence).mentions(part))
   }
 
+  claim every word: Text {
+    @said.has(word) == ((old @said).has(word) or (old sentence).words.has(word))
+  }
+
   claim @previous == old @current and @current == old sentence and @described == old @described
 
   @present.extend(sentence.subjects)
-  @present.extend(sentence.others)
+  @present.extend(sentence.objects)
+  @present.extend(sentence.alluded)
+  @said.extend(sentence.words)
   @previous = replace(edit @current, sentence)
 }
 
-// Returns whether the sentence before had these parts as its subjects, and mentioned no other.
+// Returns whether the sentence before had these parts as its subjects, and mentioned nothing else.
 pub fn Context.allows_pronoun(self, subject: [Size]) -> Bool {
   claim if result {
     every part: Size { subject.has(part) == @previous.mentions(part) }
@@ -47,15 +61,28 @@ pub fn Context.allows_pronoun(self, subject: [Size]) -> Bool {
     every part in subject { @previous.subjects.has(part) }
   }
 
-  claim if subject == @previous.subjects and @previous.others.is_empty() { result }
+  claim if result { @previous.alluded.is_empty() }
+  claim if subject == @previous.subjects
+      and @previous.objects.is_empty()
+      and @previous.alluded.is_empty() {
+    result
+  }
 
   subject.all(part => @previous.subjects.has(part))
     and @previous.subjects.all(part => subject.has(part))
-    and @previous.others.all(part => subject.has(part))
+    and @previous.objects.all(part => subject.has(part))
+    and @previous.alluded.is_empty()
+}
+
+// Returns whether the name could be that of something in the surveyor's own words, as "the hose"
+// could after "chafes on the fuel hose".
+fn Context.is_taken(self, name: Name) -> Bool {
+  @said.has(name.plain.noun) and name.plain.modifiers.all(word => @said.has(word))
 }
 
 fn Context.picks_out(self, parts: [Part], name: Name, part: Size) -> Bool {
   name.fits(parts[part])
+    and not @is_taken(name)
     and @present.all(other => other == part or not name.could_mean(parts[other]))
 }
 
@@ -70,20 +97,25 @@ pub fn Context.mention(edit self, parts: [Part], part: Size) -> Form {
   }
 
   claim result is not :pronoun and identical(@present, old @present) and @current == old @current
+  claim identical(@said, old @said)
 
   claim result is :first or part < parts.size
 
   // A short name fits this part, and could mean no other in context.
   claim if result is :short(name) {
-    parts[part].short_names.has(name) and name.fits(parts[part]) and every other in @present {
-      if name.could_mean(parts[other]) { other == part }
-    }
+    parts[part].short_names.has(name)
+      and name.fits(parts[part])
+      and not @is_taken(name)
+      and every other in @present {
+        if name.could_mean(parts[other]) { other == part }
+      }
   }
 
   // The full description is only repeated if no short name would do.
   claim if result is :full {
     every name in parts[part].short_names {
       not name.fits(parts[part])
+        or @is_taken(name)
         or any other in @present { other != part and name.could_mean(parts[other]) }
     }
   }

@@ -56,7 +56,7 @@ pub fn write_paragraph(
 
     if at == end {
       end = sentence_end(paragraph, at)
-      context.begin_sentence(parts_in_sentence(inventory, paragraph[at..end]))
+      context.begin_sentence(take_in(inventory, paragraph[at..end]))
       spec start = at
     }
 
@@ -82,48 +82,71 @@ fn sentence_end(paragraph: [Clause], at: Size) -> Size {
   end
 }
 
-fn parts_in_sentence(inventory: Inventory, clauses: [Clause]) -> Sentence {
-  claim every part: Size {
-    result.mentions(part) == clarity.bring_in(inventory, clauses, part)
-  }
-
-  claim every part in result.subjects {
-    any clause in clauses { clause.subject.has(part) }
+fn take_in(inventory: Inventory, clauses: [Clause]) -> Sentence {
+  claim is_about(result, inventory, clauses)
+  claim every word: Text {
+    result.words.has(word) == clarity.say(inventory, clauses, word)
   }
 
   var sentence = Sentence {}
-  for clause in clauses {
+  for at, clause in clauses {
+    invariant is_about(sentence, inventory, clauses[..at])
+    invariant every word: Text {
+      sentence.words.has(word) == clarity.say(inventory, clauses[..at], word)
+    }
+
+    (alluded, words) = in_own_words(inventory, clause)
+    objects = templates.parts_in(clause.predicate)
+    prove every part: Size {
+      (clause.subject.has(part) or objects.has(part) or alluded.has(part))
+        == clarity.brings_in(inventory, clause, part)
+    }
+
     sentence.subjects.extend(clause.subject)
-    sentence.others.append(other_parts(inventory, clause))
+    sentence.objects.append(objects)
+    sentence.alluded.append(alluded)
+    sentence.words.append(words)
   }
 
   sentence
 }
 
 // The surveyor's own words, as in "is split beside the engine", count as mentioning every part that
-// has one of them for its noun. So do those of a part's location.
-fn other_parts(inventory: Inventory, clause: Clause) -> List<Size> {
+// has one of them for its noun. So do those of a part's location. Returns those parts and the
+// words.
+fn in_own_words(inventory: Inventory, clause: Clause) -> (List<Size>, List<Text>) {
   claim every part: Size {
-    (clause.subject.has(part) or result.has(part)) == clarity.brings_in(inventory, clause, part)
+    result.0.has(part) == clarity.hints_at(inventory, clause, part)
   }
 
-  objects = templates.parts_in(clause.predicate)
-  var others = objects + inventory.alluded_to(own_words(clause))
-  named = clause.subject + objects
-  spec in_words = others
+  claim every word: Text { result.1.has(word) == clarity.says(inventory, clause, word) }
+
+  text = own_words(clause)
+  var alluded = inventory.alluded_to(text), words = inventory.possible_words(text)
+  named = clause.subject + templates.parts_in(clause.predicate)
+  prove named == clarity.named_in(clause)
+  spec alluded_in_text = alluded
+  spec words_in_text = words
   for at, part in named {
     invariant every other: Size {
-      others.has(other)
-        == (in_words.has(other)
+      alluded.has(other)
+        == (alluded_in_text.has(other)
           or any done in named[..at] { clarity.location_alludes_to(inventory, done, other) })
     }
 
+    invariant every word: Text {
+      words.has(word)
+        == (words_in_text.has(word)
+          or any done in named[..at] { clarity.location_has(inventory, done, word) })
+    }
+
     if inventory.parts[part].location is some(location) {
-      others.append(inventory.alluded_to(location))
+      alluded.append(inventory.alluded_to(location))
+      words.append(inventory.possible_words(location))
     }
   }
 
-  others
+  (alluded, words)
 }
 
 pub fn own_words(clause: Clause) -> Text {
@@ -134,12 +157,16 @@ spec fn is_about(sentence: Sentence, inventory: Inventory, clauses: [Clause]) ->
   (every part: Size {
     sentence.mentions(part) == clarity.bring_in(inventory, clauses, part)
   })
+    and (every part: Size {
+      sentence.alluded.has(part) == clarity.hint_at(inventory, clauses, part)
+    })
     and every part in sentence.subjects {
       any clause in clauses { clause.subject.has(part) }
     }
 }
 
-// Whether the context has just the parts that these mentions describe and these clauses bring in.
+// Whether the context has just the parts that these mentions describe, and the parts and words that
+// these clauses bring in.
 pub spec fn tracks(
   context: Context,
   inventory: Inventory,
@@ -147,6 +174,9 @@ pub spec fn tracks(
   clauses: [Clause],
 ) -> Bool {
   (every part: Size { context.described.has(part) == clarity.describe(made, part) })
+    and (every word: Text {
+      context.said.has(word) == clarity.say(inventory, clauses, word)
+    })
     and every part: Size {
       context.present.has(part) == clarity.bring_in(inventory, clauses, part)
     }
@@ -175,6 +205,7 @@ fn choose_mentions(
   for at, part in named {
     invariant made.map(mention => mention.part) == named[..at]
     invariant identical(context.present, old context.present)
+      and identical(context.said, old context.said)
       and context.current == old context.current
     invariant every other: Size {
       context.described.has(other)

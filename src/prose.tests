@@ -111,7 +111,7 @@ test "a part's noun in the surveyor's own words counts as a mention" {
 test "the surveyor's own words may name another hose, which the rules don't declare" {
   expect tell("", [`hose chafing A replace on="the fuel hose"`, "hose rusty B clean"])
     .contains(" The inlet hose is also rusty")
-  expect tell("", [`mast chafing C on="a fuel hose"`, "hose bent C", "hose rusty C"])
+  expect tell("", [`inlet chafing C on="a fuel hose"`, "hose bent C", "hose rusty C"])
     .contains(" The inlet hose is also rusty")
 
   clip = `part clip "clip" in rig located "on the mizzen mast"`
