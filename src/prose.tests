@@ -180,3 +180,18 @@ test "a noun isn't shared if its plural would name another part" {
   expect tell(winches, ["c rusty C", "a bent C", "b bent C"])
     .contains(" The main winch and the spare winch are bent.")
 }
+
+// Each has the words of one of the sample's rules, put together in another way.
+const synonyms = """
+  defect kinked say "\{is|are} bent"
+  defect dripping say "\{leaks|leak}"
+  defect state say "\{is|are} \{state}"
+  remedy renew "replaced [with \{with}]"
+  remedy wash " cleaned"
+  combine by severity
+  """
+
+test "two rules with the same words don't make a sentence say them twice" {
+  expect tell(synonyms, ["boom bent A replace", "boom kinked A renew"])
+    == "The boom is bent, and must be replaced at once."
+}
