@@ -195,3 +195,30 @@ test "two rules with the same words don't make a sentence say them twice" {
   expect tell(synonyms, ["boom bent A replace", "boom kinked A renew"])
     == "The boom is bent, and must be replaced at once."
 }
+
+// A defect or a remedy as it's usually noted, and by a synonym.
+table Defect | usual: Str | synonym: Str | details: Str {
+  bent       | "bent"     | "kinked"     | ""
+  leaking    | "leaking"  | "dripping"   | ""
+  rusty      | "rusty"    | "state"      | "state=rusty"
+}
+
+table Remedy | usual: Str | synonym: Str {
+  nothing    | ""         | ""
+  replace    | "replace"  | "renew"
+  clean      | "clean"    | "wash"
+}
+
+type Spar = mast | boom
+data Note { spar: Spar, defect: Defect, remedy: Remedy, has_synonyms: Bool }
+
+fn Note.line(self, uses_synonyms: Bool) -> Text {
+  if not uses_synonyms { return "{@spar.name} {@defect.usual} B {@remedy.usual}" }
+  "{@spar.name} {@defect.synonym} B {@remedy.synonym} {@defect.details}"
+}
+
+test "findings merge by their words, whichever rules gave them" (notes: List<Note>) {
+  usual = notes.map(note => note.line(false))
+  mixed = notes.map(note => note.line(note.has_synonyms))
+  expect tell(synonyms, mixed.map(line => line[..])) == tell(synonyms, usual.map(line => line[..]))
+}
