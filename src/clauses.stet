@@ -97,14 +97,25 @@ pub fn of_passage(rules: Rules, passage: Passage, edit turns: Turns) -> List<Cla
   statements + judgments
 }
 
+// What a reader gets from a phrase, however its template was cut into pieces.
+data Saying { singular: Text, plural: Text, parts: List<Size> }
+
+fn saying(phrase: [Piece]) -> Saying {
+  Saying {
+    singular: templates.render(phrase, false, _ => "@"),
+    plural: templates.render(phrase, true, _ => "@"),
+    parts: templates.parts_in(phrase),
+  }
+}
+
 // Gathers the findings of parts that can be one subject, which they can if exactly the same things
 // are to be said of each.
 fn by_subject(findings: [Finding], phrase_of: fn(Finding) -> Phrase) -> List<List<Finding>> {
   claim every finding: Finding { count_in(result, finding) == findings.count_of(finding) }
 
-  var numbers = Map<Phrase, Int>(), said_of = Map<Size, List<Int>>()
+  var numbers = Map<Saying, Int>(), said_of = Map<Size, List<Int>>()
   for finding in findings {
-    number = numbers.get_or_insert(phrase_of(finding), numbers.size)
+    number = numbers.get_or_insert(saying(phrase_of(finding)), numbers.size)
     said_of.get_or_insert(finding.part, []).push(number)
   }
 
@@ -166,7 +177,8 @@ fn state_batch(inventory: Inventory, batch: [List<Finding>]) -> List<Clause> {
   claim every clause in result { clause.role is :states }
 
   var statements = List<Clause>()
-  is_one_sentence = batch.all(group => group.all(each => each.observation == group[0].observation))
+  is_one_sentence =
+    batch.all(group => distinct(group.map(each => saying(each.observation))).size == 1)
   for at, group in batch {
     joiner: Joiner = if at == 0 or not is_one_sentence {
       :new_sentence
@@ -199,7 +211,7 @@ fn state_of_subject(inventory: Inventory, findings: [Finding], opening: Joiner) 
   claim every clause in result { clause.role is :states }
 
   subject = parts_of(findings)
-  var groups = grouping.by_key(findings, finding => finding.observation)
+  var groups = grouping.by_key(findings, finding => saying(finding.observation))
   groups.sort_by(group => lone_adjective(group[0].observation) is none)
   phrases = groups.map(group => group[0].observation)
   adjectives = phrases.filter_map(phrase => lone_adjective(phrase))
@@ -286,7 +298,8 @@ fn advise(rules: Rules, passage: Passage, has_room: Bool, edit turns: Turns) -> 
     }
 
     subject = parts_of(group)
-    remedies = list_phrases(distinct(group.map(finding => remedy_of(finding))))
+    by_remedy = grouping.by_key(group, finding => saying(remedy_of(finding)))
+    remedies = list_phrases(by_remedy.map(alike => remedy_of(alike[0])))
     judgments.push(Clause {
       role: :judges(passage.severity),
       findings: group,
