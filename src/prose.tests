@@ -170,6 +170,21 @@ test "names that differ only in their first word share the rest" {
   )
 }
 
+// Tells of two parts with this noun, which is declared to have this plural.
+fn tell_of_pair(noun: Str, plural: Str) -> Text {
+  rules = """
+    part a "fixed {noun}" in rig
+    part b "spare {noun}" in rig
+    noun {noun} plural {plural}
+    combine by defect
+    """
+  tell(rules, ["a bent C", "b bent C"])
+}
+
+test "a declared plural keeps its capitals" {
+  expect tell_of_pair("GPS", "GPSs").starts_with("The fixed and spare GPSs are bent.")
+}
+
 test "a noun isn't shared if its plural would name another part" {
   winches = """
     part a "main winch" in rig
