@@ -185,6 +185,15 @@ test "a declared plural keeps its capitals" {
   expect tell_of_pair("GPS", "GPSs").starts_with("The fixed and spare GPSs are bent.")
 }
 
+test "any declared plural is printed as it was written, and still compared without its case" {
+  plural = each("Écope", "HALF-SHELVE", "Schließe", "VHF") + each("s", "S", "'s", "s.", "")
+  expect tell_of_pair("Thing", plural).starts_with("The fixed and spare {plural} are bent.")
+
+  rules = "part a \"fixed Thing\" in rig\nnoun Thing plural {plural}"
+  expect tell(rules, ["mast bent A replace where={plural}", "mast rusty B clean"])
+    .contains(" The mast is also rusty")
+}
+
 test "a noun isn't shared if its plural would name another part" {
   winches = """
     part a "main winch" in rig
