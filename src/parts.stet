@@ -108,7 +108,7 @@ pub type Inventory {
   by_id: Map<Text, Size> = Map(),
   by_noun: Map<Text, List<Size>> = Map(),
   plural_parts: List<Size> = [],
-  irregular_plurals: Map<Text, Text>,
+  irregular_plurals: Map<Text, Text>,  // From a word key to its plural as it was written.
 }
   claim every id, at in @by_id { at < @parts.size and @parts[at].id == id }
   claim every part in @parts { @by_id.has(part.id) }
@@ -182,8 +182,15 @@ pub fn Inventory.find(self, id: Str) -> Size? {
   @by_id.get(id)
 }
 
-pub fn Inventory.plural_of(self, noun: Str) -> Text {
+// The plural of a noun, as the report prints it.
+pub fn Inventory.written_plural(self, noun: Str) -> Text {
   @irregular_plurals.get(english.word_key(noun)) else english.regular_plural(noun)
+}
+
+// The plural of a word key, as another key.
+fn Inventory.plural_of(self, key: Str) -> Text {
+  written = @irregular_plurals.get(key) else return english.regular_plural(key)
+  english.word_key(written)
 }
 
 // Returns whether a singular name, if it were made plural, could mean one part such as "keel

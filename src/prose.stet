@@ -306,7 +306,7 @@ fn name_all(inventory: Inventory, made: [Mention]) -> Text {
   english.list(groups.map(group => {
     var words = group[0].ending.words
     if group.size > 1 and not group[0].ending.is_plural and words.pop() is some(noun) {
-      words.push(inventory.plural_of(noun))
+      words.push(inventory.written_plural(noun))
     }
 
     if group[0].ending.location is some(location) { words.push(location) }

@@ -264,7 +264,7 @@ fn Reader.read_noun(edit self, edit cursor: Cursor) {
   noun = english.word_key(cursor.word("a noun"))
   @declare("noun", noun, cursor)
   cursor.keyword("plural")
-  @plurals[noun] = english.word_key(cursor.word("its plural"))
+  @plurals[noun] = cursor.word("its plural")
 }
 
 fn Reader.inventory(self) -> Inventory {
