@@ -44,7 +44,10 @@ pub fn plain_words(text: Str) -> List<Text> {
 
 expect plain_words("Skipper's raw-water pump") == ["skipper", "raw", "water", "pump"]
 
-const shortest_stem = 3  // as "top" is in "topmast"
+// The sizes of a word within a compound. Without the second, a pasted run of letters would take
+// memory by the square of its length.
+const shortest_stem = 3
+const longest_stem = 64
 
 // Every word that a reader might find in the text. Without a dictionary, any word might be a
 // compound, as "forestay" is, and any two might be one, as "fresh water" is.
@@ -55,8 +58,8 @@ pub fn possible_words(text: Str) -> List<Text> {
     found.push(word)
     if at > 0 { found.push(words[at - 1] + word) }
     for (cut, _) in unicode.char_indices(word) {
-      if cut >= shortest_stem { found.push(word[..cut]) }
-      if cut > 0 and word.size - cut >= shortest_stem { found.push(word[cut..]) }
+      if shortest_stem <= cut <= longest_stem { found.push(word[..cut]) }
+      if cut > 0 and shortest_stem <= word.size - cut <= longest_stem { found.push(word[cut..]) }
     }
   }
 
@@ -66,6 +69,8 @@ pub fn possible_words(text: Str) -> List<Text> {
 expect possible_words("a topmast") == [
   "a", "topmast", "atopmast", "opmast", "pmast", "top", "mast", "topm", "ast", "topma", "topmas",
 ]
+
+expect possible_words("x".repeat(5000)).sum(word => word.size) < 10_000
 
 pub fn regular_plural(noun: Str) -> Text {
   if ["s", "x", "z", "ch", "sh"].any(ending => noun.ends_with(ending)) { return "{noun}es" }
