@@ -10,7 +10,24 @@
 - **Should details be declared?** They aren't, so a phrasing's field is only caught as a mistake if
   it's close to a known one. `raeding` for `reading` is refused, but `meter` for `reading` is taken
   for a new detail, and that phrasing is never chosen. Declaring them would catch both, but would
-  break rule files that work today.
+  break rule files that work today. It would also stop an honest pair, such as {height} and {weight}
+  in two phrasings of one defect, from being refused.
+- **Should any detail in the surveyor's own words rule out a pronoun?** Only one with a declared
+  part's noun does. If no pipe is declared, or only a "pipe copper", the report can say "The hose
+  chafes against a fuel pipe. It must be replaced". Ruling that out would also lose "It" after
+  harmless details such as "at the leading edge".
+- **Should the rules be able to declare synonyms?** They can't, so "the starboard winch" may be used
+  after "the stbd halyard winch". Giving that part a short name with "starboard" in it prevents this.
+- **Should "water pump" be refused as a full description beside "raw-water pump"?** It isn't, though
+  it is beside "raw water pump". Refusing it would also refuse "return valve" beside "non-return valve".
+- **How should a part's remedies be merged?** Each is listed as it was noted, which can give "replaced
+  with steel pipe and replaced". Dropping the plain one would read better, but would turn "repaired"
+  and "temporarily repaired" into the second alone.
+- **May a qualifier seem to reach back along a list?** It can, in "cleaned and repaired by a
+  sailmaker" and "the shelf and the sink in the galley". Separate sentences would be clearer, and longer.
+- **Should a change of severity always start a paragraph?** Only `paragraphs by severity` makes it.
+  Without that, "These faults are of no structural concern" can come two sentences after a serious
+  crack in the same part, and a reader might take it to cover the crack.
 
 ## Rules that must always hold
 1. Every finding that I noted is stated exactly once in the body, or else listed once as unhandled.
@@ -18,7 +35,8 @@
 2. Findings of different severity never share a judgment, and each gets its own severity's words.
 3. A short name is used only for a part that the section has described, and only when it could mean
    no other part in context, and nothing in the surveyor's own words.
-4. A pronoun is used only when the sentence before was about those parts and no others.
+4. A pronoun is used only when the sentence before was about those parts and no others, and its own
+   words had no part's noun.
 5. No detail of a finding is silently dropped, and merging never pins a defect or a remedy on a part
    that I didn't note it for.
 6. The trace shows the report's own clauses, each with the findings that it expresses.

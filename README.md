@@ -124,7 +124,7 @@ appear only if the finding has their details.
   forestay", nor "the water pump" after "the raw-water pump".
 - The surveyor's own words may name a thing that the rules don't declare. So a short name isn't used
   once the section's phrasings, details and locations have had all of its words, as "the hose" isn't
-  after `on="the fuel hose"`. Write `on=@ID` for a declared part, and the short names are kept.
+  after `on="the fuel hose"`. For a declared part, write `on=@ID` instead.
 - If no short name is clear, the full description is repeated.
 
 ## What's proved, and what's tested
@@ -136,10 +136,10 @@ clauses, the findings that each is linked to and the form of each mention, which
 |-|-|
 | Each line that isn't blank or a comment is either stated by exactly one clause and judged by exactly one clause, or else listed once as unhandled. | Splitting the file into lines, and telling comments from findings, are only tested. |
 | A finding is in the body if its line parses, its label is new, and the rules can express it, as [src/expressing.stet](src/expressing.stet) spells out. | Parsing the line, and the reason that's given for an unhandled one, are only tested. |
-| A finding in the body has the label, part, defect, severity and remedy that were noted, and the first phrasing that applies and leaves no detail out. Each detail is in that wording or the remedy's, or is tested by the phrasing's `when`. | This is the finding's own wording. That it survives being merged into clauses, with the right subject, is only tested. |
+| A finding in the body has the label, part, defect, severity and remedy that were noted, and the first phrasing that applies and leaves no detail out. Each detail is in that wording or the remedy's, or is tested by the phrasing's `when`. | This is the finding's own wording. That each detail lands in its own slot, and that the wording survives being merged into clauses with the right subject, are only tested. |
 | All the findings under one judgment have that judgment's severity, and its words are one of that severity's `advise` or `judge` wordings. | Which of them is chosen, and what fills `{remedy}`, are only tested. |
-| A part is described in full the first time that a section names it. A short name is used only after that, and only if it could mean no other part that the section has brought in by the end of that sentence. The full description is repeated only if no short name would do. | Gathering a part's words from its names, and finding parts' nouns in the surveyor's own words, are only tested. So is sharing a noun, as in "the port and starboard chainplates". |
-| A pronoun only opens a sentence, and only if the one before, in the same paragraph, had just those parts as its subjects and brought in no other. | The same limit applies to the surveyor's own words. That a pronoun is used where it could be, and which one, are only tested. |
+| A part is described in full the first time that a section names it. A short name is used only after that, and only if it could mean no other part that the section has brought in by the end of that sentence, and the surveyor's own words up to there don't have all of its words. The full description is repeated only if no short name would do. | Finding the words, compounds and plurals in a part's names and in the surveyor's own words is only tested. So is sharing a noun, as in "the port and starboard chainplates". |
+| A pronoun only opens a sentence, and only if the one before, in the same paragraph, had just those parts as its subjects, named no other, and had no part's noun in the surveyor's own words. | Finding those nouns is only tested. A thing with any other noun goes unnoticed, so "It" can follow "chafes against a pipe". That a pronoun is used where it could be, and which one, are only tested. |
 
 The proofs say nothing about a run that panics, and they end before the text. Turning clauses and
 mentions into words, wrapping, and printing the report and the trace are only tested. So are reading
@@ -151,10 +151,11 @@ printed trace has to agree with it, clause by clause.
 
 These are checked each time that the rules are read, by code that's only tested:
 
-- No part's full description fits another part.
+- No part's full description fits another part, word for word. "Water pump" is refused beside "raw
+  water pump", but not beside "raw-water pump".
 - A name seems to end with its noun. That goes by a list of words, so "cleat aft" is refused and
   "pump electric" isn't. "The pump" is still not used as a short name beside the second, but "a pump"
-  in a detail doesn't count as mentioning it.
+  in a detail doesn't count as mentioning it, so a pronoun can follow.
 - No field in a phrasing looks like a misspelling of another, as NOTES.md defines that. A wholly wrong
   word isn't caught.
 
