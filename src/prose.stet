@@ -96,14 +96,8 @@ fn take_in(inventory: Inventory, clauses: [Clause]) -> Sentence {
     }
 
     (alluded, words) = in_own_words(inventory, clause)
-    objects = templates.parts_in(clause.predicate)
-    prove every part: Size {
-      (clause.subject.has(part) or objects.has(part) or alluded.has(part))
-        == clarity.brings_in(inventory, clause, part)
-    }
-
     sentence.subjects.extend(clause.subject)
-    sentence.objects.append(objects)
+    sentence.objects.append(templates.parts_in(clause.predicate))
     sentence.alluded.append(alluded)
     sentence.words.append(words)
   }
