@@ -143,3 +143,71 @@ test "the example's eighty findings give the report that's kept beside them" wit
       == CommandResult { stdout: read_file("kittiwake.txt") else panic("it's one of the examples") }
   })
 }
+
+const short_house = """
+  severity A advise "must be \{remedy} before she sails"
+  severity C advise "could be \{remedy} when convenient" judge "\{this is|these are} only cosmetic"
+  topic all "Findings"
+  """
+
+// Runs the findings under the short house style, with these rules after it in the same file.
+fn run_survey(findings: Str, rules: Str, boat_rules: Str = "") -> CommandResult {
+  write_file("f", findings)
+  write_file("house.rules", "{short_house}\n{rules}")
+  write_file("boat.rules", boat_rules)
+  run_command("f house.rules boat.rules --width 0")
+}
+
+fn report_of(paragraphs: [Str]) -> CommandResult {
+  CommandResult { stdout: "Findings\n--------\n\n{paragraphs.join("\n\n")}\n" }
+}
+
+fn undeclared(line: Int, name: Str) -> CommandResult {
+  CommandResult {
+    exit_code: 2,
+    stderr: "fluent: house.rules:{line}: no detail rule declares {name}\n",
+  }
+}
+
+test "a misnamed detail is refused, and doesn't soften a finding" with scenarios {
+  damp = """
+    defect damp
+      say "\{is|are} saturated (reading \{reading})" when meter >= 30
+      say "\{shows|show} raised moisture (reading \{reading})"
+    remedy dry "dried out"
+    """
+  bent = """
+    detail at
+    defect bent say "\{is|are} bent [at \{at}]"
+    remedy repair "repaired [by \{tradesman}]"
+    part mast "mast"
+    """
+  with_tool(() => {
+    rudder = "detail reading\npart rudder \"spade rudder\""
+    expect run_survey("1 rudder damp A dry reading=45", damp, rudder) == undeclared(5, "meter")
+    expect run_survey(`1 mast bent C at="the foot"`, bent) == undeclared(6, "tradesman")
+  })
+}
+
+test "declared details may be spelled alike" with scenarios {
+  findings = """
+    1 hose old A replace date=2022
+    2 pump old A replace rate="a drip a minute"
+    """
+  rules = """
+    detail date, spare
+    defect old say "expired in \{date}" say "\{leaks|leak} at \{rate}"
+    remedy replace "replaced"
+    """
+  boat_rules = """
+    part hose "gas hose"
+    part pump "bilge pump"
+    detail rate, date
+    """
+  with_tool(() => {
+    expect run_survey(findings, rules, boat_rules) == report_of([
+      "The gas hose expired in 2022, and must be replaced before she sails. "
+        + "The bilge pump leaks at a drip a minute, and must be replaced before she sails.",
+    ])
+  })
+}
