@@ -68,6 +68,7 @@ fn Reader.read_file(edit self, text: Str) {
       "topic" => @read_topic(edit cursor)
       "defect" => @read_defect(edit cursor)
       "remedy" => @read_remedy(edit cursor)
+      "detail" => @read_details(edit cursor)
       "part" => @read_part(edit cursor)
       "noun" => @read_noun(edit cursor)
       "combine" => @read_combining(edit cursor)
@@ -230,6 +231,16 @@ fn Reader.read_remedy(edit self, edit cursor: Cursor) {
   name = @read_new_name("remedy", edit cursor)
   template = @read_detail_template(edit cursor)
   @rules.remedies.push(Remedy { name, template })
+}
+
+fn Reader.read_details(edit self, edit cursor: Cursor) {
+  for name in cursor.word_tokens("a name for the detail") {
+    if Field.named(name.text) is not :detail(_) {
+      fail Mistake { line: name.line, message: "a detail can't be named {name.text}" }
+    }
+
+    @rules.declared_details.add(name.text)
+  }
 }
 
 fn read_name(edit cursor: Cursor) -> Name {

@@ -82,6 +82,21 @@ test "a phrasing may test a detail that nothing shows, or show two that look ali
   expect error_in_phrasing(phrasing) == "no error"
 }
 
+test "detail rules add up, and a name may be repeated or go unused" {
+  found = read_rules([
+    Source { file: "a", text: "detail at, on,\n  at\ndetail by" },
+    Source { file: "b", text: "detail on, spare" },
+  ])
+  expect found.declared_details == Set.of(["at", "on", "by", "spare"])
+}
+
+test "a detail rule needs names, and none can be a built-in field" {
+  name = each("part", "noun", "area", "defect", "severity", "remedy")
+  expect error_in("detail at,\n  {name},\n  on") == "2: a detail can't be named {name}"
+  expect error_in(each("detail", "detail at,")) == "1: expected a name for the detail"
+  expect error_in("detail at on") == `1: expected nothing more, but found "on"`
+}
+
 test "advice can't lose or repeat the remedy" {
   advice = each("must be seen to", `must be [{remedy}]`, `{remedy} {remedy}`, `{remedy} {when}`)
   expect error_in("severity A advise \"{advice}\"").starts_with("1: advice needs")

@@ -33,6 +33,7 @@ pub data Rules {
   topics: List<Topic> = [],
   defects: List<Defect> = [],
   remedies: List<Remedy> = [],
+  declared_details: Set<Text> = Set(),  // It's empty if there's no `detail` rule.
   inventory: Inventory = Inventory.new([], Map()),
   topic_order: TopicOrder = TopicOrder {},
   finding_order: List<FindingKey> = [],

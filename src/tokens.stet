@@ -121,8 +121,17 @@ pub fn Cursor.value(edit self, what: Str) -> Text {
 
 // Reads one or more words, with commas between them.
 pub fn Cursor.word_list(edit self, what: Str) -> List<Text> {
-  var words: List<Text> = [@word(what)]
-  while @eat(",") { words.push(@word(what)) }
+  @word_tokens(what).map(token => token.text)
+}
+
+// The same, for a caller that needs each word's own line.
+pub fn Cursor.word_tokens(edit self, what: Str) -> List<Token> {
+  var words = List<Token>()
+  while words.is_empty() or @eat(",") {
+    text = @word(what)
+    words.push(Token { kind: :word, text, line: @line })
+  }
+
   words
 }
 
