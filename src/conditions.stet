@@ -122,6 +122,10 @@ pub fn Condition.holds(self, facts: Facts) -> Bool {
   @tests.all(test => test.holds(facts))
 }
 
+pub spec fn Condition.tests_detail(self, name: Text) -> Bool {
+  any test in @tests { test.field == :detail(name) }
+}
+
 pub fn Condition.tested_details(self) -> List<Text> {
   @tests.filter_map(test => if test.field is :detail(name) { copy name } else { none })
 }

@@ -29,6 +29,13 @@ type Reader {
 }
 
 pub fn read_rules(sources: [Source]) -> Rules {
+  // Once any details are declared, no rule that uses another is accepted.
+  claim if succeeds and not result.declared_details.is_empty() {
+    every name: Text {
+      if result.use_detail(name) { result.declared_details.has(name) }
+    }
+  }
+
   var reader = Reader {}
   for source in sources {
     reader.file = source.file

@@ -97,6 +97,36 @@ test "a detail rule needs names, and none can be a built-in field" {
   expect error_in("detail at on") == `1: expected nothing more, but found "on"`
 }
 
+// Each way that a rule can use a detail, whose name goes in place of NAME, on the second line.
+const detail_uses: List<Str> = [
+  "defect d\n say \"is \{NAME}\"\n say \"is bad\"",
+  "defect d say \"is bad\"\n say \"is bad [by \{reading} at \{NAME}]\"",
+  "defect d say \"is bad\" when\n NAME\n >= 30",
+  "defect d say \"is bad\" when reading > 1\n and NAME is not low\n or high",
+  "remedy r\n \"dried [for \{NAME}]\"",
+  "topic t \"T\"\n when NAME is low\n or high",
+  "combine by part,\n NAME,\n defect",
+  "combine by part\n when NAME\n < 3",
+]
+
+test "once details are declared, any rule is refused just if it uses another" {
+  name = each("meter", "raeding", "Reading")
+  use = detail_uses[each(0..detail_uses.size)].replace("NAME", name)
+  rule = Source { file: "use", text: use }
+  shown = Source { file: "shown", text: "defect e say \"is \{reading}\" say \"is \{{name}}\"" }
+  declared = Source { file: "declared", text: "detail reading" }
+
+  expect read_rules(
+    each([declared, rule], [rule, declared], [rule, shown, declared])
+  ) fails RuleError {
+    place: Place { file: "use", line: 2 },
+    message: "no detail rule declares {name}",
+  }
+
+  more = Source { file: "more", text: "detail {name}" }
+  expect read_rules([declared, rule, shown, more]).declared_details.size == 2
+}
+
 test "advice can't lose or repeat the remedy" {
   advice = each("must be seen to", `must be [{remedy}]`, `{remedy} {remedy}`, `{remedy} {when}`)
   expect error_in("severity A advise \"{advice}\"").starts_with("1: advice needs")

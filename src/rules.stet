@@ -41,5 +41,21 @@ pub data Rules {
   combining: List<Combining> = [],
 }
 
+pub spec fn Defect.uses_detail(self, name: Text) -> Bool {
+  any phrasing in @phrasings {
+    phrasing.template.has_slot(name) or phrasing.condition.tests_detail(name)
+  }
+}
+
+// Whether any rule shows the detail, tests it or combines by it.
+pub spec fn Rules.use_detail(self, name: Text) -> Bool {
+  (any topic in @topics { topic.condition.tests_detail(name) })
+    or (any defect in @defects { defect.uses_detail(name) })
+    or (any remedy in @remedies { remedy.template.has_slot(name) })
+    or any rule in @combining {
+      rule.shared.has(:detail(name)) or rule.condition.tests_detail(name)
+    }
+}
+
 // The slot in a severity's advice that the remedy goes in.
 pub const remedy_slot = "remedy"

@@ -80,6 +80,10 @@ fn Segment.always_speaks(self) -> Bool {
   })
 }
 
+pub spec fn Template.has_slot(self, name: Text) -> Bool {
+  any segment in @segments { segment.items.has(:slot(name)) }
+}
+
 pub fn Template.slots(self) -> List<Text> { @segments.flat_map(segment => segment.slots()) }
 
 spec fn Segment.is_complete<V>(self, values: Map<Text, V>) -> Bool {
