@@ -1,17 +1,15 @@
 # Notes
 
 ## Open questions about the spec
+- **May a topic or a `combine` rule go by a declared detail that no defect or remedy can express?**
+  It's refused, as it is with no `detail` rule, since any finding with that detail would be
+  unhandled. So is a phrasing that only tests such a detail with `is not`.
 - **What is "context" for a short name?** It's taken to be the current section, up to the end of the
   sentence being written. People jump to a heading, so each section describes its parts afresh.
 - **Does a finding count as expressed if one of its details is left out?** It's taken not to. Such a
   finding is listed as unhandled.
 - **Is advice a second expression of a finding?** It's taken not to be. One clause states a finding,
   and one clause judges it.
-- **Should details be declared?** They aren't, so a phrasing's field is only caught as a mistake if
-  it's close to a known one. `raeding` for `reading` is refused, but `meter` for `reading` is taken
-  for a new detail, and that phrasing is never chosen. Declaring them would catch both, but would
-  break rule files that work today. It would also stop an honest pair, such as {height} and {weight}
-  in two phrasings of one defect, from being refused.
 - **Should any detail in the surveyor's own words rule out a pronoun?** Only one with a declared
   part's noun does. If no pipe is declared, or only a "pipe copper", the report can say "The hose
   chafes against a fuel pipe. It must be replaced". Ruling that out would also lose "It" after
@@ -40,6 +38,7 @@
 5. No detail of a finding is silently dropped, and merging never pins a defect or a remedy on a part
    that I didn't note it for.
 6. The trace shows the report's own clauses, each with the findings that it expresses.
+7. Once I declare my details, no rule that uses another is accepted.
 
 ## Other rules that a user would notice
 - A full description that fits another part, as "anchor" fits "kedge anchor", is an error in the rules.
@@ -65,10 +64,12 @@
 - `up to N` splits evenly, so five passages with a limit of four make paragraphs of three and two.
 - A topic with no findings is left out.
 - A rule may name a part, a noun or an area that the boat lacks. Any other unknown name is an error,
-  except that an unknown field in a phrasing is taken for a new detail.
-- Two fields of one defect that are spelled almost alike are an error, unless one wording shows both.
-  So is a tested detail that nothing shows, if it's almost a built-in field or a remedy's detail.
-  "Almost" is a difference of case, one slip in four letters or more, or two in seven or more.
+  except that with no `detail` rule, an unknown field in a phrasing or a remedy is taken for a new
+  detail.
+- With no `detail` rule, two fields of one defect that are spelled almost alike are an error, unless
+  one wording shows both. So is a tested detail that nothing shows, if it's almost a built-in field or
+  a remedy's detail. "Almost" is a difference of case, one slip in four letters or more, or two in
+  seven or more.
 - Files have to be UTF-8. Control characters are printed as U+FFFD, and tabs as spaces.
 - Any of Unicode's line breaks ends a line, and counts in line numbers. That includes a vertical tab,
   a form feed and U+2028.

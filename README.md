@@ -97,6 +97,7 @@ files, such as one for the house style and one for the boat's parts.
 | `topic NAME "HEADING" when …` | A section. The first topic that matches takes a finding. |
 | `defect NAME say "…" when …` | What's said of the part. With several `say`s, the first is used that applies and leaves no detail out. |
 | `remedy NAME "…"` | The words for `{remedy}`, which can show details too. |
+| `detail NAME, …` | Declares details. It's optional, but once there's one, any rule that shows, tests or combines by an undeclared detail is an error. These rules add up, in any of the files, and a name may be repeated or go unused. It can't be a built-in field, such as `area`. |
 | `part ID "NAME" in AREA located "…" short "…", "…" plural` | A part. All after its name is optional. Each name has to end with its noun, and what follows the noun goes in `located`. `plural` is for a part such as "keel bolts". |
 | `noun shelf plural shelves` | An irregular plural. |
 | `order topics first A, B by severity, count last C` | Each of the three is optional. `severity` goes by a topic's worst finding, and `count` puts the fullest first. Ties stay as they were declared. |
@@ -106,8 +107,9 @@ files, such as one for the house style and one for the boat's parts.
 
 **Conditions** are always optional. They look like `when area is rig or deck and reading >= 30`, and
 also have `is not`, `<`, `<=` and `>`. A field is `part`, `noun` (in lower case), `area`, `defect`,
-`severity`, `remedy` or the name of a detail. A field in a phrasing that looks like a misspelling of
-another is an error.
+`severity`, `remedy` or the name of a detail. Declare your details, so that a misnamed one is
+always refused. With no `detail` rule, a field in a phrasing is only refused if it looks like a
+misspelling of another.
 
 **In wording,** `{is|are}` agrees with the subject, `{at}` is a detail, and words in square brackets
 appear only if the finding has their details.
@@ -141,9 +143,13 @@ clauses, the findings that each is linked to and the form of each mention, which
 | A part is described in full the first time that a section names it. A short name is used only after that, and only if it could mean no other part that the section has brought in by the end of that sentence, and the surveyor's own words up to there don't have all of its words. The full description is repeated only if no short name would do. | Finding the words, compounds and plurals in a part's names and in the surveyor's own words is only tested. So is sharing a noun, as in "the port and starboard chainplates". |
 | A pronoun only opens a sentence, and only if the one before, in the same paragraph, had just those parts as its subjects, named no other, and had no part's noun in the surveyor's own words. | Finding those nouns is only tested. A thing with any other noun goes unnoticed, so "It" can follow "chafes against a pipe". That a pronoun is used where it could be, and which one, are only tested. |
 
+It's also proved that once any details are declared, no rules are accepted that show, test or combine
+by another. That rules with only declared details are accepted, and the error's file and line, are
+only tested.
+
 The proofs say nothing about a run that panics, and they end before the text. Turning clauses and
-mentions into words, wrapping, and printing the report and the trace are only tested. So are reading
-the rules, choosing topics, ordering and combining.
+mentions into words, wrapping, and printing the report and the trace are only tested. So are the rest
+of reading the rules, choosing topics, ordering and combining.
 
 The main test prints generated surveys of generated boats, at widths from 0 to 255, with details in
 defects and remedies. A separate reader recovers the findings from the printed words alone, and the
@@ -156,8 +162,8 @@ These are checked each time that the rules are read, by code that's only tested:
 - A name seems to end with its noun. That goes by a list of words, so "cleat aft" is refused and
   "pump electric" isn't. "The pump" is still not used as a short name beside the second, but "a pump"
   in a detail doesn't count as mentioning it, so a pronoun can follow.
-- No field in a phrasing looks like a misspelling of another, as NOTES.md defines that. A wholly wrong
-  word isn't caught.
+- With no `detail` rule, no field in a phrasing looks like a misspelling of another, as NOTES.md
+  defines that. A wholly wrong word isn't caught then.
 
 Nothing checks that the surveyor's own wording is good English, or that the wordings of one severity
 mean the same.

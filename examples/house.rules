@@ -37,6 +37,10 @@ combine by part
 combine by remedy up to 3
 combine by defect up to 3
 
+# A rule that uses any other detail is refused.
+detail amount, around, at, below, by, count, degree, length, on, percent, position, rate, reading,
+  size, with, year
+
 defect bent say "{is|are} [{degree}] bent [at {at}]"
 defect blistered say "{has|have} osmotic blisters up to {size} across [on {on}]"
 defect chafed

@@ -30,7 +30,9 @@ pub table Comparison | symbol: Str {
 }
 
 pub type Check = one_of(List<Text>) | none_of(List<Text>) | compare(Comparison, F64)
-pub data Test { field: Field, check: Check, line: Int }
+
+// A test can run over several lines. It starts on `field_line`, and ends on `line`.
+pub data Test { field: Field, check: Check, field_line: Int, line: Int }
 
 // Holds if all of its tests do, so one with no tests always holds.
 pub data Condition { tests: List<Test> = [] }
@@ -65,8 +67,9 @@ pub fn parse_when(edit cursor: Cursor) -> Condition {
   var tests = List<Test>()
   while cursor.eat(if tests.is_empty() { "when" } else { "and" }) {
     field = Field.named(cursor.word("something to test"))
+    field_line = cursor.line
     check = parse_check(edit cursor)
-    tests.push(Test { field, check, line: cursor.line })
+    tests.push(Test { field, check, field_line, line: cursor.line })
   }
 
   Condition { tests }

@@ -1,5 +1,5 @@
-// Finds a field that a defect's phrasing has misspelled. Details aren't declared, so it would pass
-// for a new detail that no finding has, and the next phrasing would be chosen without a word.
+// Finds a field that a defect's phrasing has misspelled. Unless details are declared, it would
+// pass for a new detail that no finding has, and the next phrasing would be chosen without a word.
 import ./conditions { Field }
 import ./rules { Defect, Remedy }
 

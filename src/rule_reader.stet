@@ -23,10 +23,14 @@ type Reader {
   plurals: Map<Text, Text> = Map(),
   declared: Map<(Text, Text), Place> = Map(),  // The key is a kind of rule and a name.
   details: Set<Text> = Set(),  // The details that some phrasing or remedy can express.
+  first_uses: Map<Text, Place> = Map(),  // Each detail that a rule shows, tests or combines by.
   references: List<Reference> = [],
   phrasing_places: List<List<Place>> = [],  // For each defect, where each of its phrasings starts.
   file: Text = "",
 }
+  claim every name: Text {
+    if @rules.use_detail(name) { @first_uses.has(name) }
+  }
 
 pub fn read_rules(sources: [Source]) -> Rules {
   // Once any details are declared, no rule that uses another is accepted.
@@ -44,8 +48,10 @@ pub fn read_rules(sources: [Source]) -> Rules {
     }
   }
 
+  has_detail_rule = not reader.rules.declared_details.is_empty()
+  if has_detail_rule { reader.check_details_are_declared() }
   reader.check_references()
-  reader.check_spelling()
+  if not has_detail_rule { reader.check_spelling() }
   Rules { ..reader.rules, inventory: reader.inventory() }
 }
 
@@ -111,9 +117,20 @@ fn Reader.refer_to(edit self, kind: Str, name: Str, line: Int) {
   @references.push(Reference { kind, name, place: @place(line) })
 }
 
+fn Reader.note_use(edit self, detail: Str, line: Int) {
+  if not @first_uses.has(detail) { @first_uses[detail] = @place(line) }
+}
+
 // Parts, nouns and areas aren't looked up, as rules for every boat may name some that this one
 // lacks.
 fn Reader.read_condition(edit self, edit cursor: Cursor) -> Condition {
+  claim every name, _ in old @first_uses { @first_uses.has(name) }
+  claim if succeeds {
+    every name: Text {
+      if result.tests_detail(name) { @first_uses.has(name) }
+    }
+  }
+
   condition = conditions.parse_when(edit cursor)
   for test in condition.tests {
     kind = match test.field {
@@ -122,6 +139,7 @@ fn Reader.read_condition(edit self, edit cursor: Cursor) -> Condition {
       :remedy => "remedy"
       :part | :noun | :area => continue
       :detail(name) => {
+        @note_use(name, test.field_line)
         @refer_to("detail", name, test.line)
         continue
       }
@@ -134,6 +152,16 @@ fn Reader.read_condition(edit self, edit cursor: Cursor) -> Condition {
   }
 
   condition
+}
+
+fn Reader.check_details_are_declared(self) {
+  claim succeeds == every name, _ in @first_uses { @rules.declared_details.has(name) }
+
+  for name, place in @first_uses {
+    if not @rules.declared_details.has(name) {
+      fail RuleError { place, message: "no detail rule declares {name}" }
+    }
+  }
 }
 
 fn Reader.check_references(self) {
@@ -155,7 +183,8 @@ fn Reader.check_spelling(self) {
     slip = misspellings.find(defect, @rules.remedies) else continue
     fail RuleError {
       place: @phrasing_places[at][slip.phrasing],
-      message: "{slip.written} and {slip.meant} are spelled almost alike; correct or rename one",
+      message: "{slip.written} and {slip.meant} are spelled almost alike; "
+        + "correct one, or declare your details with a detail rule",
     }
   }
 }
@@ -208,9 +237,17 @@ fn Reader.read_topic(edit self, edit cursor: Cursor) {
 
 // Reads a template whose slots are filled by a finding's details.
 fn Reader.read_detail_template(edit self, edit cursor: Cursor) -> Template {
+  claim every name, _ in old @first_uses { @first_uses.has(name) }
+  claim if succeeds {
+    every name: Text {
+      if result.has_slot(name) { @first_uses.has(name) }
+    }
+  }
+
   template = read_template(edit cursor)
   for slot in template.slots() {
     if Field.named(slot) is not :detail(_) { fail cursor.mistake("a detail can't be named {slot}") }
+    @note_use(slot, cursor.line)
     @details.add(slot)
   }
 
@@ -221,6 +258,10 @@ fn Reader.read_defect(edit self, edit cursor: Cursor) {
   var defect = Defect { name: @read_new_name("defect", edit cursor), phrasings: [] }
   var places = List<Place>()
   loop {
+    invariant every name: Text {
+      if defect.uses_detail(name) { @first_uses.has(name) }
+    }
+
     cursor.keyword("say")
     places.push(@place(cursor.line))
     template = @read_detail_template(edit cursor)
@@ -355,9 +396,19 @@ fn Reader.read_paragraphs(edit self, edit cursor: Cursor) {
 
 fn Reader.read_combining(edit self, edit cursor: Cursor) {
   cursor.keyword("by")
-  shared = cursor.word_list("something that findings share").map(word => Field.named(word))
-  for field in shared {
-    if field is :detail(name) { @refer_to("detail", name, cursor.line) }
+  var shared = List<Field>()
+  for word in cursor.word_tokens("something that findings share") {
+    invariant every name: Text {
+      if shared.has(:detail(name)) { @first_uses.has(name) }
+    }
+
+    field = Field.named(word.text)
+    if field is :detail(name) {
+      @note_use(name, word.line)
+      @refer_to("detail", name, cursor.line)
+    }
+
+    shared.push(field)
   }
 
   max_findings = read_limit(edit cursor, 2)

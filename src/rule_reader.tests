@@ -62,7 +62,8 @@ fn error_in_phrasing(phrasing: Str) -> Text {
 
 test "a misspelled field in a phrasing is refused, and doesn't leave a finding to a milder one" {
   expect error_in_phrasing(`"{is|are} sodden" when raeding >= 30`)
-    == "2: raeding and reading are spelled almost alike; correct or rename one"
+    == "2: raeding and reading are spelled almost alike; "
+      + "correct one, or declare your details with a detail rule"
   expect error_in_phrasing(`"is sodden ({raeding})" when reading >= 30`).starts_with("2: raeding")
   expect error_in_phrasing(`"is sodden [{raeding}]" when raeding >= 30`).starts_with("2: raeding")
   expect error_in_phrasing(`"is sodden" when weks > 4`).starts_with("2: weks and weeks")
@@ -125,6 +126,11 @@ test "once details are declared, any rule is refused just if it uses another" {
 
   more = Source { file: "more", text: "detail {name}" }
   expect read_rules([declared, rule, shown, more]).declared_details.size == 2
+}
+
+test "a topic or a way of combining can't go by a declared detail that no finding could show" {
+  rule = each(`topic t "T" when meter > 30`, "combine by meter")
+  expect error_in("detail meter\n{rule}") == "2: no defect or remedy uses a detail named meter"
 }
 
 test "advice can't lose or repeat the remedy" {

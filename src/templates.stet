@@ -84,7 +84,11 @@ pub spec fn Template.has_slot(self, name: Text) -> Bool {
   any segment in @segments { segment.items.has(:slot(name)) }
 }
 
-pub fn Template.slots(self) -> List<Text> { @segments.flat_map(segment => segment.slots()) }
+pub fn Template.slots(self) -> List<Text> {
+  claim every name: Text { result.has(name) == @has_slot(name) }
+
+  @segments.flat_map(segment => segment.slots())
+}
 
 spec fn Segment.is_complete<V>(self, values: Map<Text, V>) -> Bool {
   every item in @items {
