@@ -55,6 +55,22 @@ pub spec fn Clause.judges_fairly(self, rules: Rules) -> Bool {
   every finding in @covered(:judging) { is_wording_of(rules, finding.severity, @predicate) }
 }
 
+// Whether the clause judges a finding that has no remedy, as a `judge` sentence does.
+pub spec fn Clause.is_verdict_of(self, severity: Size) -> Bool {
+  any finding in @covered(:judging) { finding.treatment is none and finding.severity == severity }
+}
+
+// Whether no verdict in the paragraph follows a finding of another severity.
+pub spec fn keeps_verdicts_apart(paragraph: [Clause]) -> Bool {
+  every at in 0..paragraph.size, severity: Size {
+    if paragraph[at].is_verdict_of(severity) {
+      every earlier in 0..at {
+        every finding in paragraph[earlier].findings { finding.severity == severity }
+      }
+    }
+  }
+}
+
 // Counts the uses of each severity's advice and verdicts, so that their wordings take turns.
 pub type Turns { taken: Map<(Size, Bool), Int> = Map() }
 

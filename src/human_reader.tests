@@ -103,7 +103,8 @@ pub type Reader {
   strangers: Set<Noun> = Set(),  // Things that the section speaks of, and the boat may not list.
   has_stranger: Bool = false,    // Whether the latest sentence has one.
   unjudged: List<(Int, Text)> = [],
-  mentions: List<Text> = [],  // Those of the clause that's being read.
+  levels: Set<Level> = Set(),  // Those of the paragraph's judgments so far.
+  mentions: List<Text> = [],   // Those of the clause that's being read.
 }
 
 pub fn Reader.new(boat: [Thing]) -> Reader { Reader { boat } }
@@ -117,6 +118,7 @@ pub fn Reader.begin_section(edit self) {
 pub fn Reader.read_paragraph(edit self, text: Str) {
   expect text.ends_with(".")
   @in_sentence = Set()
+  @levels = Set()
   for sentence in text.trim_suffix(".").split_text(". ") { @read_sentence(sentence) }
   expect @unjudged == []
 }
@@ -264,7 +266,11 @@ fn Reader.read_predicate(edit self, subject: [Int], predicate: Str, edit is_judg
 }
 
 // A judgment with a subject covers what was said of that subject, and a verdict covers everything.
+// It may seem to cover what the paragraph has judged already, too.
 fn Reader.judge(edit self, subject: [Int], level: Level) {
+  @levels.add(level)
+  expect not subject.is_empty() or @levels.size == 1
+
   covered = @unjudged.filter(((thing, _)) => subject.is_empty() or subject.has(thing))
   expect not covered.is_empty()
   @unjudged.retain(each => not covered.has(each))

@@ -82,3 +82,44 @@ test "no rule combines findings that need different judgments" {
   expect shape("combine by {each("part", "defect", "remedy", "area", "noun")}", lines)
     == "rig: 1 2 3 4"
 }
+
+// A finding's severity, and its remedy if it has one.
+table Judgment | noted: Str  | severity: Str | is_verdict: Bool {
+  urgent       | "A replace" | "A"           | false
+  due          | "B replace" | "B"           | false
+  minor        | "B"         | "B"           | true
+  optional     | "C clean"   | "C"           | false
+  cosmetic     | "C"         | "C"           | true
+}
+
+type Limit = Int where 1 <= it <= 6
+
+test "a verdict after another severity adds a break, and nothing else moves one" (
+  judgments: List<Judgment>,
+  limit: Limit?,
+) {
+  if judgments.is_empty() { return }
+  rule = if limit is some(size) { "paragraphs up to {size}" } else { "" }
+
+  // With no verdicts, the only breaks are the rule's own.
+  planned = shape(rule, judgments.map(_ => "mast bent A replace"))
+  var expected = "rig:", so_far = Set<Text>()
+  for word in planned.trim_prefix("rig:").words() {
+    if word.to_int() is some(label) {
+      judgment = judgments[label - 1]
+      if judgment.is_verdict and so_far.any(severity => severity != judgment.severity) {
+        expected.add(" |")
+        so_far = Set()
+      }
+
+      so_far.add(judgment.severity)
+    } else {
+      so_far = Set()
+    }
+
+    expected.add(" {word}")
+  }
+
+  lines = judgments.map(judgment => "mast bent {judgment.noted}")
+  expect shape(rule, lines.map(line => line[..])) == expected
+}

@@ -37,6 +37,10 @@ pub spec fn Section.judges_fairly(self, rules: Rules) -> Bool {
   }
 }
 
+pub spec fn Section.keeps_verdicts_apart(self) -> Bool {
+  every paragraph in @paragraphs { clauses.keeps_verdicts_apart(clauses_in(paragraph)) }
+}
+
 pub fn compose(rules: Rules, jottings: [Jotting]) -> Report {
   // Each finding is either stated once and judged once, or else listed once as unhandled.
   claim every act: Act, line: Int {
@@ -47,6 +51,9 @@ pub fn compose(rules: Rules, jottings: [Jotting]) -> Report {
 
   // Each finding is judged in the words of its own severity.
   claim every section in result.sections { section.judges_fairly(rules) }
+
+  // No `judge` sentence follows a finding of another severity in its paragraph.
+  claim every section in result.sections { section.keeps_verdicts_apart() }
 
   // A short name or a pronoun is only used where it's clear, given the section's own clauses.
   claim every section in result.sections {
