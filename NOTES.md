@@ -23,9 +23,6 @@
   and "temporarily repaired" into the second alone.
 - **May a qualifier seem to reach back along a list?** It can, in "cleaned and repaired by a
   sailmaker" and "the shelf and the sink in the galley". Separate sentences would be clearer, and longer.
-- **Should a change of severity always start a paragraph?** Only `paragraphs by severity` makes it.
-  Without that, "These faults are of no structural concern" can come two sentences after a serious
-  crack in the same part, and a reader might take it to cover the crack.
 
 ## Rules that must always hold
 1. Every finding that I noted is stated exactly once in the body, or else listed once as unhandled.
@@ -39,6 +36,7 @@
    that I didn't note it for.
 6. The trace shows the report's own clauses, each with the findings that it expresses.
 7. Once I declare my details, no rule that uses another is accepted.
+8. No `judge` sentence follows a finding of another severity in its paragraph.
 
 ## Other rules that a user would notice
 - A full description that fits another part, as "anchor" fits "kedge anchor", is an error in the rules.

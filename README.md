@@ -53,7 +53,9 @@ Rig
 
 The port and starboard chainplates are badly corroded, and must be replaced
 before she sails. The inner forestay is kinked at the lower terminal, and must
-be replaced before she sails. It is also stained. This is only cosmetic.
+be replaced before she sails.
+
+The forestay is stained. This is only cosmetic.
 
 Unhandled findings
 ------------------
@@ -72,8 +74,10 @@ Rig, paragraph 1
   states 2: The inner forestay is kinked at the lower terminal,
       stay in full, as it's new to the section
   judges 2 as A: and must be replaced before she sails.
-  states 4: It is also stained.
-      stay by a pronoun
+
+Rig, paragraph 2
+  states 4: The forestay is stained.
+      stay by the short name "forestay"
   judges 4 as C: This is only cosmetic.
 ```
 
@@ -104,6 +108,9 @@ files, such as one for the house style and one for the boat's parts.
 | `order findings by severity, part, defect, remedy` | Any of these, each in the order of its declarations. Ties stay as they were noted. |
 | `combine by FIELD, … up to N when …` | Findings in one topic that share these fields become one passage, with one judgment. Each rule takes the findings that earlier ones left alone. `up to` is optional. |
 | `paragraphs by KEY, … up to N` | Starts a paragraph when one of the keys of `order findings` changes, and keeps each to N passages. Give either or both. |
+
+A passage that ends in a `judge` sentence also starts a new paragraph if its paragraph so far has a
+finding of another severity. That doesn't move the breaks that the `paragraphs` rule makes.
 
 **Conditions** are always optional. They look like `when area is rig or deck and reading >= 30`, and
 also have `is not`, `<`, `<=` and `>`. A field is `part`, `noun` (in lower case), `area`, `defect`,
@@ -140,6 +147,7 @@ clauses, the findings that each is linked to and the form of each mention, which
 | A finding is in the body if its line parses, its label is new, and the rules can express it, as [src/expressing.stet](src/expressing.stet) spells out. | Parsing the line, and the reason that's given for an unhandled one, are only tested. |
 | A finding in the body has the label, part, defect, severity and remedy that were noted, and the first phrasing that applies and leaves no detail out. Each detail is in that wording or the remedy's, or is tested by the phrasing's `when`. | This is the finding's own wording. That each detail lands in its own slot, and that the wording survives being merged into clauses with the right subject, are only tested. |
 | All the findings under one judgment have that judgment's severity, and its words are one of that severity's `advise` or `judge` wordings. | Which of them is chosen, and what fills `{remedy}`, are only tested. |
+| A judgment of a finding with no remedy, which is a `judge` sentence, never follows a finding of another severity in its paragraph. | That the other breaks stay where they were, and that no needless one is added, are only tested. |
 | A part is described in full the first time that a section names it. A short name is used only after that, and only if it could mean no other part that the section has brought in by the end of that sentence, and the surveyor's own words up to there don't have all of its words. The full description is repeated only if no short name would do. | Finding the words, compounds and plurals in a part's names and in the surveyor's own words is only tested. So is sharing a noun, as in "the port and starboard chainplates". |
 | A pronoun only opens a sentence, and only if the one before, in the same paragraph, had just those parts as its subjects, named no other, and had no part's noun in the surveyor's own words. | Finding those nouns is only tested. A thing with any other noun goes unnoticed, so "It" can follow "chafes against a pipe". That a pronoun is used where it could be, and which one, are only tested. |
 

@@ -41,6 +41,12 @@ pub spec fn times(clauses: [Clause], act: Act, finding: Finding) -> Int {
   clauses.sum(clause => clause.covered(act).count_of(finding))
 }
 
+pub proof fn counts_findings(clauses: [Clause], at: Int, finding: Finding) {
+  require 0 <= at < clauses.size
+  claim times(clauses, :stating, finding) + times(clauses, :judging, finding)
+    >= clauses[at].findings.count_of(finding)
+}
+
 // Whether the phrase is one of this severity's own wordings, with its slots filled in.
 pub spec fn is_wording_of(rules: Rules, severity: Size, phrase: Phrase) -> Bool {
   severity < rules.severities.size and any values: Map<Text, Phrase> {
@@ -104,7 +110,7 @@ pub fn of_passage(rules: Rules, passage: Passage, edit turns: Turns) -> List<Cla
   claim every clause in result { clause.judges_fairly(rules) }
 
   statements = state(rules.inventory, passage.findings)
-  judgments = if passage.findings[0].treatment is none {
+  judgments = if passage.ends_in_verdict() {
     [verdict(rules, passage, statements.size, edit turns)]
   } else {
     advise(rules, passage, leaves_room_for_advice(statements), edit turns)

@@ -36,8 +36,9 @@ const expected = """
   Rig
   ---
 
-  The mast is bent at the heel, and has to be replaced now. The boom is bent. This
-  is cosmetic.
+  The mast is bent at the heel, and has to be replaced now.
+
+  The boom is bent. This is cosmetic.
 
   """
 
@@ -68,25 +69,36 @@ const expected_trace = """
     states 3: The boom is rusty,
         boom in full, as no shorter name is clear
     judges 3 as A: and has to be replaced now.
-    states 4: It is also bent at the spinnaker pole.
+    states 4: It is also worn,
         boom by a pronoun
+    judges 4 as A: and must be replaced at once.
+
+  Rig, paragraph 2
+    states 5: The boom is bent at the spinnaker pole.
+        boom in full, as no shorter name is clear
         pole in full, as it's new to the section
-    judges 4 as C: This is cosmetic.
-    states 5: The pole is rusty.
-        pole by the short name "pole"
     judges 5 as C: This is cosmetic.
+    states 6: The pole is rusty.
+        pole by the short name "pole"
+    judges 6 as C: This is cosmetic.
 
   """
 
 test "the trace follows the report, and links each clause to its findings" with scenarios {
   with_tool(() => {
-    write_file("more", "combine by defect\npart pole \"spinnaker pole\" in rig short \"pole\"")
+    more = """
+      combine by defect
+      defect worn say "\{is|are} worn"
+      part pole "spinnaker pole" in rig short "pole"
+      """
+    write_file("more", more)
     input = """
       1 mast bent A replace
       2 boom bent A replace
       3 boom rusty A replace
-      4 boom bent C where=@pole
-      5 pole rusty C
+      4 boom worn A replace
+      5 boom bent C where=@pole
+      6 pole rusty C
       """
     plain = run_command("- house boat more", input: input).stdout
     expect run_command("- house boat more --trace", input: input)

@@ -6,6 +6,11 @@ import ./rules { FindingKey, Paragraphs, Rules }
 // Findings that are told together, under one judgment. All have a remedy, or none has.
 pub type Passage { pub readonly severity: Size, pub readonly findings: List<Finding> }
   claim every finding in @findings { finding.severity == @severity }
+  claim every finding in @findings {
+    (finding.treatment is none) == (@findings[0].treatment is none)
+  }
+
+pub fn Passage.ends_in_verdict(self) -> Bool { @findings[0].treatment is none }
 
 pub data Section { topic: Size, paragraphs: List<List<Passage>> }
 
@@ -17,7 +22,21 @@ pub spec fn Section.count_of(self, finding: Finding) -> Int {
   @paragraphs.sum(passages => count_in_passages(passages, finding))
 }
 
+// Whether each passage that ends in a verdict follows only passages of its own severity.
+pub spec fn keeps_verdicts_apart(paragraph: [Passage]) -> Bool {
+  every at, passage in paragraph {
+    if any finding in passage.findings { finding.treatment is none } {
+      every earlier in 0..at { paragraph[earlier].severity == passage.severity }
+    }
+  }
+}
+
+pub spec fn Section.keeps_verdicts_apart(self) -> Bool {
+  every paragraph in @paragraphs { keeps_verdicts_apart(paragraph) }
+}
+
 pub fn arrange(rules: Rules, findings: [Finding]) -> List<Section> {
+  claim every section in result { section.keeps_verdicts_apart() }
   claim every finding: Finding {
     result.sum(section => section.count_of(finding)) == findings.count_of(finding)
   }
@@ -39,6 +58,7 @@ pub fn arrange(rules: Rules, findings: [Finding]) -> List<Section> {
 
 fn arrange_section(rules: Rules, members: [Finding]) -> Section {
   claim every finding: Finding { result.count_of(finding) == members.count_of(finding) }
+  claim result.keeps_verdicts_apart()
 
   var passages = List<Passage>()
   by_judgment = grouping.by_key(members, finding => (finding.severity, finding.treatment is none))
@@ -51,7 +71,7 @@ fn arrange_section(rules: Rules, members: [Finding]) -> Section {
   }
 
   passages.sort_by(passage => finding_rank(rules, passage.findings[0]))
-  paragraphs = break_paragraphs(rules.paragraphs, passages)
+  paragraphs = break_before_verdicts(break_paragraphs(rules.paragraphs, passages))
   prove every finding: Finding {
     paragraphs.sum(paragraph => count_in_passages(paragraph, finding))
       == count_in_passages(passages, finding)
@@ -65,6 +85,10 @@ fn arrange_section(rules: Rules, members: [Finding]) -> Section {
 // It's only given findings that could share a judgment, so no rule can mix severities.
 fn passages_of(rules: Rules, alike: [Finding]) -> List<Passage> {
   proved require every finding in alike { finding.severity == alike[0].severity }
+  proved require every finding in alike {
+    (finding.treatment is none) == (alike[0].treatment is none)
+  }
+
   claim every finding: Finding {
     count_in_passages(result, finding) == alike.count_of(finding)
   }
@@ -173,5 +197,47 @@ fn break_paragraphs(rule: Paragraphs, passages: [Passage]) -> List<List<Passage>
     paragraphs.append(grouping.split_evenly(run, rule.max_passages))
   }
 
+  paragraphs
+}
+
+// A verdict has no subject, so it could seem to cover whatever is before it in its paragraph.
+fn break_before_verdicts(planned: [List<Passage>]) -> List<List<Passage>> {
+  claim identical(result.flat_map(paragraph => paragraph), planned.flat_map(each => each))
+  claim every paragraph in result { keeps_verdicts_apart(paragraph) }
+
+  var paragraphs = List<List<Passage>>()
+  for at, passages in planned {
+    invariant identical(
+      paragraphs.flat_map(paragraph => paragraph),
+      planned[..at].flat_map(each => each),
+    )
+
+    paragraphs.append(split_at_verdicts(passages))
+  }
+
+  paragraphs
+}
+
+fn split_at_verdicts(passages: [Passage]) -> List<List<Passage>> {
+  claim identical(result.flat_map(paragraph => paragraph), passages)
+  claim every paragraph in result { keeps_verdicts_apart(paragraph) }
+
+  var paragraphs = List<List<Passage>>(), start = 0, is_mixed = false
+  for at, passage in passages {
+    invariant 0 <= start <= at
+    invariant identical(paragraphs.flat_map(paragraph => paragraph), passages[..start])
+    invariant keeps_verdicts_apart(passages[start..at])
+    invariant is_mixed
+      or every done in start..at { passages[done].severity == passages[start].severity }
+
+    if passage.severity != passages[start].severity { is_mixed = true }
+    if is_mixed and passage.ends_in_verdict() {
+      paragraphs.push(copy passages[start..at])
+      start = at
+      is_mixed = false
+    }
+  }
+
+  paragraphs.push(copy passages[start..])
   paragraphs
 }

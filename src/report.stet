@@ -105,6 +105,7 @@ fn write_body(rules: Rules, findings: [Finding]) -> List<Section> {
   }
 
   claim every section in result { section.judges_fairly(rules) }
+  claim every section in result { section.keeps_verdicts_apart() }
   claim every section in result {
     clarity.is_clear_section(rules.inventory, section.paragraphs)
   }
@@ -127,6 +128,7 @@ fn write_body(rules: Rules, findings: [Finding]) -> List<Section> {
 fn write_section(rules: Rules, section: outline.Section, edit turns: Turns) -> Section {
   claim every act: Act, finding: Finding { result.times(act, finding) == section.count_of(finding) }
   claim result.judges_fairly(rules)
+  claim if section.keeps_verdicts_apart() { result.keeps_verdicts_apart() }
   claim clarity.is_clear_section(rules.inventory, result.paragraphs)
 
   var paragraphs = List<List<Written>>(), context = Context.new()
@@ -160,6 +162,7 @@ fn clauses_of(rules: Rules, passages: [Passage], edit turns: Turns) -> List<Clau
   }
 
   claim every clause in result { clause.judges_fairly(rules) }
+  claim if outline.keeps_verdicts_apart(passages) { clauses.keeps_verdicts_apart(result) }
 
   var paragraph = List<Clause>()
   for at, passage in passages {
@@ -167,7 +170,26 @@ fn clauses_of(rules: Rules, passages: [Passage], edit turns: Turns) -> List<Clau
       times(paragraph, act, finding) == count_in_passages(passages[..at], finding)
     }
 
-    paragraph.append(clauses.of_passage(rules, passage, edit turns))
+    invariant every clause in paragraph {
+      every finding in clause.findings {
+        any done in 0..at { passages[done].severity == finding.severity }
+      }
+    }
+
+    invariant if outline.keeps_verdicts_apart(passages) { clauses.keeps_verdicts_apart(paragraph) }
+
+    told = clauses.of_passage(rules, passage, edit turns)
+    prove every position in 0..told.size, finding: Finding {
+      told[position].findings.count_of(finding) <= 2 * passage.findings.count_of(finding)
+    } by {
+      clauses.counts_findings(told, position, finding)
+    }
+
+    prove every clause in told {
+      every finding in clause.findings { passage.findings.has(finding) }
+    }
+
+    paragraph.append(told)
   }
 
   paragraph
