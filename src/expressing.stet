@@ -107,7 +107,7 @@ pub spec fn has_detail(phrase: Phrase, inventory: Inventory, detail: Detail) -> 
   if detail.names_part {
     inventory.find(detail.text) is some(part) and phrase.has(:part(part))
   } else {
-    phrase.has(:words(detail.text))
+    phrase.has(:detail(detail.text))
   }
 }
 
@@ -119,7 +119,8 @@ pub spec fn is_right_remedy(treatment: Treatment?, rules: Rules, entry: Entry) -
 }
 
 // Whether these are the words of the first phrasing that suits the finding, and of its remedy. Each
-// detail has to be in one of them, or else be what chose the phrasing.
+// detail has to be in one of them, or else be what chose the phrasing, and each that has a slot for
+// it has to hold it as a detail.
 pub spec fn has_right_words(
   observation: Phrase,
   treatment: Treatment?,
@@ -133,10 +134,18 @@ pub spec fn has_right_words(
   phrasing = defect.phrasings[at]
   is_right_remedy(treatment, rules, entry)
     and (any values: Map<Text, Phrase> { observation == phrasing.template.spelled(values) })
-    and every name, detail in entry.details {
+    and (every name, detail in entry.details {
       has_detail(observation, rules.inventory, detail)
         or (treatment is some(given) and has_detail(given.phrase, rules.inventory, detail))
         or phrasing.condition.conveys(name)
+    })
+    and every name, detail in entry.details {
+      (if phrasing.template.shows(entry.details, name) {
+        has_detail(observation, rules.inventory, detail)
+      })
+        and if remedy_shows(rules, entry, name) {
+          treatment is some(given) and has_detail(given.phrase, rules.inventory, detail)
+        }
     }
 }
 

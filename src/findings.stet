@@ -237,7 +237,7 @@ fn values_of(rules: Rules, entry: Entry) -> Map<Text, Phrase> {
     values[name] = if detail.names_part {
       [:part(rules.inventory.find(detail.text) else fail unknown("part", detail.text))]
     } else {
-      [:words(detail.text)]
+      [:detail(detail.text)]
     }
   }
 

@@ -5,7 +5,8 @@ import scan
 // part depends on where in the report it lands.
 pub type Phrase = List<Piece>
 
-pub type Piece = words(Text) | agreeing(singular: Text, plural: Text) | part(Size)
+// A template has only the first two. The others are the values of a finding's details.
+pub type Piece = words(Text) | agreeing(singular: Text, plural: Text) | detail(Text) | part(Size)
 
 type Item = piece(Piece) | slot(Text)
 type Segment { is_optional: Bool, items: List<Item> }
@@ -76,7 +77,7 @@ fn Segment.always_speaks(self) -> Bool {
   not @is_optional and @items.any(item => match item {
     :piece(:words(words)) => not words.is_blank()
     :piece(:agreeing(singular, plural)) => not singular.is_blank() and not plural.is_blank()
-    :piece(:part(_)) | :slot(_) => true
+    :piece(:detail(_) | :part(_)) | :slot(_) => true
   })
 }
 
@@ -192,7 +193,7 @@ pub fn render(phrase: [Piece], is_plural: Bool, mention: fn(Size) -> Text) -> Te
   var text = ""
   for piece in phrase {
     match piece {
-      :words(words) => text.add(words)
+      :words(words) | :detail(words) => text.add(words)
       :agreeing(singular, plural) => text.add(if is_plural { plural } else { singular })
       :part(part) => text.add(mention(part))
     }
