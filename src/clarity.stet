@@ -1,8 +1,10 @@
 // Says when a section's mentions are clear, from nothing but the clauses that a reader has before
 // him. Only claims use this, and it knows nothing of the Context that it checks.
 import ./clauses { Clause }
+import ./english
 import ./parts { Inventory, Name }
 import ./prose { Mention, Written }
+import ./templates { Piece }
 
 // The parts of a clause's subject, and then those in its predicate.
 pub spec fn named_in(clause: Clause) -> [Size] {
@@ -68,6 +70,27 @@ pub spec fn is_taken(inventory: Inventory, clauses: [Clause], name: Name) -> Boo
     and every word in name.plain.modifiers { say(inventory, clauses, word) }
 }
 
+pub spec fn has_worded_detail(phrase: [Piece]) -> Bool {
+  any piece in phrase { piece is :detail(value) and english.has_letter(value) }
+}
+
+// Whether the clause shows a detail with a letter in its value, which may name anything at all. A
+// statement shows the details of its findings' defects, and advice those of their remedies.
+pub spec fn shows_worded_detail(clause: Clause) -> Bool {
+  opaque
+  any finding in clause.findings {
+    if clause.role is :states {
+      has_worded_detail(finding.observation)
+    } else {
+      finding.treatment is some(given) and has_worded_detail(given.phrase)
+    }
+  }
+}
+
+pub spec fn show_worded_detail(clauses: [Clause]) -> Bool {
+  any clause in clauses { shows_worded_detail(clause) }
+}
+
 pub spec fn describe(mentions: [Mention], part: Size) -> Bool {
   any mention in mentions { mention.part == part and mention.form is :first }
 }
@@ -121,8 +144,9 @@ pub spec fn is_clear(
       and every name in inventory.parts[part].short_names {
         not picks_out(inventory, view, name, part)
       }
-    :pronoun =>
-      before.size < clause.subject.size and was_just_about(inventory, view, clause.subject)
+    :pronoun => before.size < clause.subject.size
+      and was_just_about(inventory, view, clause.subject)
+      and (clause.subject.size > 1 or not show_worded_detail(view.last_sentence))
   }
 }
 

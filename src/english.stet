@@ -91,6 +91,11 @@ test regular_plural {
 expect word_keys("The Engine's (aft) through-hull - left.")
   == ["the", "engine", "aft", "through-hull", "left"]
 
+pub fn has_letter(text: Str) -> Bool { text.char_list().any(c => unicode.is_letter(c)) }
+
+expect has_letter(each("a pipe", "2m", "Ø", "管"))
+expect not has_letter(each("38", "-2.5", "40%", "1/2\"", "½", "٣"))
+
 pub fn capitalize(text: Str) -> Text {
   (first, size) = text.decode_char(0) else return ""
   "{unicode.title_char(first)}{text[size..]}"

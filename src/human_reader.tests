@@ -36,6 +36,9 @@ const judgments: List<(Text, Level)> = [
   ("these cosmetic", :c),
 ]
 
+// Each of these is a detail's value, or comes before one that has letters.
+const detail_signs: List<Text> = ["badly", "slightly", "at", "with"]
+
 fn eat(edit words: Deque<Text>, phrase: Str) -> Bool {
   wanted = phrase.words().list()
   for at, word in wanted {
@@ -100,8 +103,9 @@ pub type Reader {
   in_section: Set<Int> = Set(),
   in_sentence: Set<Int> = Set(),
   in_last_sentence: Set<Int> = Set(),
-  strangers: Set<Noun> = Set(),  // Things that the section speaks of, and the boat may not list.
-  has_stranger: Bool = false,    // Whether the latest sentence has one.
+  strangers: Set<Noun> = Set(),     // Things that the section speaks of, and the boat may not list.
+  has_stranger: Bool = false,       // Whether the latest sentence has one.
+  has_worded_detail: Bool = false,  // Whether it shows a detail that isn't a number or a part.
   unjudged: List<(Int, Text)> = [],
   levels: Set<Level> = Set(),  // Those of the paragraph's judgments so far.
   mentions: List<Text> = [],   // Those of the clause that's being read.
@@ -175,7 +179,9 @@ fn Reader.hear_of(edit self, noun: Noun) {
 // A person takes in the whole sentence first.
 fn Reader.take_in(edit self, tokens: [Token]) {
   expect not (@has_stranger and tokens[0] is :pronoun(_))
+  expect not (@has_worded_detail and tokens[0] == :pronoun(1))
   @has_stranger = false
+  @has_worded_detail = tokens.any(token => token is :word(word) and detail_signs.has(word))
   @in_last_sentence = replace(edit @in_sentence, Set())
   for token in tokens {
     if token is :word(word) {

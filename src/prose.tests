@@ -108,6 +108,71 @@ test "a part's noun in the surveyor's own words counts as a mention" {
     .contains(" It is also rusty")
 }
 
+const detail_rules = """
+  defect worn say "\{is|are} worn [by \{by}] [for \{length} of \{whole}]"
+  defect state say "\{is|are} \{state}"
+  defect weeping say "weep\{s|}" when rate is slow
+  defect soft say "\{is|are} soft [for \{depth} in \{layer}]" when depth is deep
+  remedy renew "replaced [with \{with}]"
+  combine by part
+  """
+
+// The first word of the sentence that tells of one more defect of the part, after these findings.
+fn opening_after(part: Str, findings: [Str]) -> Text {
+  lines = findings.map(finding => "{part} {finding}") + ["{part} leaking C clean"]
+  told = tell(detail_rules, lines.map(line => line[..]))
+  sentence = told.split_text(". ").last() else panic("something was told")
+  sentence.cut(' ').0
+}
+
+test "it and they follow a shown detail just if its value has no letter" {
+  (part, pronoun) = each(("mast", "It"), ("bolts", "They"))
+  (value, has_letter) = each(
+    ("steel", true),
+    (`"2 mm"`, true),
+    ("Ø", true),
+    (`"@mast"`, true),
+    ("38", false),
+    (`"1/2\""`, false),
+  )
+  findings = each(
+    ["worn B clean by={value}"],
+    ["worn B renew with={value}"],
+    ["bent B renew with={value}", "rusty B renew with={value}"],
+    ["bent B clean", "state B clean state={value}"],
+  )
+  expect opening_after(part, findings.map(each => each[..]))
+    == if has_letter { "The" } else { pronoun }
+}
+
+test "a detail counts as shown when it's merged with the same fixed words" {
+  (fixed, shown) = ("rusty B clean", "state B clean state=rusty")
+  expect opening_after("mast", each([fixed, shown], [shown, fixed])) == "The"
+}
+
+test "a pronoun still follows a detail that's only tested, or that mentions its own part" {
+  finding = each("weeping B clean rate=slow", "soft B clean depth=deep", "worn B clean by=@mast")
+  expect opening_after("mast", [finding]) == "It"
+}
+
+test "a detail only rules out a pronoun in the very next sentence" {
+  expect tell(detail_rules, [
+    "mast worn B renew by=rope",
+    "mast leaking B renew",
+    "mast rusty C clean",
+  ]).contains(" The mast should be replaced soon. It is also rusty")
+  expect tell(detail_rules, ["mast bent B renew with=steel", "mast leaking B renew with=steel"])
+    .ends_with(" It should be replaced with steel soon.")
+}
+
+test "a pronoun for several parts still follows a detail" {
+  lines = ["mast bent B clean degree=badly", "boom rusty B clean"]
+  expect tell("combine by remedy", lines).ends_with(" Both should be cleaned soon.")
+  expect tell("combine by remedy", lines + ["port-plate rusty B clean"]).contains(" All three")
+  expect tell("combine by remedy", ["bolts bent B clean degree=badly", "rudder rusty B clean"])
+    .contains(" All of them")
+}
+
 test "the surveyor's own words may name another hose, which the rules don't declare" {
   expect tell("", [`hose chafing A replace on="the fuel hose"`, "hose rusty B clean"])
     .contains(" The inlet hose is also rusty")
