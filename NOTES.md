@@ -10,10 +10,6 @@
   finding is listed as unhandled.
 - **Is advice a second expression of a finding?** It's taken not to be. One clause states a finding,
   and one clause judges it.
-- **Should any detail in the surveyor's own words rule out a pronoun?** Only one with a declared
-  part's noun does. If no pipe is declared, or only a "pipe copper", the report can say "The hose
-  chafes against a fuel pipe. It must be replaced". Ruling that out would also lose "It" after
-  harmless details such as "at the leading edge".
 - **Should the rules be able to declare synonyms?** They can't, so "the starboard winch" may be used
   after "the stbd halyard winch". Giving that part a short name with "starboard" in it prevents this.
 - **Should "water pump" be refused as a full description beside "raw-water pump"?** It isn't, though
@@ -31,7 +27,8 @@
 3. A short name is used only for a part that the section has described, and only when it could mean
    no other part in context, and nothing in the surveyor's own words.
 4. A pronoun is used only when the sentence before was about those parts and no others, and its own
-   words had no part's noun.
+   words had no part's noun. "It" and "they" never follow a sentence that shows a detail with a
+   letter in its value.
 5. No detail of a finding is silently dropped, and merging never pins a defect or a remedy on a part
    that I didn't note it for.
 6. The trace shows the report's own clauses, each with the findings that it expresses.
@@ -44,6 +41,8 @@
 - A word in a phrasing, a detail or a location that is some part's noun counts as mentioning every
   part with that noun, even inside "mast/boom" or "mast-mounted". That can rule out a pronoun or a
   short name.
+- A letter in a detail's value can be of any alphabet, and a unit counts, as in "2 mm". A detail counts
+  as shown when its clause is shared with a finding that has the same words as fixed ones.
 - For ruling out a short name, a word also counts as its plural, as any three letters or more that it
   starts or ends with, and as one word with its neighbor. So "the ring" isn't used after "the bearing".
 - Findings with a remedy never combine with findings without one.

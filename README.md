@@ -126,6 +126,9 @@ appear only if the finding has their details.
 - A part is described **in full** the first time in each section.
 - A **pronoun** opens a sentence if the one before, in the same paragraph, had the same parts as its
   subjects and mentioned no others, and the surveyor's own words in it had no part's noun.
+- "It" and "they" also aren't used after a sentence that shows a detail with a letter in its value,
+  such as `on="a fuel pipe"`, in a defect or a remedy. A bare number, an `@` mention and a detail
+  that's only tested by `when` don't count. "Both", "all three" and the like can still follow.
 - Otherwise the shortest **short name** is used that could mean no other part in the section so far,
   including the rest of the sentence. A name could mean any part that has all of its words, and has
   its noun anywhere in a name, whether or not the part lists that name. So "the pump" isn't used
@@ -149,7 +152,7 @@ clauses, the findings that each is linked to and the form of each mention, which
 | All the findings under one judgment have that judgment's severity, and its words are one of that severity's `advise` or `judge` wordings. | Which of them is chosen, and what fills `{remedy}`, are only tested. |
 | A judgment of a finding with no remedy, which is a `judge` sentence, never follows a finding of another severity in its paragraph. | That the other breaks stay where they were, and that no needless one is added, are only tested. |
 | A part is described in full the first time that a section names it. A short name is used only after that, and only if it could mean no other part that the section has brought in by the end of that sentence, and the surveyor's own words up to there don't have all of its words. The full description is repeated only if no short name would do. | Finding the words, compounds and plurals in a part's names and in the surveyor's own words is only tested. So is sharing a noun, as in "the port and starboard chainplates". |
-| A pronoun only opens a sentence, and only if the one before, in the same paragraph, had just those parts as its subjects, named no other, and had no part's noun in the surveyor's own words. | Finding those nouns is only tested. A thing with any other noun goes unnoticed, so "It" can follow "chafes against a pipe". That a pronoun is used where it could be, and which one, are only tested. |
+| A pronoun only opens a sentence, and only if the one before, in the same paragraph, had just those parts as its subjects, named no other, and had no part's noun in the surveyor's own words. A pronoun for one part never follows a sentence that shows a detail with a letter in its value. | Finding those nouns and letters is only tested. A thing with any other noun, in fixed words or a location, goes unnoticed. That a pronoun is used where it could be, and which one, are only tested. |
 
 It's also proved that once any details are declared, no rules are accepted that show, test or combine
 by another. That rules with only declared details are accepted, and the error's file and line, are

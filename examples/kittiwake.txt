@@ -18,19 +18,20 @@ The horseshoe lifebuoy is faded, and can be replaced at the next lay-up.
 Hull, keel and steering
 -----------------------
 
-The aft keel bolts are heavily corroded and weep. They must be drawn for
+The aft keel bolts are heavily corroded and weep. The bolts must be drawn for
 inspection before the vessel next goes to sea. The spade rudder has a crack 150
-mm long at the leading edge. It has to be repaired before any further use.
+mm long at the leading edge. The rudder has to be repaired before any further
+use.
 
 The hull laminate below the waterline has osmotic blisters up to 10 mm across on
-the port quarter, and shows raised moisture (meter reading 24). It needs to be
-dried out and resealed in the next three months. The keel joint is cracked and
-weeps at its after end. It ought to be rebedded within three months. The rudder
-is saturated (meter reading 38), and should be dried out and resealed within
-three months. The upper and lower rudder bearings are worn, and need to be
-replaced in the next three months.
+the port quarter, and shows raised moisture (meter reading 24). The laminate
+needs to be dried out and resealed in the next three months. The keel joint is
+cracked and weeps at its after end. The joint ought to be rebedded within three
+months. The rudder is saturated (meter reading 38), and should be dried out and
+resealed within three months. The upper and lower rudder bearings are worn, and
+need to be replaced in the next three months.
 
-The topsides are faded and are stained below the scuppers. They could be
+The topsides are faded and are stained below the scuppers. The topsides could be
 polished when convenient. The hull anode is about 40 per cent wasted, and may be
 replaced as routine maintenance.
 
@@ -38,9 +39,9 @@ Deck and fittings
 -----------------
 
 The port guardwire is corroded, and must be replaced before she sails again. The
-starboard guardwire is corroded and has a broken strand at the gate. It must be
-replaced before the vessel next goes to sea. The port midships stanchion is
-loose, and has to be rebedded before any further use.
+starboard guardwire is corroded and has a broken strand at the gate. The
+starboard guardwire must be replaced before the vessel next goes to sea. The
+port midships stanchion is loose, and has to be rebedded before any further use.
 
 The foredeck shows raised moisture (meter reading 27) around the anchor
 windlass. The foredeck ought to be dried out and resealed within three months.
@@ -55,10 +56,11 @@ lay-up. The sprayhood is faded and torn, and could be replaced when convenient.
 Rig and sails
 -------------
 
-The forestay is kinked and has two broken strands at the lower terminal. It must
-be replaced before she sails again. The port and starboard chainplates are
-corroded, and must be drawn for inspection before the vessel next goes to sea.
-The lower port spreader is loose, and has to be secured before any further use.
+The forestay is kinked and has two broken strands at the lower terminal. The
+forestay must be replaced before she sails again. The port and starboard
+chainplates are corroded, and must be drawn for inspection before the vessel
+next goes to sea. The lower port spreader is loose, and has to be secured before
+any further use.
 
 The backstay is lightly corroded at the insulator, the boom gooseneck is worn,
 and the main halyard is chafed at the masthead sheave. All three ought to be
@@ -91,9 +93,9 @@ cleaned at the next lay-up.
 Seacocks and plumbing
 ---------------------
 
-The engine intake seacock is corroded and is seized open. It has to be replaced
-before any further use. The manual bilge pump does not work, and must be
-repaired before she sails again.
+The engine intake seacock is corroded and is seized open. The seacock has to be
+replaced before any further use. The manual bilge pump does not work, and must
+be repaired before she sails again.
 
 The heads outlet seacock and the galley seacock under the sink are stiff, and
 should be serviced within three months. The port and starboard cockpit drains

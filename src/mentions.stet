@@ -7,12 +7,14 @@ pub type Form =
   | short(Name)
   | pronoun
 
-// The last two come from the surveyor's own words, which may speak of things that aren't declared.
+// The last three come from the surveyor's own words, which may speak of things that aren't
+// declared.
 pub data Sentence {
   subjects: List<Size> = [],
   objects: List<Size> = [],  // The parts that its predicates name.
   alluded: List<Size> = [],  // The parts whose nouns it uses, for them or for others of their kind.
   words: List<Text> = [],
+  has_worded_detail: Bool = false,  // Whether it shows a detail with a letter in its value.
 }
 
 pub type Context {
@@ -52,6 +54,7 @@ pub fn Context.begin_sentence(edit self, take sentence: Sentence) {
 }
 
 // Returns whether the sentence before had these parts as its subjects, and mentioned nothing else.
+// A detail's words may name anything, and "it" or "they" could be taken to mean that.
 pub fn Context.allows_pronoun(self, subject: [Size]) -> Bool {
   claim if result {
     every part: Size { subject.has(part) == @previous.mentions(part) }
@@ -62,7 +65,9 @@ pub fn Context.allows_pronoun(self, subject: [Size]) -> Bool {
   }
 
   claim if result { @previous.alluded.is_empty() }
+  claim if result and @previous.has_worded_detail { subject.size > 1 }
   claim if subject == @previous.subjects
+      and (subject.size > 1 or not @previous.has_worded_detail)
       and @previous.objects.is_empty()
       and @previous.alluded.is_empty() {
     result
@@ -72,6 +77,7 @@ pub fn Context.allows_pronoun(self, subject: [Size]) -> Bool {
     and @previous.subjects.all(part => subject.has(part))
     and @previous.objects.all(part => subject.has(part))
     and @previous.alluded.is_empty()
+    and (subject.size > 1 or not @previous.has_worded_detail)
 }
 
 // Returns whether the name could be that of something in the surveyor's own words, as "the hose"

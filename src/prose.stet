@@ -5,7 +5,7 @@ import ./english
 import ./grouping
 import ./mentions { Context, Form, Sentence }
 import ./parts { Inventory }
-import ./templates
+import ./templates { Piece }
 
 pub data Mention { part: Size, form: Form }
 
@@ -100,9 +100,25 @@ fn take_in(inventory: Inventory, clauses: [Clause]) -> Sentence {
     sentence.objects.append(templates.parts_in(clause.predicate))
     sentence.alluded.append(alluded)
     sentence.words.append(words)
+    if shows_worded_detail(clause) { sentence.has_worded_detail = true }
   }
 
   sentence
+}
+
+// This goes by the findings, since the predicate is just one of the phrases that say the same, and
+// may have fixed words where another has a detail.
+fn shows_worded_detail(clause: Clause) -> Bool {
+  claim result == clarity.shows_worded_detail(clause)
+
+  clause.findings.any(finding => match clause.role {
+    :states => has_worded_detail(finding.observation)
+    :judges(_) => finding.treatment is some(given) and has_worded_detail(given.phrase)
+  })
+}
+
+fn has_worded_detail(phrase: [Piece]) -> Bool {
+  phrase.any(piece => piece is :detail(value) and english.has_letter(value))
 }
 
 // The surveyor's own words, as in "is split beside the engine", count as mentioning every part that
@@ -154,6 +170,7 @@ spec fn is_about(sentence: Sentence, inventory: Inventory, clauses: [Clause]) ->
     and (every part: Size {
       sentence.alluded.has(part) == clarity.hint_at(inventory, clauses, part)
     })
+    and sentence.has_worded_detail == clarity.show_worded_detail(clauses)
     and every part in sentence.subjects {
       any clause in clauses { clause.subject.has(part) }
     }

@@ -73,9 +73,16 @@ test "how words are joined never makes a short name seem clear" {
   expect tell_of_rivals("manual {short}", short, other).contains(" The manual {short} is rusty.")
 }
 
+// Tells that the part is bent at a place, and then that it's rusty. The place is in a phrasing's
+// fixed words, since as a detail it would rule out a pronoun whatever its nouns were.
+fn tell_of_place(more_rules: Str, part: Str, place: Str) -> Text {
+  rules = "{more_rules}\ndefect kinked say \"is bent at {place}\""
+  tell(rules, ["{part} kinked A replace", "{part} rusty B clean"])
+}
+
 test "a noun in the surveyor's own words mentions a part whose name ends with it after a hyphen" {
-  lines = [`mast bent A replace where="the pump"`, "mast rusty B clean"]
-  expect tell(`part p "bilge-pump"`, lines).contains(" The mast is also rusty")
+  expect tell_of_place(`part p "bilge-pump"`, "mast", "the pump")
+    .contains(" The mast is also rusty")
 }
 
 test "a part later in the same sentence competes for a short name" {
@@ -100,12 +107,10 @@ test "a part's noun in the surveyor's own words counts as a mention" {
     "the rudder—just",
     "a mast-mounted clip",
   )
-  expect tell("", ["hose bent A replace where=\"{where}\"", "hose rusty B clean"])
-    .contains(" The hose is also rusty")
+  expect tell_of_place("", "hose", where).contains(" The hose is also rusty")
   expect tell("", [`inlet bent C where="the other seacock"`, "inlet rusty C"])
     .contains(" The inlet seacock is also rusty")
-  expect tell("", [`hose bent A replace where="the end"`, "hose rusty B clean"])
-    .contains(" It is also rusty")
+  expect tell_of_place("", "hose", "the end").contains(" It is also rusty")
 }
 
 const detail_rules = """
@@ -117,11 +122,11 @@ const detail_rules = """
   combine by part
   """
 
-// The first word of the sentence that tells of one more defect of the part, after these findings.
+// Tells these findings of the part and then another, and returns the second sentence's first word.
 fn opening_after(part: Str, findings: [Str]) -> Text {
   lines = findings.map(finding => "{part} {finding}") + ["{part} leaking C clean"]
   told = tell(detail_rules, lines.map(line => line[..]))
-  sentence = told.split_text(". ").last() else panic("something was told")
+  sentence = told.split_text(". ").get(1) else panic("there are two passages")
   sentence.cut(' ').0
 }
 
@@ -161,8 +166,11 @@ test "a detail only rules out a pronoun in the very next sentence" {
     "mast leaking B renew",
     "mast rusty C clean",
   ]).contains(" The mast should be replaced soon. It is also rusty")
-  expect tell(detail_rules, ["mast bent B renew with=steel", "mast leaking B renew with=steel"])
-    .ends_with(" It should be replaced with steel soon.")
+  expect tell(detail_rules, [
+    "mast bent B renew with=steel",
+    "mast leaking B renew with=steel",
+    "mast rusty C clean",
+  ]).contains(" It should be replaced with steel soon. The mast is also rusty")
 }
 
 test "a pronoun for several parts still follows a detail" {
@@ -255,8 +263,7 @@ test "any declared plural is printed as it was written, and still compared witho
   expect tell_of_pair("Thing", plural).starts_with("The fixed and spare {plural} are bent.")
 
   rules = "part a \"fixed Thing\" in rig\nnoun Thing plural {plural}"
-  expect tell(rules, ["mast bent A replace where={plural}", "mast rusty B clean"])
-    .contains(" The mast is also rusty")
+  expect tell_of_place(rules, "mast", plural).contains(" The mast is also rusty")
 }
 
 test "a noun isn't shared if its plural would name another part" {
@@ -306,8 +313,23 @@ fn Note.line(self, uses_synonyms: Bool) -> Text {
   "{@spar.name} {@defect.synonym} B {@remedy.synonym} {@defect.details}"
 }
 
+// The report's clauses, with the subject named in place of each "It".
+fn tell_without_it(lines: [Text]) -> List<Text> {
+  composed = report.compose(samples.rules_with(synonyms), samples.jot(lines.map(line => line[..])))
+  composed.sections.flat_map(section => section.paragraphs).flat_map(paragraph => {
+    paragraph.map(written => {
+      rest = written.text.strip_prefix("It ") else return copy written.text
+      "The {Spar.all[written.clause.subject[0]].name} {rest}"
+    })
+  })
+}
+
 test "findings merge by their words, whichever rules gave them" (notes: List<Note>) {
   usual = notes.map(note => note.line(false))
   mixed = notes.map(note => note.line(note.has_synonyms))
+  expect tell_without_it(mixed) == tell_without_it(usual)
+
+  // Only a synonym that shows a detail can cost a pronoun.
+  if notes.any(note => note.has_synonyms and note.defect is :rusty) { return }
   expect tell(synonyms, mixed.map(line => line[..])) == tell(synonyms, usual.map(line => line[..]))
 }
