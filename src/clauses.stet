@@ -4,7 +4,7 @@ import ./grouping { count_in }
 import ./outline { Passage }
 import ./parts { Inventory }
 import ./rules { Rules, remedy_slot }
-import ./templates { Phrase, Piece }
+import ./templates { Phrase, Piece, Saying, saying }
 
 pub type Role = states | judges(severity: Size)
 
@@ -77,6 +77,13 @@ pub spec fn keeps_verdicts_apart(paragraph: [Clause]) -> Bool {
   }
 }
 
+// Whether a remedy that shows a detail is the only remedy of the findings that the clause judges.
+pub spec fn Clause.keeps_remedies_apart(self) -> Bool {
+  every finding in @covered(:judging), other in @covered(:judging) {
+    finding.can_share_advice(other)
+  }
+}
+
 // Counts the uses of each severity's advice and verdicts, so that their wordings take turns.
 pub type Turns { taken: Map<(Size, Bool), Int> = Map() }
 
@@ -117,17 +124,6 @@ pub fn of_passage(rules: Rules, passage: Passage, edit turns: Turns) -> List<Cla
   }
 
   statements + judgments
-}
-
-// What a reader gets from a phrase, however its template was cut into pieces.
-data Saying { singular: Text, plural: Text, parts: List<Size> }
-
-fn saying(phrase: [Piece]) -> Saying {
-  Saying {
-    singular: templates.render(phrase, false, _ => "@"),
-    plural: templates.render(phrase, true, _ => "@"),
-    parts: templates.parts_in(phrase),
-  }
 }
 
 // Gathers the findings of parts that can be one subject, which they can if exactly the same things

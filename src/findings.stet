@@ -27,6 +27,23 @@ pub data Treatment { remedy: Size, phrase: Phrase }
 pub data Unhandled { jotting: Jotting, reason: Text }
 pub data Triage { findings: List<Finding>, unhandled: List<Unhandled> }
 
+pub spec fn Treatment.shows_detail(self) -> Bool {
+  any piece in @phrase { piece is :detail(_) | :part(_) }
+}
+
+// Whether the other's remedy shows a detail if this one's does, in the same words and of the same
+// parts.
+pub spec fn Finding.can_share_advice(self, other: Finding) -> Bool {
+  opaque
+  if @treatment is some(ours) and ours.shows_detail() {
+    other.treatment is some(theirs)
+      and theirs.shows_detail()
+      and if templates.saying(ours.phrase) returns said {
+        if templates.saying(theirs.phrase) returns also_said { said == also_said }
+      }
+  }
+}
+
 data Inexpressible { reason: Text }
 
 fn unknown(kind: Str, name: Str) -> Inexpressible {

@@ -263,7 +263,12 @@ fn Reader.read_predicate(edit self, subject: [Int], predicate: Str, edit is_judg
 
   said = subject.map(thing => (thing, "p{thing} {rest}"))
   if is_judging {
-    @readings[@readings.size - 1].cures.extend(said.map(each => each.1))
+    edit cures = @readings[@readings.size - 1].cures
+    cures.extend(said.map(each => each.1))
+
+    // In a list of remedies, a detail would seem to be about the others too.
+    expect cures.size == said.size
+      or not cures.any(cure => cure.contains(" with ") or cure.contains(" to "))
   } else {
     expect not subject.is_empty()
     @unjudged.extend(said)

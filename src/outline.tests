@@ -123,3 +123,41 @@ test "a verdict after another severity adds a break, and nothing else moves one"
   lines = judgments.map(judgment => "mast bent {judgment.noted}")
   expect shape(rule, lines.map(line => line[..])) == expected
 }
+
+const more_remedies = """
+  remedy renew "replaced [with \{with}]"
+  remedy swap "replaced with \{for}"
+  remedy steel "replaced with steel"
+  remedy oil "oiled [\{times} times]"
+  """
+
+// A remedy as it's noted, and what it says if it shows a detail.
+table Cure      | noted: Str          | detailed: Str {
+  clean         | "clean"             | ""
+  renew         | "renew"             | ""
+  fixed_steel   | "steel"             | ""
+  steel         | "renew with=steel"  | "replaced with steel"
+  swapped_steel | "swap for=steel"    | "replaced with steel"
+  bronze        | "renew with=bronze" | "replaced with bronze"
+  twice         | "oil times=2"       | "oiled 2 times"
+  to_mast       | "secure to=@mast"   | "secured to part mast"
+  to_boom       | "secure to=@boom"   | "secured to part boom"
+  to_word       | "secure to=boom"    | "secured to boom"
+}
+
+test "findings combine just if their remedies show no detail, or say the same" (cures: List<Cure>) {
+  if cures.is_empty() { return }
+  var passages = Map<Text, List<Text>>()
+  for index, cure in cures {
+    passages.get_or_insert(cure.detailed, []).push("{index + 1}")
+  }
+
+  lines = cures.map(cure => "mast bent B {cure.noted}")
+  expect shape("{more_remedies}\ncombine by part", lines.map(line => line[..]))
+    == "rig: {passages.values().map(labels => labels.join("+")).join(" ")}"
+}
+
+test "a limit counts just the findings that can combine" {
+  lines = ["mast bent B clean", "mast rusty B secure to=@boom", "mast cracked B clean"]
+  expect shape("combine by part up to 2", lines) == "rig: 1+3 2"
+}

@@ -201,3 +201,14 @@ pub fn render(phrase: [Piece], is_plural: Bool, mention: fn(Size) -> Text) -> Te
 
   text.words().list().join(" ").replace(" ,", ",")
 }
+
+// What a reader gets from a phrase, however its template was cut into pieces.
+pub data Saying { singular: Text, plural: Text, parts: List<Size> }
+
+pub fn saying(phrase: [Piece]) -> Saying {
+  Saying {
+    singular: render(phrase, false, _ => "@"),
+    plural: render(phrase, true, _ => "@"),
+    parts: parts_in(phrase),
+  }
+}
