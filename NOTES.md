@@ -14,9 +14,6 @@
   after "the stbd halyard winch". Giving that part a short name with "starboard" in it prevents this.
 - **Should "water pump" be refused as a full description beside "raw-water pump"?** It isn't, though
   it is beside "raw water pump". Refusing it would also refuse "return valve" beside "non-return valve".
-- **How should a part's remedies be merged?** Each is listed as it was noted, which can give "replaced
-  with steel pipe and replaced". Dropping the plain one would read better, but would turn "repaired"
-  and "temporarily repaired" into the second alone.
 - **May a qualifier seem to reach back along a list?** It can, in "cleaned and repaired by a
   sailmaker" and "the shelf and the sink in the galley". Separate sentences would be clearer, and longer.
 
@@ -34,6 +31,7 @@
 6. The trace shows the report's own clauses, each with the findings that it expresses.
 7. Once I declare my details, no rule that uses another is accepted.
 8. No `judge` sentence follows a finding of another severity in its paragraph.
+9. A remedy that shows a detail is never listed with another remedy in one piece of advice.
 
 ## Other rules that a user would notice
 - A full description that fits another part, as "anchor" fits "kedge anchor", is an error in the rules.
@@ -46,6 +44,8 @@
 - For ruling out a short name, a word also counts as its plural, as any three letters or more that it
   starts or ends with, and as one word with its neighbor. So "the ring" isn't used after "the bearing".
 - Findings with a remedy never combine with findings without one.
+- Any detail that a remedy shows keeps it from other remedies, even a bare number or an `@` mention.
+  So it doesn't combine with a remedy that has the same words as fixed ones.
 - Findings that both lack a field, such as a remedy, don't combine by it.
 - A detail counts as expressed if the wording shows it, or if the phrasing's `when` tests it with `is`
   or a comparison. `is not` doesn't count.

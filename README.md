@@ -109,6 +109,9 @@ files, such as one for the house style and one for the boat's parts.
 | `combine by FIELD, … up to N when …` | Findings in one topic that share these fields become one passage, with one judgment. Each rule takes the findings that earlier ones left alone. `up to` is optional. |
 | `paragraphs by KEY, … up to N` | Starts a paragraph when one of the keys of `order findings` changes, and keeps each to N passages. Give either or both. |
 
+A finding whose remedy shows a detail, as "repaired by a sailmaker" does, combines only with findings
+whose remedies also show one, in just the same words and naming the same parts.
+
 A passage that ends in a `judge` sentence also starts a new paragraph if its paragraph so far has a
 finding of another severity. That doesn't move the breaks that the `paragraphs` rule makes.
 
@@ -151,6 +154,7 @@ clauses, the findings that each is linked to and the form of each mention, which
 | A finding in the body has the label, part, defect, severity and remedy that were noted, and the first phrasing that applies and leaves no detail out. Each detail is in that wording or the remedy's, or is tested by the phrasing's `when`. | This is the finding's own wording. That each detail lands in its own slot, and that the wording survives being merged into clauses with the right subject, are only tested. |
 | All the findings under one judgment have that judgment's severity, and its words are one of that severity's `advise` or `judge` wordings. | Which of them is chosen, and what fills `{remedy}`, are only tested. |
 | A judgment of a finding with no remedy, which is a `judge` sentence, never follows a finding of another severity in its paragraph. | That the other breaks stay where they were, and that no needless one is added, are only tested. |
+| If a finding's remedy shows a detail, all the findings under its judgment have remedies that show one and say the same. | Comparing two remedies' words and parts, and printing that remedy just once, are only tested. |
 | A part is described in full the first time that a section names it. A short name is used only after that, and only if it could mean no other part that the section has brought in by the end of that sentence, and the surveyor's own words up to there don't have all of its words. The full description is repeated only if no short name would do. | Finding the words, compounds and plurals in a part's names and in the surveyor's own words is only tested. So is sharing a noun, as in "the port and starboard chainplates". |
 | A pronoun only opens a sentence, and only if the one before, in the same paragraph, had just those parts as its subjects, named no other, and had no part's noun in the surveyor's own words. A pronoun for one part never follows a sentence that shows a detail with a letter in its value. | Finding those nouns and letters is only tested. A thing with any other noun, in fixed words or a location, goes unnoticed. That a pronoun is used where it could be, and which one, are only tested. |
 

@@ -30,6 +30,11 @@ pub type Clause {
     every finding in @findings { finding.severity == severity }
   }
 
+  // A remedy that shows a detail is the only remedy in its advice.
+  claim if @role is :judges(_) {
+    every finding in @findings, other in @findings { finding.can_share_advice(other) }
+  }
+
 // The two things that a report does with each finding.
 pub type Act = stating | judging
 
@@ -74,13 +79,6 @@ pub spec fn keeps_verdicts_apart(paragraph: [Clause]) -> Bool {
         every finding in paragraph[earlier].findings { finding.severity == severity }
       }
     }
-  }
-}
-
-// Whether a remedy that shows a detail is the only remedy of the findings that the clause judges.
-pub spec fn Clause.keeps_remedies_apart(self) -> Bool {
-  every finding in @covered(:judging), other in @covered(:judging) {
-    finding.can_share_advice(other)
   }
 }
 

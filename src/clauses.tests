@@ -54,8 +54,10 @@ test "parts share advice only if they have the same remedies" {
     == "mast is bent, boom is rusty, and port-plate leaks. mast+boom+port-plate should be replaced soon"
   expect tell(["mast bent B replace", "boom bent B clean"])
     == "mast+boom are bent. mast should be replaced soon. boom should be cleaned soon"
-  expect tell(["hose rusty B clean", "hose leaking B secure to=@mast"])
-    == "hose is rusty and leaks. hose should be cleaned and secured to mast soon"
+  expect tell(["hose rusty B clean", "hose leaking B secure"])
+    == "hose is rusty and leaks. hose should be cleaned and secured soon"
+  expect tell(["hose rusty B secure to=@mast", "hose leaking B secure to=@mast"])
+    == "hose is rusty and leaks. hose should be secured to mast soon"
 }
 
 test "advice after a long statement has its own sentence" {

@@ -5,7 +5,7 @@ import ./expressing
 import ./jottings { Entry, Jotting }
 import ./parts { Part }
 import ./rules { Combining, Defect, Phrasing, Rules }
-import ./templates { Filled, Phrase }
+import ./templates { Filled, Phrase, Saying }
 import ./tokens { Mistake }
 
 // Each Size is a position in one of the rules' lists.
@@ -23,9 +23,25 @@ pub data Finding {
   shared_values: List<List<Text>?>,
 }
 
-pub data Treatment { remedy: Size, phrase: Phrase }
 pub data Unhandled { jotting: Jotting, reason: Text }
 pub data Triage { findings: List<Finding>, unhandled: List<Unhandled> }
+
+// `detailed` is what the remedy says, if it shows a detail.
+pub type Treatment {
+  pub readonly remedy: Size,
+  pub readonly phrase: Phrase,
+  pub readonly detailed: Saying?,
+}
+  claim (@detailed is not none) == @shows_detail()
+  claim if @shows_detail() {
+    if templates.saying(@phrase) returns said { @detailed == said }
+  }
+
+fn Treatment.new(remedy: Size, take phrase: Phrase) -> Treatment {
+  shows_detail = phrase.any(piece => piece is :detail(_) | :part(_))
+  detailed: Saying? = if shows_detail { templates.saying(phrase) } else { none }
+  Treatment { remedy, phrase, detailed }
+}
 
 pub spec fn Treatment.shows_detail(self) -> Bool {
   any piece in @phrase { piece is :detail(_) | :part(_) }
@@ -36,11 +52,7 @@ pub spec fn Treatment.shows_detail(self) -> Bool {
 pub spec fn Finding.can_share_advice(self, other: Finding) -> Bool {
   opaque
   if @treatment is some(ours) and ours.shows_detail() {
-    other.treatment is some(theirs)
-      and theirs.shows_detail()
-      and if templates.saying(ours.phrase) returns said {
-        if templates.saying(theirs.phrase) returns also_said { said == also_said }
-      }
+    other.treatment is some(theirs) and theirs.detailed == ours.detailed
   }
 }
 
@@ -279,7 +291,7 @@ fn choose_treatment(
   remedy = rules.remedies.find_where(each => each.name == name) else fail unknown("remedy", name)
   Filled { phrase, used } = rules.remedies[remedy].template.fill(values)
     else fail Inexpressible { reason: "the remedy {name} needs a detail that's missing" }
-  (Treatment { remedy, phrase }, used)
+  (Treatment(remedy, phrase), used)
 }
 
 spec fn says_all(

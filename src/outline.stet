@@ -9,6 +9,7 @@ pub type Passage { pub readonly severity: Size, pub readonly findings: List<Find
   claim every finding in @findings {
     (finding.treatment is none) == (@findings[0].treatment is none)
   }
+  claim every finding in @findings, other in @findings { finding.can_share_advice(other) }
 
 pub fn Passage.ends_in_verdict(self) -> Bool { @findings[0].treatment is none }
 
@@ -61,7 +62,12 @@ fn arrange_section(rules: Rules, members: [Finding]) -> Section {
   claim result.keeps_verdicts_apart()
 
   var passages = List<Passage>()
-  by_judgment = grouping.by_key(members, finding => (finding.severity, finding.treatment is none))
+
+  // In a list of remedies, one's detail would seem to be about the others too.
+  by_judgment = grouping.by_key(members, finding => {
+    (finding.severity, finding.treatment is none, finding.treatment?.detailed)
+  })
+
   for at, alike in by_judgment {
     invariant every finding: Finding {
       count_in_passages(passages, finding) == count_in(by_judgment[..at], finding)
@@ -82,13 +88,15 @@ fn arrange_section(rules: Rules, members: [Finding]) -> Section {
   Section { topic: members[0].topic, paragraphs }
 }
 
-// It's only given findings that could share a judgment, so no rule can mix severities.
+// It's only given findings that could share a judgment, so no rule can mix severities, or list a
+// remedy that shows a detail with another.
 fn passages_of(rules: Rules, alike: [Finding]) -> List<Passage> {
   proved require every finding in alike { finding.severity == alike[0].severity }
   proved require every finding in alike {
     (finding.treatment is none) == (alike[0].treatment is none)
   }
 
+  proved require every finding in alike, other in alike { finding.can_share_advice(other) }
   claim every finding: Finding {
     count_in_passages(result, finding) == alike.count_of(finding)
   }

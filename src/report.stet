@@ -41,12 +41,6 @@ pub spec fn Section.keeps_verdicts_apart(self) -> Bool {
   every paragraph in @paragraphs { clauses.keeps_verdicts_apart(clauses_in(paragraph)) }
 }
 
-pub spec fn Section.keeps_remedies_apart(self) -> Bool {
-  every paragraph in @paragraphs {
-    every written in paragraph { written.clause.keeps_remedies_apart() }
-  }
-}
-
 pub fn compose(rules: Rules, jottings: [Jotting]) -> Report {
   // Each finding is either stated once and judged once, or else listed once as unhandled.
   claim every act: Act, line: Int {
@@ -60,9 +54,6 @@ pub fn compose(rules: Rules, jottings: [Jotting]) -> Report {
 
   // No `judge` sentence follows a finding of another severity in its paragraph.
   claim every section in result.sections { section.keeps_verdicts_apart() }
-
-  // A remedy that shows a detail never shares a piece of advice with another remedy.
-  claim every section in result.sections { section.keeps_remedies_apart() }
 
   // A short name or a pronoun is only used where it's clear, given the section's own clauses.
   claim every section in result.sections {
