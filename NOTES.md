@@ -4,25 +4,14 @@
 - **May a topic or a `combine` rule go by a declared detail that no defect or remedy can express?**
   It's refused, as it is with no `detail` rule, since any finding with that detail would be
   unhandled. So is a phrasing that only tests such a detail with `is not`.
-- **What is "context" for a short name?** It's taken to be the current section, up to the end of the
-  sentence being written. People jump to a heading, so each section describes its parts afresh.
-- **Does a finding count as expressed if one of its details is left out?** It's taken not to. Such a
-  finding is listed as unhandled.
-- **Is advice a second expression of a finding?** It's taken not to be. One clause states a finding,
-  and one clause judges it.
-- **Should the rules be able to declare synonyms?** They can't, so "the starboard winch" may be used
-  after "the stbd halyard winch". Giving that part a short name with "starboard" in it prevents this.
-- **Should "water pump" be refused as a full description beside "raw-water pump"?** It isn't, though
-  it is beside "raw water pump". Refusing it would also refuse "return valve" beside "non-return valve".
-- **May a qualifier seem to reach back along a list?** It can, in "cleaned and repaired by a
-  sailmaker" and "the shelf and the sink in the galley". Separate sentences would be clearer, and longer.
 
 ## Rules that must always hold
 1. Every finding that I noted is stated exactly once in the body, or else listed once as unhandled.
    One that the rules can express is in the body.
 2. Findings of different severity never share a judgment, and each gets its own severity's words.
 3. A short name is used only for a part that the section has described, and only when it could mean
-   no other part in context, and nothing in the surveyor's own words.
+   no other part in context, and nothing in the surveyor's own words. The context is the section, up
+   to the end of the sentence being written.
 4. A pronoun is used only when the sentence before was about those parts and no others, and its own
    words had no part's noun. "It" and "they" never follow a sentence that shows a detail with a
    letter in its value.

@@ -142,6 +142,21 @@ appear only if the finding has their details.
   after `on="the fuel hose"`. For a declared part, write `on=@ID` instead.
 - If no short name is clear, the full description is repeated.
 
+## Limits, and what you can do about each
+
+- **"It" can follow a thing in a phrasing's fixed words.** With `say "chafes against a pipe"`, the
+  report can go on "It must be replaced". Make the thing a detail, as in `say "chafes against {on}"`,
+  or declare a part with that noun. Declaring one also works for a thing in a part's `located`.
+- **A location can seem to reach back along a list,** as in "the shelf and the sink in the galley".
+  Put the place before the noun, as in "galley sink", or give the other part a location too.
+- **So can a remedy's fixed words,** as in "cleaned and drawn for inspection". Make those words a
+  detail, as in `"drawn for {purpose}"`, or keep that remedy out of a list with
+  `combine by part when remedy is not draw`, and likewise in any other `combine` rule.
+- **There are no synonyms,** so "the starboard winch" can follow "the stbd halyard winch". Spell each
+  word one way, or give the second part a short name with the other spelling, such as
+  `short "starboard halyard winch"`.
+- **A name in capitals gets a plural such as "WINCHs".** Add `noun WINCH plural WINCHES`.
+
 ## What's proved, and what's tested
 
 These are proved of the report that `compose` makes, for any rules and findings. They're about its
