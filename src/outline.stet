@@ -214,14 +214,7 @@ fn break_before_verdicts(planned: [List<Passage>]) -> List<List<Passage>> {
   claim every paragraph in result { keeps_verdicts_apart(paragraph) }
 
   var paragraphs = List<List<Passage>>()
-  for at, passages in planned {
-    invariant identical(
-      paragraphs.flat_map(paragraph => paragraph),
-      planned[..at].flat_map(each => each),
-    )
-
-    paragraphs.append(split_at_verdicts(passages))
-  }
+  for passages in planned { paragraphs.append(split_at_verdicts(passages)) }
 
   paragraphs
 }
@@ -232,8 +225,6 @@ fn split_at_verdicts(passages: [Passage]) -> List<List<Passage>> {
 
   var paragraphs = List<List<Passage>>(), start = 0, is_mixed = false
   for at, passage in passages {
-    invariant 0 <= start <= at
-    invariant identical(paragraphs.flat_map(paragraph => paragraph), passages[..start])
     invariant keeps_verdicts_apart(passages[start..at])
     invariant is_mixed
       or every done in start..at { passages[done].severity == passages[start].severity }

@@ -176,9 +176,12 @@ fn clauses_of(rules: Rules, passages: [Passage], edit turns: Turns) -> List<Clau
       }
     }
 
+    // So a verdict only follows findings whose passages were before its own.
     invariant if outline.keeps_verdicts_apart(passages) { clauses.keeps_verdicts_apart(paragraph) }
 
     told = clauses.of_passage(rules, passage, edit turns)
+
+    // The passage's clauses have none but its own findings.
     prove every position in 0..told.size, finding: Finding {
       told[position].findings.count_of(finding) <= 2 * passage.findings.count_of(finding)
     } by {
