@@ -174,8 +174,8 @@ clauses, the findings that each is linked to and the form of each mention, which
 | A pronoun only opens a sentence, and only if the one before, in the same paragraph, had just those parts as its subjects, named no other, and had no part's noun in the surveyor's own words. A pronoun for one part never follows a sentence that shows a detail with a letter in its value. | Finding those nouns and letters is only tested. A thing with any other noun, in fixed words or a location, goes unnoticed. That a pronoun is used where it could be, and which one, are only tested. |
 
 It's also proved that once any details are declared, no rules are accepted that show, test or combine
-by another. That rules with only declared details are accepted, and the error's file and line, are
-only tested.
+by another. Reading the names in a `detail` rule, accepting rules that use only those, and the error's
+file and line are only tested.
 
 The proofs say nothing about a run that panics, and they end before the text. Turning clauses and
 mentions into words, wrapping, and printing the report and the trace are only tested. So are the rest
@@ -191,7 +191,7 @@ These are checked each time that the rules are read, by code that's only tested:
   water pump", but not beside "raw-water pump".
 - A name seems to end with its noun. That goes by a list of words, so "cleat aft" is refused and
   "pump electric" isn't. "The pump" is still not used as a short name beside the second, but "a pump"
-  in a detail doesn't count as mentioning it, so a pronoun can follow.
+  in fixed words doesn't count as mentioning it, so a pronoun can follow.
 - With no `detail` rule, no field in a phrasing looks like a misspelling of another, as NOTES.md
   defines that. A wholly wrong word isn't caught then.
 
