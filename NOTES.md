@@ -1,9 +1,7 @@
 # Notes
 
 ## Open questions about the spec
-- **May a topic or a `combine` rule go by a declared detail that no defect or remedy can express?**
-  It's refused, as it is with no `detail` rule, since any finding with that detail would be
-  unhandled. So is a phrasing that only tests such a detail with `is not`.
+None.
 
 ## Rules that must always hold
 1. Every finding that I noted is stated exactly once in the body, or else listed once as unhandled.
@@ -11,7 +9,7 @@
 2. Findings of different severity never share a judgment, and each gets its own severity's words.
 3. A short name is used only for a part that the section has described, and only when it could mean
    no other part in context, and nothing in the surveyor's own words. The context is the section, up
-   to the end of the sentence being written.
+   to the end of the sentence being written. Each job in the list is a section by itself.
 4. A pronoun is used only when the sentence before was about those parts and no others, and its own
    words had no part's noun. "It" and "they" never follow a sentence that shows a detail with a
    letter in its value.
@@ -21,6 +19,12 @@
 7. Once I declare my details, no rule that uses another is accepted.
 8. No `judge` sentence follows a finding of another severity in its paragraph.
 9. A remedy that shows a detail is never listed with another remedy in one piece of advice.
+10. Every finding in the body that has a remedy is in exactly one job, which has that finding's part,
+    severity and remedy. No other finding is in any job.
+11. No two jobs have the same number, and each piece of advice in the body cites just the jobs of its
+    own findings.
+12. With the list and the references taken out, the report says word for word what it says without
+    `--recommendations`.
 
 ## Other rules that a user would notice
 - A full description that fits another part, as "anchor" fits "kedge anchor", is an error in the rules.
@@ -49,6 +53,11 @@
   defects.
 - `up to N` splits evenly, so five passages with a limit of four make paragraphs of three and two.
 - A topic with no findings is left out.
+- Jobs go by a remedy's name and by its details' names and exact values, and not by how they read. So
+  `with=Steel` and `with=steel` make two jobs, as do two remedies with the same words.
+- A severity rule with a `heading` still needs an `advise` or a `judge`.
+- A topic or a `combine` rule that goes by a detail that no defect or remedy can express is an error,
+  even if the detail is declared. So is a phrasing that only tests such a detail with `is not`.
 - A rule may name a part, a noun or an area that the boat lacks. Any other unknown name is an error,
   except that with no `detail` rule, an unknown field in a phrasing or a remedy is taken for a new
   detail.
