@@ -2,15 +2,18 @@
 
 # Severities, with the worst first. The wordings of each take turns.
 severity A
+  heading "Before the vessel next goes to sea"
   advise "must be {remedy} before the vessel next goes to sea"
   advise "{has|have} to be {remedy} before any further use"
   advise "must be {remedy} before she sails again"
 severity B
+  heading "Within three months"
   advise "should be {remedy} within three months"
   advise "{needs|need} to be {remedy} in the next three months"
   advise "ought to be {remedy} within three months"
   judge "{this|these points} should be looked at again in three months"
 severity C
+  heading "Routine maintenance"
   advise "can be {remedy} at the next lay-up"
   advise "could be {remedy} when convenient"
   advise "may be {remedy} as routine maintenance"

@@ -202,11 +202,12 @@ fn read_template(edit cursor: Cursor) -> Template {
 fn Reader.read_severity(edit self, edit cursor: Cursor) {
   var severity = Severity {
     name: @read_new_name("severity", edit cursor),
+    heading: none,
     advice: [],
     verdicts: [],
   }
 
-  loop {
+  while not cursor.is_at_end() {
     if cursor.eat("advise") {
       template = read_template(edit cursor)
       if template.slots() != [remedy_slot] or template.fill(Map()) is not none {
@@ -218,11 +219,16 @@ fn Reader.read_severity(edit self, edit cursor: Cursor) {
       template = read_template(edit cursor)
       if not template.slots().is_empty() { fail cursor.mistake("a verdict takes no details") }
       severity.verdicts.push(template)
+    } else if cursor.eat("heading") {
+      if severity.heading is not none { fail cursor.mistake("a severity takes only one heading") }
+      severity.heading = cursor.quoted("a heading")
     } else {
-      fail cursor.expected("advise or judge")
+      fail cursor.expected("heading, advise or judge")
     }
+  }
 
-    if cursor.is_at_end() { break }
+  if severity.advice.is_empty() and severity.verdicts.is_empty() {
+    fail cursor.expected("advise or judge")
   }
 
   @rules.severities.push(severity)

@@ -50,6 +50,25 @@ test "a mistake is reported with its line" {
     == "2: the description of b also fits a; add a word that tells them apart"
 }
 
+test "a severity may have one heading, anywhere after its name" {
+  rule = each(
+    `severity A heading "Urgent" advise "must be {remedy}" judge "this is bad"`,
+    `severity A advise "must be {remedy}" heading "Urgent" judge "this is bad"`,
+    `severity A advise "must be {remedy}" judge "this is bad" heading "Urgent"`,
+  )
+  severity = read_text(rule).severities[0]
+  expect severity.heading == "Urgent" and severity.advice.size == 1 and severity.verdicts.size == 1
+  expect error_in("{rule}\n heading \"Now\"") == "2: a severity takes only one heading"
+}
+
+test "a heading is optional, needs words, and doesn't make a severity by itself" {
+  expect read_text(`severity A judge "this is bad"`).severities[0].heading is none
+  expect error_in(`severity A heading " "`) == "1: expected a heading, but the quotes are empty"
+  expect error_in(`severity A heading "Urgent"`) == "1: expected advise or judge"
+  expect error_in(`severity A title "Urgent"`)
+    == `1: expected heading, advise or judge, but found "title"`
+}
+
 // The error in a defect whose first phrasing is this one, and whose second is milder.
 fn error_in_phrasing(phrasing: Str) -> Text {
   error_in("""

@@ -4,8 +4,8 @@ import ./parts { Inventory }
 import ./templates { Template }
 
 // `advice` judges findings that have a remedy, and `verdicts` those that don't. Each holds
-// different wordings of one judgment, which take turns.
-pub data Severity { name: Text, advice: List<Template>, verdicts: List<Template> }
+// different wordings of one judgment, which take turns. `heading` goes above the severity's jobs.
+pub data Severity { name: Text, heading: Text?, advice: List<Template>, verdicts: List<Template> }
 
 pub data Topic { name: Text, heading: Text, condition: Condition }
 pub data Phrasing { template: Template, condition: Condition }
