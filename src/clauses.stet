@@ -35,6 +35,11 @@ pub type Clause {
     every finding in @findings, other in @findings { finding.can_share_advice(other) }
   }
 
+// The findings whose remedies the clause advises. A statement or a verdict has none.
+pub fn Clause.advised(self) -> List<Finding> {
+  @findings.filter(finding => @role is :judges(_) and finding.treatment is not none)
+}
+
 // The two things that a report does with each finding.
 pub type Act = stating | judging
 

@@ -26,10 +26,12 @@ pub data Finding {
 pub data Unhandled { jotting: Jotting, reason: Text }
 pub data Triage { findings: List<Finding>, unhandled: List<Unhandled> }
 
-// `detailed` is what the remedy says, if it shows a detail.
+// `phrase` has the values of the details that the remedy shows, and `detail_names` says which those
+// are. `detailed` is what the remedy says, if it shows any.
 pub type Treatment {
   pub readonly remedy: Size,
   pub readonly phrase: Phrase,
+  pub readonly detail_names: List<Text>,
   pub readonly detailed: Saying?,
 }
   claim (@detailed is not none) == @shows_detail()
@@ -37,10 +39,10 @@ pub type Treatment {
     if templates.saying(@phrase) returns said { @detailed == said }
   }
 
-fn Treatment.new(remedy: Size, take phrase: Phrase) -> Treatment {
+fn Treatment.new(remedy: Size, take phrase: Phrase, detail_names: [Text]) -> Treatment {
   shows_detail = phrase.any(piece => piece is :detail(_) | :part(_))
   detailed: Saying? = if shows_detail { templates.saying(phrase) } else { none }
-  Treatment { remedy, phrase, detailed }
+  Treatment { remedy, phrase, detail_names, detailed }
 }
 
 pub spec fn Treatment.shows_detail(self) -> Bool {
@@ -291,7 +293,7 @@ fn choose_treatment(
   remedy = rules.remedies.find_where(each => each.name == name) else fail unknown("remedy", name)
   Filled { phrase, used } = rules.remedies[remedy].template.fill(values)
     else fail Inexpressible { reason: "the remedy {name} needs a detail that's missing" }
-  (Treatment(remedy, phrase), used)
+  (Treatment(remedy, phrase, used), used)
 }
 
 spec fn says_all(

@@ -1,0 +1,42 @@
+// Gathers the advice in a finished report into numbered jobs. It only reads the report, so asking
+// for the list can't change the body.
+import ./findings { Finding, Treatment }
+import ./grouping
+import ./report { Report }
+
+// What findings have in common if they share a job.
+pub data Work { part: Size, severity: Size, treatment: Treatment? }
+
+// `count` starts from 1 in each severity.
+pub data Number { severity: Size, count: Int }
+
+pub data Job { number: Number, findings: List<Finding> }
+
+// The jobs are in the order of their numbers.
+pub type Recommendations { pub readonly jobs: List<Job> = [] }
+
+fn work_of(finding: Finding) -> Work {
+  Work { part: finding.part, severity: finding.severity, treatment: finding.treatment }
+}
+
+pub fn recommend(body: Report) -> Recommendations {
+  // The sort is stable, so each severity's jobs are counted as the body comes to them.
+  var advised = advised_in(body)
+  advised.sort_by(finding => finding.severity)
+
+  var jobs = List<Job>(), counts = Map<Size, Int>()
+  for members in grouping.by_key(advised, finding => work_of(finding)) {
+    severity = members[0].severity
+    counts.increment(severity)
+    jobs.push(Job { number: Number { severity, count: counts[severity] }, findings: members })
+  }
+
+  Recommendations { jobs }
+}
+
+// A sentence has one piece of advice at most, whose findings are as `order findings` puts them.
+fn advised_in(body: Report) -> List<Finding> {
+  body.sections.flat_map(section => {
+    section.paragraphs.flat_map(paragraph => paragraph.flat_map(each => each.clause.advised()))
+  })
+}

@@ -1,0 +1,86 @@
+import ./samples
+
+// Shows each job by its number and its findings' labels.
+fn jobs_of(more_rules: Str, lines: [Str]) -> Text {
+  found = samples.rules_with(more_rules)
+  list = recommend(report.compose(found, samples.jot(lines)))
+  list.jobs
+    .map(job => {
+      labels = job.findings.map(finding => finding.label).sorted().join("+")
+      "{found.severities[job.number.severity].name}.{job.number.count}: {labels}"
+    })
+    .join(", ")
+}
+
+test "findings share a job if they have the same part, severity and remedy" {
+  lines = [
+    "mast bent A replace",
+    "mast rusty A replace",
+    "mast cracked A clean",
+    "boom bent A replace",
+    "mast leaking B replace",
+  ]
+  expect jobs_of(each("", "combine by part"), lines) == "A.1: 1+2, A.2: 3, A.3: 4, B.1: 5"
+}
+
+test "a job can gather findings from several topics" {
+  more = """
+    part tiller "tiller"
+    topic rust "Rust" when defect is rusty
+    topic other "Other"
+    """
+  lines = ["tiller bent A clean", "tiller bent A replace", "tiller rusty A replace"]
+  expect jobs_of(more, lines) == "A.1: 2+3, A.2: 1"
+}
+
+test "only the details that a remedy shows keep its jobs apart" {
+  lines = [
+    "hose bent B secure to=@mast",
+    "hose rusty B secure to=mast",
+    `hose leaking B secure to="mast"`,
+    "hose bent B secure degree=badly",
+    "hose cracked B secure",
+    "hose cracked B secure to=Mast",
+  ]
+  expect jobs_of("", lines) == "B.1: 1, B.2: 2+3, B.3: 4+5, B.4: 6"
+
+  // The remedy has a place for `where`, but leaves it out unless there's a `size` too.
+  patch = `remedy patch "patched [with {size} of cloth at {where}]"`
+  expect jobs_of(patch, ["boom bent B patch where=top", "boom bent B patch where=foot"])
+    == "B.1: 1+2"
+}
+
+test "remedies or details that only read alike make separate jobs" {
+  more = """
+    combine by part
+    remedy renew "replaced"
+    remedy fit "refitted [by \{who}] [by \{date}]"
+    """
+  expect jobs_of(more, ["mast bent A replace", "mast rusty A renew"]) == "A.1: 1, A.2: 2"
+  expect jobs_of(more, ["mast bent A fit who=April", "mast rusty A fit date=April"])
+    == "A.1: 1, A.2: 2"
+}
+
+test "a finding that's unhandled, or has no remedy, makes no job" {
+  expect jobs_of("", []) == ""
+  expect jobs_of("", ["mast bent B", "sail bent B clean", "mast rusty B clean size=2"]) == ""
+}
+
+test "the worst severity is first, and its jobs are counted as the body advises on them" {
+  lines = ["hose bent C clean", "rudder bent A replace", "boom bent C clean", "mast bent A clean"]
+  expect jobs_of("", lines) == "A.1: 4, A.2: 2, C.1: 3, C.2: 1"
+  expect jobs_of("order topics first plumbing, hull", lines) == "A.1: 2, A.2: 4, C.1: 1, C.2: 3"
+
+  // One sentence states all three, and the next advises on the first and the third.
+  bent = ["mast bent A replace", "boom bent A clean", "port-plate bent A replace"]
+  expect jobs_of("combine by defect", bent) == "A.1: 1, A.2: 3, A.3: 2"
+}
+
+test "jobs that are new in one sentence go as `order findings` says" {
+  lines = ["boom bent A clean", "mast bent A clean", "boom rusty A replace", "mast rusty A replace"]
+  expect jobs_of("combine by area", lines) == "A.1: 1, A.2: 2, A.3: 3, A.4: 4"
+  expect jobs_of("combine by area\norder findings by part", lines)
+    == "A.1: 2, A.2: 4, A.3: 1, A.4: 3"
+  expect jobs_of("combine by area\norder findings by remedy, part", lines)
+    == "A.1: 4, A.2: 3, A.3: 2, A.4: 1"
+}
