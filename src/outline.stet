@@ -118,6 +118,12 @@ fn passages_of(rules: Rules, alike: [Finding]) -> List<Passage> {
   passages
 }
 
+// The passage that these findings would make if a rule combined them all.
+pub fn combine_all(rules: Rules, take alike: List<Finding>) -> Passage {
+  alike.sort_by(finding => finding_rank(rules, finding))
+  Passage { severity: alike[0].severity, findings: alike }
+}
+
 // Tries each way of combining in turn, on the findings that the earlier ones left by themselves.
 fn combine(rules: Rules, findings: [Finding]) -> List<List<Finding>> {
   claim every finding: Finding { count_in(result, finding) == findings.count_of(finding) }

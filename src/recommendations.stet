@@ -1,8 +1,13 @@
 // Gathers the advice in a finished report into numbered jobs. It only reads the report, so asking
 // for the list can't change the body.
+import ./clauses { Turns }
 import ./findings { Finding, Treatment }
 import ./grouping
+import ./mentions { Context }
+import ./outline { Passage }
+import ./prose { Written }
 import ./report { Report }
+import ./rules { Rules }
 
 // What findings have in common if they share a job.
 pub data Work { part: Size, severity: Size, treatment: Treatment? }
@@ -10,7 +15,7 @@ pub data Work { part: Size, severity: Size, treatment: Treatment? }
 // `count` starts from 1 in each severity.
 pub data Number { severity: Size, count: Int }
 
-pub data Job { number: Number, findings: List<Finding> }
+pub data Job { number: Number, findings: List<Finding>, paragraph: List<Written> }
 
 // The jobs are in the order of their numbers.
 pub type Recommendations { pub readonly jobs: List<Job> = [] }
@@ -19,7 +24,7 @@ fn work_of(finding: Finding) -> Work {
   Work { part: finding.part, severity: finding.severity, treatment: finding.treatment }
 }
 
-pub fn recommend(body: Report) -> Recommendations {
+pub fn recommend(rules: Rules, body: Report) -> Recommendations {
   // The sort is stable, so each severity's jobs are counted as the body comes to them.
   var advised = advised_in(body)
   advised.sort_by(finding => finding.severity)
@@ -28,10 +33,19 @@ pub fn recommend(body: Report) -> Recommendations {
   for members in grouping.by_key(advised, finding => work_of(finding)) {
     severity = members[0].severity
     counts.increment(severity)
-    jobs.push(Job { number: Number { severity, count: counts[severity] }, findings: members })
+    jobs.push(write_job(rules, Number { severity, count: counts[severity] }, members))
   }
 
   Recommendations { jobs }
+}
+
+// A job gets quoted alone, so it starts afresh, with nothing mentioned and no turns taken.
+fn write_job(rules: Rules, number: Number, members: [Finding]) -> Job {
+  var turns = Turns.new(), context = Context.new()
+  passage = outline.combine_all(rules, members)
+  told = clauses.of_passage(rules, passage, edit turns)
+  paragraph = prose.write_paragraph(rules.inventory, told, edit context, proof_only([]))
+  Job { number, findings: passage.findings, paragraph }
 }
 
 // A sentence has one piece of advice at most, whose findings are as `order findings` puts them.

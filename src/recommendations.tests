@@ -3,7 +3,7 @@ import ./samples
 // Shows each job by its number and its findings' labels.
 fn jobs_of(more_rules: Str, lines: [Str]) -> Text {
   found = samples.rules_with(more_rules)
-  list = recommend(report.compose(found, samples.jot(lines)))
+  list = recommend(found, report.compose(found, samples.jot(lines)))
   list.jobs
     .map(job => {
       labels = job.findings.map(finding => finding.label).sorted().join("+")
@@ -83,4 +83,46 @@ test "jobs that are new in one sentence go as `order findings` says" {
     == "A.1: 2, A.2: 4, A.3: 1, A.4: 3"
   expect jobs_of("combine by area\norder findings by remedy, part", lines)
     == "A.1: 4, A.2: 3, A.3: 2, A.4: 1"
+}
+
+fn wordings_of(more_rules: Str, lines: [Str]) -> List<Text> {
+  found = samples.rules_with(more_rules)
+  list = recommend(found, report.compose(found, samples.jot(lines)))
+  list.jobs.map(job => job.paragraph.map(written => written.text).join(" "))
+}
+
+test "a job is its own context for short names, pronouns and \"also\"" {
+  lines = ["inlet rusty A clean", "inlet bent A replace", "inlet leaking A replace"]
+  expect wordings_of("", lines + ["drain rusty A secure to=@inlet"]) == [
+    "The bronze inlet seacock is rusty, and must be cleaned at once.",
+    "The bronze inlet seacock is bent and leaks. It must be replaced at once.",
+    "The drain seacock under the sink is rusty, "
+      + "and must be secured to the bronze inlet seacock at once.",
+  ]
+
+  // The body has to say "the inlet seacock" by then.
+  expect wordings_of("", ["drain bent C", "inlet chafing A clean on=@hose", "inlet bent A clean"])
+    == [
+      "The bronze inlet seacock is bent and chafes on the inlet hose. The seacock must be cleaned at once.",
+    ]
+}
+
+test "every job has its severity's first advice" {
+  more = `severity D advise "may be {remedy}" advise "might be {remedy}"`
+  expect wordings_of(more, ["mast bent D clean", "boom bent D clean"])
+    == ["The main mast is bent, and may be cleaned.", "The boom is bent, and may be cleaned."]
+}
+
+test "a job's defects go as `order findings` says, whatever their topics and however many" {
+  more = """
+    part tiller "tiller"
+    topic rust "Rust" when defect is rusty
+    topic other "Other"
+    combine by part up to 2
+    """
+  lines = ["tiller cracked B clean", "tiller rusty B clean", "tiller bent B clean"]
+  expect wordings_of(more, lines)
+    == ["The tiller is cracked, rusty and bent, and should be cleaned soon."]
+  expect wordings_of("{more}\norder findings by defect", lines)
+    == ["The tiller is bent, cracked and rusty, and should be cleaned soon."]
 }
