@@ -4,6 +4,7 @@ import unicode
 import unicode/wrapping
 import ./findings { Unhandled }
 import ./prose { Mention, Written }
+import ./recommendations { Job, Number, Recommendations }
 import ./report { Report }
 import ./rules { Rules }
 
@@ -15,11 +16,43 @@ fn heading(text: Str, underline: Str) -> Text {
   "{shown}\n{underline.repeat(unicode.display_width(shown))}\n"
 }
 
+// The label stays with the first word, and later lines are indented to where that begins.
+fn wrap(text: Str, width: Size, label: Str = "") -> Text {
+  (opening, words) = (safe(label), safe(text))
+  if width == 0 { return "{opening}{words}\n" }
+  indent = unicode.display_width(opening)
+  rows = wrapping.at_spaces(words, F64(width - indent), word => F64(unicode.display_width(word)))
+  "{opening}{rows.join("\n{" ".repeat(indent)}")}\n"
+}
+
 fn paragraph_text(paragraph: [Written], width: Size) -> Text {
-  text = safe(paragraph.map(written => written.text).join(" "))
-  if width == 0 { return "{text}\n" }
-  rows = wrapping.at_spaces(text, F64(width), word => F64(unicode.display_width(word)))
-  "{rows.join("\n")}\n"
+  wrap(paragraph.map(written => written.text).join(" "), width)
+}
+
+fn number_text(rules: Rules, number: Number) -> Text {
+  "{rules.severities[number.severity].name}.{number.count}"
+}
+
+fn job_text(rules: Rules, job: Job, width: Size) -> Text {
+  text = job.paragraph.map(written => written.text).join(" ")
+  wrap(text, width, label: "{number_text(rules, job.number)} ")
+}
+
+fn list_blocks(rules: Rules, jobs: [Job], has_unhandled: Bool, width: Size) -> List<Text> {
+  var blocks: List<Text> = [heading("Recommendations", "-")]
+  if has_unhandled {
+    blocks.push(wrap("This list may be incomplete, as some findings are unhandled.", width))
+  } else if jobs.is_empty() {
+    blocks.push(wrap("None.", width))
+  }
+
+  for alike in jobs.chunks_by(job => job.number.severity) {
+    severity = rules.severities[alike[0].number.severity]
+    title = severity.heading else "Severity {severity.name}"
+    blocks.push("{safe(title)}\n{alike.map(job => job_text(rules, job, width)).join("")}")
+  }
+
+  blocks
 }
 
 fn unhandled_text(unhandled: Unhandled) -> Text {
@@ -28,7 +61,7 @@ fn unhandled_text(unhandled: Unhandled) -> Text {
 }
 
 // A width of 0 leaves each paragraph on one line.
-pub fn report_text(report: Report, width: Size) -> Text {
+pub fn report_text(rules: Rules, report: Report, list: Recommendations?, width: Size) -> Text {
   var blocks = List<Text>()
   if report.title is some(title) { blocks.push(heading(title, "=")) }
   for section in report.sections {
@@ -36,7 +69,12 @@ pub fn report_text(report: Report, width: Size) -> Text {
     for paragraph in section.paragraphs { blocks.push(paragraph_text(paragraph, width)) }
   }
 
-  if not report.unhandled.is_empty() {
+  has_unhandled = not report.unhandled.is_empty()
+  if list is some(given) {
+    blocks.append(list_blocks(rules, given.jobs, has_unhandled, width))
+  }
+
+  if has_unhandled {
     blocks.push(heading("Unhandled findings", "-"))
     blocks.push(report.unhandled.map(each => unhandled_text(each)).join(""))
   }

@@ -6,6 +6,7 @@ import io
 import system
 import ./jottings
 import ./layout
+import ./recommendations { Recommendations }
 import ./report
 import ./rule_reader { RuleError, Source }
 import ./tokens
@@ -15,13 +16,18 @@ data Options {
   findings: cli.FileOrDash,  // one finding on each line, or - for standard input
   rules: RuleFiles,          // the topics, phrasings and parts, in one file or several
   width: Size = 80,          // wrap paragraphs at this column, or 0 not to
+  recommendations: Bool,     // list the jobs by number, and cite them in the report
   trace: Bool,               // after the report, link each clause to its findings
 }
 
 type RuleFiles = List<cli.File> where it.size > 0
 
 Options is cli.Cli {
-  findings as "FINDINGS", rules as "RULES", width as "-w --width", trace as "-t --trace"
+  findings as "FINDINGS",
+  rules as "RULES",
+  width as "-w --width",
+  recommendations as "-r --recommendations",
+  trace as "-t --trace"
 }
 
 data InputNotUtf8 {}
@@ -38,8 +44,13 @@ fn interpret(options: Options) -> Output {
   rules = rule_reader.read_rules(sources)
   lines = tokens.split_lines(read_findings(options.findings))
   composed = report.compose(rules, jottings.in_lines(lines))
+  list: Recommendations? = if options.recommendations {
+    recommendations.recommend(rules, composed)
+  } else {
+    none
+  }
 
-  var text = layout.report_text(composed, options.width)
+  var text = layout.report_text(rules, composed, list, options.width)
   if options.trace { text.add("\n{layout.trace_text(rules, composed)}") }
   Output { text, unhandled_count: composed.unhandled.size }
 }

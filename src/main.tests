@@ -353,3 +353,68 @@ test "a remedy's detail doesn't spread to another remedy" with scenarios {
     ])
   })
 }
+
+const plain_severities = """
+  severity A advise "must be \{remedy} now" advise "\{has|have} to be \{remedy} at once"
+  severity B advise "should be \{remedy}" judge "\{this|these} should be watched"
+  """
+
+const job_rules = """
+  topic rig "Rig" when area is rig
+  topic engine "Engine" when area is engine
+  defect bent say "\{is|are} bent"
+  defect worn say "\{is|are} worn"
+  defect loose say "\{is|are} loose"
+  defect chafed say "\{chafes|chafe} against \{on}"
+  defect damp say "\{is|are} damp (reading \{reading})"
+  remedy replace "replaced [with \{with}]"
+  remedy secure "secured"
+  part port "port chainplate" in rig short "chainplate"
+  part stbd "starboard chainplate" in rig short "chainplate"
+  part stay "inner forestay" in rig short "forestay"
+  part hose "wet exhaust hose" in engine short "hose"
+  part elbow "exhaust elbow" in engine short "elbow"
+  """
+
+fn run_jobs(
+  options: Str,
+  findings: [Str],
+  severities: Str = plain_severities,
+  rules: Str = job_rules,
+) -> CommandResult {
+  write_file("f", findings.join("\n"))
+  write_file("r", "{severities}\n{rules}")
+  run_command("f r {options}")
+}
+
+test "a report with no remedies recommends none" with scenarios {
+  stdout = """
+    Rig
+    ---
+
+    The inner forestay is worn. This should be watched.
+
+    Recommendations
+    ---------------
+
+    None.
+
+    """
+  with_tool(() => {
+    expect run_jobs(each("-r", "--recommendations"), ["1 stay worn B"]) == CommandResult { stdout }
+  })
+}
+
+test "a heading changes nothing without the option, and a second is an error" with scenarios {
+  findings = ["1 stay worn A replace"]
+  one = plain_severities.replace(`now"`, `now" heading "Urgent"`)
+  two = plain_severities.replace("severity A", `severity A heading "Urgent" heading "Now"`)
+  with_tool(() => {
+    expect run_jobs("", findings, one) == CommandResult {
+      stdout: "Rig\n---\n\nThe inner forestay is worn, and must be replaced now.\n",
+    }
+
+    expect run_jobs("-r", findings, two)
+      == CommandResult { exit_code: 2, stderr: "fluent: r:1: a severity takes only one heading\n" }
+  })
+}

@@ -298,7 +298,7 @@ fn check_reads_back(generated: [Noted], setting: Setting) {
     .filter(note => not note.is_handled or seen.add((note.fault, note.level)))
 
   composed = report.compose(rules, samples.jot(notes.map(note => note.line[..])))
-  found = read_report(boat, layout.report_text(composed, setting.width), setting.width)
+  found = read_report(boat, layout.report_text(rules, composed, none, setting.width), setting.width)
   check_findings(found, notes)
   check_trace(read_trace(layout.trace_text(rules, composed)), found, notes)
 }
