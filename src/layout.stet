@@ -25,12 +25,15 @@ fn wrap(text: Str, width: Size, label: Str = "") -> Text {
   "{opening}{rows.join("\n{" ".repeat(indent)}")}\n"
 }
 
-fn paragraph_text(paragraph: [Written], width: Size) -> Text {
-  wrap(paragraph.map(written => written.text).join(" "), width)
-}
-
 fn number_text(rules: Rules, number: Number) -> Text {
   "{rules.severities[number.severity].name}.{number.count}"
+}
+
+// Advice always ends its sentence, so its reference follows the full stop.
+fn clause_text(rules: Rules, written: Written, list: Recommendations?) -> Text {
+  given = list else return written.text
+  numbers = given.cited_by(written.clause).map(number => number_text(rules, number))
+  if numbers.is_empty() { written.text } else { "{written.text} [{numbers.join(", ")}]" }
 }
 
 fn job_text(rules: Rules, job: Job, width: Size) -> Text {
@@ -66,7 +69,11 @@ pub fn report_text(rules: Rules, report: Report, list: Recommendations?, width: 
   if report.title is some(title) { blocks.push(heading(title, "=")) }
   for section in report.sections {
     blocks.push(heading(section.heading, "-"))
-    for paragraph in section.paragraphs { blocks.push(paragraph_text(paragraph, width)) }
+    for paragraph in section.paragraphs {
+      blocks.push(
+        wrap(paragraph.map(written => clause_text(rules, written, list)).join(" "), width)
+      )
+    }
   }
 
   has_unhandled = not report.unhandled.is_empty()

@@ -68,3 +68,23 @@ test "a severity's name or heading can't act on a terminal" {
   expect list_of(more, ["boom bent D\u{1b} clean"], 0)
     == "Soon \u{fffd}\nD\u{fffd}.1 The boom is bent, and may be cleaned.\n"
 }
+
+test "a reference has each of its jobs once, with the lowest number first" {
+  more = """
+    part tiller "tiller"
+    topic worn "Worn" when defect is not leaking and defect is not cracked
+    topic other "Other"
+    combine by part
+    """
+  earlier = List.filled_by(8, at => "mast bent A secure to={at}")
+  lines = earlier.map(line => line[..]) + [
+    "tiller bent A clean",
+    "tiller leaking A replace",
+    "tiller cracked A clean",
+    "tiller cracked A replace",
+  ]
+  found = samples.rules_with(more)
+  composed = report.compose(found, samples.jot(lines))
+  text = report_text(found, composed, recommendations.recommend(found, composed), 0)
+  expect text.contains("It must be replaced and cleaned at once. [A.9, A.10]\n")
+}

@@ -418,3 +418,138 @@ test "a heading changes nothing without the option, and a second is an error" wi
       == CommandResult { exit_code: 2, stderr: "fluent: r:1: a severity takes only one heading\n" }
   })
 }
+
+test "each piece of advice cites its jobs, which are listed by severity" with scenarios {
+  findings = [
+    "1 stay loose B secure",
+    "2 port bent A replace",
+    "3 stbd bent A replace",
+    "4 hose worn A replace",
+    "5 elbow worn B",
+  ]
+  stdout = """
+    Rig
+    ---
+
+    The inner forestay is loose, and should be secured. [B.1] The port and starboard chainplates are bent, and must be replaced now. [A.1, A.2]
+
+    Engine
+    ------
+
+    The wet exhaust hose is worn, and has to be replaced at once. [A.3]
+
+    The exhaust elbow is worn. This should be watched.
+
+    Recommendations
+    ---------------
+
+    Severity A
+    A.1 The port chainplate is bent, and must be replaced now.
+    A.2 The starboard chainplate is bent, and must be replaced now.
+    A.3 The wet exhaust hose is worn, and must be replaced now.
+
+    Severity B
+    B.1 The inner forestay is loose, and should be secured.
+
+    """
+  with_tool(() => {
+    rules = "{job_rules}\ncombine by defect, remedy"
+    expect run_jobs("--recommendations --width 0", findings, rules: rules)
+      == CommandResult { stdout }
+  })
+}
+
+test "a job that spans two topics is cited in both" with scenarios {
+  findings = [
+    "1 stay damp A replace reading=40",
+    "2 stay bent A replace",
+    "3 stay worn A replace with=rod",
+    "4 stay loose B replace",
+  ]
+  rules = job_rules.replace(
+    "when area is rig",
+    "when area is rig and defect is not damp\ntopic damp \"Moisture\" when defect is damp",
+  )
+  stdout = """
+    Rig
+    ---
+
+    The inner forestay is bent, and must be replaced now. [A.1] It is also worn, and has to be replaced with rod at once. [A.2] The forestay is also loose, and should be replaced. [B.1]
+
+    Moisture
+    --------
+
+    The inner forestay is damp (reading 40), and must be replaced now. [A.1]
+
+    Recommendations
+    ---------------
+
+    Severity A
+    A.1 The inner forestay is bent and is damp (reading 40). It must be replaced now.
+    A.2 The inner forestay is worn, and must be replaced with rod now.
+
+    Severity B
+    B.1 The inner forestay is loose, and should be replaced.
+
+    """
+  with_tool(() => {
+    expect run_jobs("-r --width 0", findings, rules: rules) == CommandResult { stdout }
+  })
+}
+
+test "references wrap like other words, and a job is indented past its number" with scenarios {
+  findings = ["1 elbow worn B replace", "2 hose chafed B secure on=@elbow", "3 hose loose B secure"]
+  severities = plain_severities + ` heading "Within three months"`
+  stdout = """
+    Engine
+    ------
+
+    The exhaust elbow is worn, and should be
+    replaced. [B.1] The wet exhaust hose
+    chafes against the elbow, and should be
+    secured. [B.2] The hose is also loose,
+    and should be secured. [B.2]
+
+    Recommendations
+    ---------------
+
+    Within three months
+    B.1 The exhaust elbow is worn, and
+        should be replaced.
+    B.2 The wet exhaust hose is loose and
+        chafes against the exhaust elbow.
+        The hose should be secured.
+
+    """
+  with_tool(() => {
+    expect run_jobs("-r --width 40", findings, severities) == CommandResult { stdout }
+  })
+}
+
+test "the list warns of unhandled findings, and comes before them" with scenarios {
+  stdout = """
+    Rig
+    ---
+
+    The inner forestay is worn, and should be replaced. [B.1]
+
+    Recommendations
+    ---------------
+
+    This list may be incomplete, as some findings are unhandled.
+
+    Severity B
+    B.1 The inner forestay is worn, and should be replaced.
+
+    Unhandled findings
+    ------------------
+
+    - Line 1: 1 mast bent A replace
+      (unknown part "mast")
+
+    """
+  with_tool(() => {
+    expect run_jobs("-r", ["1 mast bent A replace", "2 stay worn B replace"])
+      == CommandResult { exit_code: 1, stdout, stderr: "fluent: 1 finding is unhandled\n" }
+  })
+}

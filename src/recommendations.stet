@@ -1,6 +1,6 @@
 // Gathers the advice in a finished report into numbered jobs. It only reads the report, so asking
 // for the list can't change the body.
-import ./clauses { Turns }
+import ./clauses { Clause, Turns }
 import ./findings { Finding, Treatment }
 import ./grouping
 import ./mentions { Context }
@@ -18,7 +18,7 @@ pub data Number { severity: Size, count: Int }
 pub data Job { number: Number, findings: List<Finding>, paragraph: List<Written> }
 
 // The jobs are in the order of their numbers.
-pub type Recommendations { pub readonly jobs: List<Job> = [] }
+pub type Recommendations { pub readonly jobs: List<Job>, positions: Map<Work, Size> }
 
 fn work_of(finding: Finding) -> Work {
   Work { part: finding.part, severity: finding.severity, treatment: finding.treatment }
@@ -29,14 +29,21 @@ pub fn recommend(rules: Rules, body: Report) -> Recommendations {
   var advised = advised_in(body)
   advised.sort_by(finding => finding.severity)
 
-  var jobs = List<Job>(), counts = Map<Size, Int>()
+  var jobs = List<Job>(), positions = Map<Work, Size>(), counts = Map<Size, Int>()
   for members in grouping.by_key(advised, finding => work_of(finding)) {
     severity = members[0].severity
     counts.increment(severity)
+    positions[work_of(members[0])] = jobs.size
     jobs.push(write_job(rules, Number { severity, count: counts[severity] }, members))
   }
 
-  Recommendations { jobs }
+  Recommendations { jobs, positions }
+}
+
+// The numbers of the jobs that one of the body's clauses advises on, once each and lowest first.
+pub fn Recommendations.cited_by(self, clause: Clause) -> List<Number> {
+  cited = Set.of(clause.advised().map(finding => @positions[work_of(finding)]))
+  cited.keys().sorted().map(position => @jobs[position].number)
 }
 
 // A job gets quoted alone, so it starts afresh, with nothing mentioned and no turns taken.
