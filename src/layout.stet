@@ -100,26 +100,36 @@ fn mention_text(rules: Rules, mention: Mention) -> Text {
   "{rules.inventory.parts[mention.part].id} {how}"
 }
 
-fn clause_trace(rules: Rules, written: Written) -> Text {
+fn clause_trace(rules: Rules, written: Written, list: Recommendations?) -> Text {
   labels = written.clause.findings.map(finding => finding.label).join(", ")
   role = match written.clause.role {
     :states => "states {labels}"
     :judges(severity) => "judges {labels} as {rules.severities[severity].name}"
   }
 
-  var text = "  {safe(role)}: {safe(written.text)}\n"
+  var text = "  {safe(role)}: {safe(clause_text(rules, written, list))}\n"
   for mention in written.mentions { text.add("      {safe(mention_text(rules, mention))}\n") }
   text
 }
 
+// A job doesn't cite itself.
+fn job_trace(rules: Rules, job: Job) -> Text {
+  clauses = job.paragraph.map(written => clause_trace(rules, written, none)).join("")
+  "Recommendation {safe(number_text(rules, job.number))}\n{clauses}"
+}
+
 // Lists each clause with the findings that it expresses, and how it mentions each part.
-pub fn trace_text(rules: Rules, report: Report) -> Text {
+pub fn trace_text(rules: Rules, report: Report, list: Recommendations?) -> Text {
   var blocks: List<Text> = [heading("Trace", "-")]
   for section in report.sections {
     for index, paragraph in section.paragraphs {
-      clauses = paragraph.map(written => clause_trace(rules, written)).join("")
+      clauses = paragraph.map(written => clause_trace(rules, written, list)).join("")
       blocks.push("{safe(section.heading)}, paragraph {index + 1}\n{clauses}")
     }
+  }
+
+  if list is some(given) {
+    for job in given.jobs { blocks.push(job_trace(rules, job)) }
   }
 
   blocks.join("\n")

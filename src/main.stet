@@ -51,7 +51,7 @@ fn interpret(options: Options) -> Output {
   }
 
   var text = layout.report_text(rules, composed, list, options.width)
-  if options.trace { text.add("\n{layout.trace_text(rules, composed)}") }
+  if options.trace { text.add("\n{layout.trace_text(rules, composed, list)}") }
   Output { text, unhandled_count: composed.unhandled.size }
 }
 

@@ -553,3 +553,47 @@ test "the list warns of unhandled findings, and comes before them" with scenario
       == CommandResult { exit_code: 1, stdout, stderr: "fluent: 1 finding is unhandled\n" }
   })
 }
+
+test "the trace has the body's references, and then each job" with scenarios {
+  findings = ["1 hose loose A secure", "2 hose worn A replace", "3 hose bent A replace"]
+  severities = plain_severities.replace("severity A", `severity A heading "Before she sails"`)
+  rules = "{job_rules}\ncombine by part\norder findings by remedy"
+  stdout = """
+    Engine
+    ------
+
+    The wet exhaust hose is worn, bent and loose, and must be replaced and secured now. [A.1, A.2]
+
+    Recommendations
+    ---------------
+
+    Before she sails
+    A.1 The wet exhaust hose is worn and bent, and must be replaced now.
+    A.2 The wet exhaust hose is loose, and must be secured now.
+
+    Trace
+    -----
+
+    Engine, paragraph 1
+      states 2: The wet exhaust hose is worn,
+          hose in full, as it's new to the section
+      states 3: bent
+      states 1: and loose,
+      judges 2, 3, 1 as A: and must be replaced and secured now. [A.1, A.2]
+
+    Recommendation A.1
+      states 2: The wet exhaust hose is worn
+          hose in full, as it's new to the section
+      states 3: and bent,
+      judges 2, 3 as A: and must be replaced now.
+
+    Recommendation A.2
+      states 1: The wet exhaust hose is loose,
+          hose in full, as it's new to the section
+      judges 1 as A: and must be secured now.
+
+    """
+  with_tool(() => {
+    expect run_jobs("-r --trace --width 0", findings, severities, rules) == CommandResult { stdout }
+  })
+}

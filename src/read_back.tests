@@ -300,7 +300,7 @@ fn check_reads_back(generated: [Noted], setting: Setting) {
   composed = report.compose(rules, samples.jot(notes.map(note => note.line[..])))
   found = read_report(boat, layout.report_text(rules, composed, none, setting.width), setting.width)
   check_findings(found, notes)
-  check_trace(read_trace(layout.trace_text(rules, composed)), found, notes)
+  check_trace(read_trace(layout.trace_text(rules, composed, none)), found, notes)
 }
 
 test "a reader gets back the findings that went in" (notes: List<Noted>, setting: Setting) {
