@@ -156,6 +156,17 @@ test "the example's eighty findings give the report that's kept beside them" wit
   })
 }
 
+test "the example has 64 jobs, and citing them changes none of its words" with scenarios {
+  scenarios.run(main, autostart: false, files: example, () => {
+    command = "kittiwake.findings house.rules kittiwake.rules --width 0"
+    printed = run_command("{command} -r").stdout
+    (body, some(list)) = printed.cut_text("\nRecommendations\n") else panic("there's a list")
+    uncited = body.split_text(" [").map(piece => copy (piece.cut(']').1 else piece)).join("")
+    expect uncited == run_command(command).stdout
+    expect list.lines().count(row => row.get(1) == '.') == 64
+  })
+}
+
 const short_house = """
   severity A advise "must be \{remedy} before she sails"
   severity C advise "could be \{remedy} when convenient" judge "\{this is|these are} only cosmetic"

@@ -2,9 +2,12 @@
 import random
 import ./boats { Noun, Thing }
 import ./human_reader { Level, Reader, Reading }
+import ./jottings
 import ./layout
-import ./report
+import ./recommendations
+import ./report { Report }
 import ./rule_reader { Source }
+import ./rules { Rules }
 import ./samples
 
 const house_rules = """
@@ -282,14 +285,122 @@ fn check_trace(printed: Trace, found: Found, notes: [Expected]) {
   }
 }
 
-fn check_reads_back(generated: [Noted], setting: Setting) {
-  boat = setting.boat_seed.map(seed => boats.generate(seed)) else boats.sample
-  rules = rule_reader.read_rules([
+// Where `order findings` puts a finding among those of its severity, before ties are broken.
+fn Arrangement.rank(self, note: Expected) -> Int? {
+  words = note.line.words().list()
+  match self {
+    :as_noted => 0
+    :by_part => words[0].trim_prefix("p").to_int()
+    :by_severity => ["bent", "rusty", "leaking", "damp", "chafing"].find(words[1])
+  }
+}
+
+// A job as a plain model has it. A cure has its part and its remedy's details.
+data Job { level: Level, cure: Text, count: Int, labels: List<Int> = [] }
+
+fn Job.number(self) -> Text { "{@level.name.upper_ascii()}.{@count}" }
+
+// Goes through the advice of a report that was printed without the list.
+fn expected_jobs(body: Trace, notes: [Expected], arrangement: Arrangement) -> List<Job> {
+  var jobs = List<Job>()
+  for link in body.links {
+    level = link.level else continue
+    for label in link.labels.sorted_by(
+      each => (arrangement.rank(notes[each - 1]) else panic("it's declared"), each)
+    ) {
+      cure = notes[label - 1].cure else continue
+      at = jobs.find_where(job => job.level == level and job.cure == cure) else jobs.size
+      if at == jobs.size {
+        jobs.push(Job { level, cure, count: jobs.count(job => job.level == level) + 1 })
+      }
+
+      jobs[at].labels.push(label)
+    }
+  }
+
+  jobs.sorted_by(job => (Int(job.level), job.count))
+}
+
+fn with_reference(link: Link, jobs: [Job]) -> Link {
+  cited = jobs.filter(job => job.labels.any(label => link.labels.has(label)))
+  if link.level is none or cited.is_empty() { return link }
+  Link { ..link, text: "{link.text} [{cited.map(job => job.number()).join(", ")}]" }
+}
+
+// The trace of a report of just this job's findings, under rules that make them one passage.
+fn told_alone(job: Job, notes: [Expected], merging: Rules) -> Trace {
+  lines = job.labels.sorted().map(label => "{label} {notes[label - 1].line}")
+  alone = report.compose(merging, jottings.in_lines(lines))
+  read_trace(layout.trace_text(merging, alone, none))
+}
+
+fn words_in(text: Str) -> List<Text> { text.words().map(word => copy word) }
+
+// The list is what the model says, and the rest is the plain report with its references.
+fn check_list(rules: Rules, merging: Rules, composed: Report, notes: [Expected], setting: Setting) {
+  plain = layout.report_text(rules, composed, none, setting.width)
+  body = read_trace(layout.trace_text(rules, composed, none))
+  jobs = expected_jobs(body, notes, setting.arrangement)
+
+  var links = body.links.map(link => with_reference(link, jobs))
+  var places = body.paragraphs.map(paragraph => paragraph.place), listed = ""
+  if notes.any(note => not note.is_handled) {
+    listed = "This list may be incomplete, as some findings are unhandled."
+  } else if jobs.is_empty() {
+    listed = "None."
+  }
+
+  for job in jobs {
+    alone = told_alone(job, notes, merging)
+    [paragraph] = alone.paragraphs else panic("a passage is one paragraph")
+    if job.count == 1 { listed.add(" Severity {job.level.name.upper_ascii()}") }
+    listed.add(" {job.number()} {paragraph.text}")
+    places.push("Recommendation {job.number()}")
+    links.extend(alone.links)
+  }
+
+  list = recommendations.recommend(rules, composed)
+  traced = read_trace(layout.trace_text(rules, composed, list))
+  expect traced.links == links
+  expect traced.paragraphs.map(paragraph => paragraph.place) == places
+
+  printed = layout.report_text(rules, composed, list, setting.width)
+  (cited, some(rest)) =
+    printed.cut_text("Recommendations\n---------------\n") else panic("there's a list")
+  (list_text, unhandled) = rest.cut_text("Unhandled findings\n")
+  (plain_body, plain_unhandled) = plain.cut_text("Unhandled findings\n")
+  expect words_in(list_text) == words_in(listed) and unhandled == plain_unhandled
+  expect words_in(cited).filter(word => not word.starts_with("[") and not is_number(word))
+    == words_in(plain_body)
+
+  // Each reference is printed where the trace has it.
+  paragraphs =
+    cited.split_text("\n\n").filter(block => not block.is_empty() and not block.contains("\n---"))
+  expect paragraphs.map(block => block.replace("\n", " "))
+    == traced.paragraphs[..body.paragraphs.size].map(each => each.text)
+
+  // A row is too long only if it has one word, besides any number.
+  for row in "{cited}{list_text}".lines() {
+    if setting.width == 0 or row.size <= setting.width or row.starts_with("Severity ") { continue }
+    words = words_in(row)
+    expect words.size == 1 or (words.size == 2 and jobs.any(job => job.number() == words[0]))
+  }
+}
+
+fn is_number(word: Str) -> Bool { ["A.", "B.", "C."].any(start => word.starts_with(start)) }
+
+fn rules_for(boat: [Thing], arrangement: Arrangement, first_rules: Str) -> Rules {
+  rule_reader.read_rules([
+    Source { file: "first", text: first_rules },
     Source { file: "house", text: house_rules },
     Source { file: "boat", text: boats.rules_for(boat) },
-    Source { file: "order", text: setting.arrangement.rules },
-    Source { file: "combine", text: setting.combining.map(each => each.rule).join("\n") },
+    Source { file: "order", text: arrangement.rules },
   ])
+}
+
+fn check_reads_back(generated: [Noted], setting: Setting) {
+  boat = setting.boat_seed.map(seed => boats.generate(seed)) else boats.sample
+  rules = rules_for(boat, setting.arrangement, setting.combining.map(each => each.rule).join("\n"))
 
   // A repeat may be merged with the original or not, so the words alone can't count it.
   var seen = Set<(Text, Level)>()
@@ -301,6 +412,9 @@ fn check_reads_back(generated: [Noted], setting: Setting) {
   found = read_report(boat, layout.report_text(rules, composed, none, setting.width), setting.width)
   check_findings(found, notes)
   check_trace(read_trace(layout.trace_text(rules, composed, none)), found, notes)
+
+  merging = rules_for(boat, setting.arrangement, "topic all \"All\"\ncombine by severity")
+  check_list(rules, merging, composed, notes, setting)
 }
 
 test "a reader gets back the findings that went in" (notes: List<Noted>, setting: Setting) {

@@ -27,3 +27,13 @@ awk 'BEGIN {
 cut -d ' ' -f 1 findings | sort > expected
 sed -n 's/^  states \([^:]*\):.*/\1/p' out | tr -d ' ' | tr ',' '\n' | sort | cmp - expected
 sed -n 's/^  judges \([^:]*\) as [AB]:.*/\1/p' out | tr -d ' ' | tr ',' '\n' | sort | cmp - expected
+
+# With the list, each job is printed once, and the trace has each finding in just one of them.
+"$PROGRAM" findings rules --recommendations --trace > out
+awk '{ print $2, $4 }' findings | sort -u | wc -l > job_count
+sed -n '/^Recommendations$/,/^Trace$/s/^\([AB]\.[0-9]*\) .*/\1/p' out | sort > numbers
+uniq numbers | wc -l | cmp - job_count
+sed -n 's/^Recommendation //p' out | sort | cmp - numbers
+sed '/^Recommendations$/q' out | grep -o '[AB]\.[0-9][0-9]*' | sort -u | cmp - numbers
+sed -n '/^Recommendation A\.1$/,$s/^  judges \([^:]*\) as [AB]:.*/\1/p' out |
+  tr -d ' ' | tr ',' '\n' | sort | cmp - expected
