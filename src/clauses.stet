@@ -35,8 +35,14 @@ pub type Clause {
     every finding in @findings, other in @findings { finding.can_share_advice(other) }
   }
 
+pub spec fn with_remedies(findings: [Finding]) -> [Finding] {
+  findings.filter(finding => finding.treatment is not none)
+}
+
 // The findings whose remedies the clause advises. A statement or a verdict has none.
 pub fn Clause.advised(self) -> List<Finding> {
+  claim result == with_remedies(@covered(:judging))
+
   @findings.filter(finding => @role is :judges(_) and finding.treatment is not none)
 }
 

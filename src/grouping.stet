@@ -16,6 +16,10 @@ pub fn by_key<T: Copy, K: Key + Copy>(items: [T], key: fn(T) -> K) -> List<List<
     group.size > 0 and every item in group { key(item) == key(group[0]) }
   }
 
+  claim every at in 0..result.size, earlier in 0..at {
+    key(result[earlier][0]) != key(result[at][0])
+  }
+
   var groups = List<List<T>>(), positions = Map<K, Size>()
   for at, next in items {
     invariant every item: T { count_in(groups, item) == items[..at].count_of(item) }
@@ -26,6 +30,8 @@ pub fn by_key<T: Copy, K: Key + Copy>(items: [T], key: fn(T) -> K) -> List<List<
     invariant every known, position in positions {
       position < groups.size and key(groups[position][0]) == known
     }
+
+    invariant every position, group in groups { positions.get(key(group[0])) == position }
 
     next_key = key(next)
     if positions.get(next_key) is some(position) {

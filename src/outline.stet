@@ -119,9 +119,20 @@ fn passages_of(rules: Rules, alike: [Finding]) -> List<Passage> {
 }
 
 // The passage that these findings would make if a rule combined them all.
-pub fn combine_all(rules: Rules, take alike: List<Finding>) -> Passage {
-  alike.sort_by(finding => finding_rank(rules, finding))
-  Passage { severity: alike[0].severity, findings: alike }
+pub fn combine_all(rules: Rules, alike: [Finding]) -> Passage {
+  proved require every finding in alike {
+    finding.severity == alike[0].severity and finding.treatment == alike[0].treatment
+  }
+
+  claim every finding: Finding { result.findings.count_of(finding) == alike.count_of(finding) }
+
+  ordered = alike.sorted_by(finding => finding_rank(rules, finding))
+  prove every finding in ordered { alike.has(finding) }
+  prove every finding in ordered, other in ordered { finding.can_share_advice(other) } by {
+    unfold finding.can_share_advice(other)
+  }
+
+  Passage { severity: alike[0].severity, findings: ordered }
 }
 
 // Tries each way of combining in turn, on the findings that the earlier ones left by themselves.

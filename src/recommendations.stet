@@ -1,12 +1,13 @@
 // Gathers the advice in a finished report into numbered jobs. It only reads the report, so asking
 // for the list can't change the body.
-import ./clauses { Clause, Turns }
+import ./clarity { clauses_in }
+import ./clauses { Act, Clause, Turns, times, with_remedies }
 import ./findings { Finding, Treatment }
-import ./grouping
+import ./grouping { count_in }
 import ./mentions { Context }
-import ./outline { Passage }
+import ./outline
 import ./prose { Written }
-import ./report { Report }
+import ./report { Report, covered }
 import ./rules { Rules }
 
 // What findings have in common if they share a job.
@@ -15,39 +16,195 @@ pub data Work { part: Size, severity: Size, treatment: Treatment? }
 // `count` starts from 1 in each severity.
 pub data Number { severity: Size, count: Int }
 
-pub data Job { number: Number, findings: List<Finding>, paragraph: List<Written> }
+pub type Job {
+  pub readonly number: Number,
+  pub readonly findings: List<Finding>,
+  pub readonly paragraph: List<Written>,
+}
+  // Its findings have one part and one remedy, and the severity that its number gives.
+  claim @findings.size > 0
+  claim every finding in @findings {
+    finding.part == @findings[0].part
+      and finding.treatment == @findings[0].treatment
+      and finding.severity == @number.severity
+  }
+
+  // Its words state and judge just those findings, once each.
+  claim every act: Act, finding: Finding {
+    times(clauses_in(@paragraph), act, finding) == @findings.count_of(finding)
+  }
+
+// Whether the job is in its own severity's words, and clear to one who has read nothing else.
+pub spec fn Job.stands_alone(self, rules: Rules) -> Bool {
+  (every written in @paragraph { written.clause.judges_fairly(rules) })
+    and clarity.is_clear_paragraph(rules.inventory, [], @paragraph)
+}
 
 // The jobs are in the order of their numbers.
 pub type Recommendations { pub readonly jobs: List<Job>, positions: Map<Work, Size> }
+  // No two jobs have the same number.
+  claim every at in 0..@jobs.size, earlier in 0..at { @jobs[earlier].number != @jobs[at].number }
+
+  // The same work is never listed twice.
+  claim every at in 0..@jobs.size, earlier in 0..at {
+    not could_share_job(@jobs[earlier].findings[0], @jobs[at].findings[0])
+  }
+
+  claim every at, job in @jobs { @positions.get(work_of(job.findings[0])) == at }
+
+spec fn could_share_job(finding: Finding, other: Finding) -> Bool {
+  finding.part == other.part
+    and finding.severity == other.severity
+    and finding.treatment == other.treatment
+}
 
 fn work_of(finding: Finding) -> Work {
   Work { part: finding.part, severity: finding.severity, treatment: finding.treatment }
 }
 
 pub fn recommend(rules: Rules, body: Report) -> Recommendations {
+  // The jobs hold each of the body's findings that has a remedy, once, and no other finding.
+  claim every finding: Finding {
+    result.jobs.sum(job => job.findings.count_of(finding))
+      == if finding.treatment is none {
+        0
+      } else {
+        covered(body.sections, :judging).count_of(finding)
+      }
+  }
+
+  // So what `cited_by` claims is true of every clause in the body.
+  claim every section in body.sections {
+    every paragraph in section.paragraphs {
+      every written in paragraph { result.has_jobs_for(written.clause) }
+    }
+  }
+
+  claim every job in result.jobs { job.stands_alone(rules) }
+
   // The sort is stable, so each severity's jobs are counted as the body comes to them.
   var advised = advised_in(body)
   advised.sort_by(finding => finding.severity)
 
   var jobs = List<Job>(), positions = Map<Work, Size>(), counts = Map<Size, Int>()
-  for members in grouping.by_key(advised, finding => work_of(finding)) {
+  groups = grouping.by_key(advised, finding => work_of(finding))
+  for at, members in groups {
+    invariant every finding: Finding {
+      jobs.sum(job => job.findings.count_of(finding)) == count_in(groups[..at], finding)
+    }
+
+    invariant jobs.size == at
+    invariant every job in jobs { job.number.count <= (counts.get(job.number.severity) else 0) }
+    invariant every later in 0..at, earlier in 0..later {
+      jobs[earlier].number != jobs[later].number
+    }
+
+    invariant every done in 0..at { work_of(jobs[done].findings[0]) == work_of(groups[done][0]) }
+    invariant every done in 0..at { positions.get(work_of(groups[done][0])) == done }
+
     severity = members[0].severity
     counts.increment(severity)
     positions[work_of(members[0])] = jobs.size
     jobs.push(write_job(rules, Number { severity, count: counts[severity] }, members))
   }
 
+  prove every finding in covered(body.sections, :judging) {
+    finding.treatment is none or any job in jobs { job.findings.has(finding) }
+  } by {
+    prove covered(body.sections, :judging).count_of(finding) > 0
+    if finding.treatment is not none { some_job_has(jobs, finding) }
+  }
+
+  prove every section in body.sections {
+    every paragraph in section.paragraphs {
+      every written in paragraph {
+        every finding in written.clause.covered(:judging) {
+          covered(body.sections, :judging).has(finding)
+        }
+      }
+    }
+  }
+
   Recommendations { jobs, positions }
+}
+
+proof fn some_job_has(jobs: [Job], finding: Finding) {
+  require jobs.sum(job => job.findings.count_of(finding)) > 0
+  claim any job in jobs { job.findings.has(finding) }
+}
+
+pub spec fn Job.is_advised_by(self, clause: Clause) -> Bool {
+  opaque
+  any finding in clause.covered(:judging) {
+    finding.treatment is not none and @findings.has(finding)
+  }
+}
+
+spec fn Recommendations.has_jobs_for(self, clause: Clause) -> Bool {
+  every finding in clause.covered(:judging) {
+    finding.treatment is none or any job in @jobs { job.findings.has(finding) }
+  }
 }
 
 // The numbers of the jobs that one of the body's clauses advises on, once each and lowest first.
 pub fn Recommendations.cited_by(self, clause: Clause) -> List<Number> {
-  cited = Set.of(clause.advised().map(finding => @positions[work_of(finding)]))
-  cited.keys().sorted().map(position => @jobs[position].number)
+  claim every job in @jobs {
+    if job.is_advised_by(clause) { result.has(job.number) }
+  }
+
+  claim if @has_jobs_for(clause) {
+    every number in result {
+      any job in @jobs { job.number == number and job.is_advised_by(clause) }
+    }
+  }
+
+  @positions_for(clause).map(position => @jobs[position].number)
+}
+
+fn Recommendations.positions_for(self, clause: Clause) -> List<Size> {
+  claim every at, job in @jobs {
+    if job.is_advised_by(clause) { result.has(at) }
+  }
+
+  claim if @has_jobs_for(clause) {
+    every at in result { at < @jobs.size and @jobs[at].is_advised_by(clause) }
+  }
+
+  advised = clause.advised()
+  positions = advised.map(finding => @positions[work_of(finding)])
+  prove every at, job in @jobs {
+    every finding in job.findings { @positions.get(work_of(finding)) == at }
+  }
+
+  prove if @has_jobs_for(clause) {
+    every at, finding in advised {
+      positions[at] < @jobs.size and @jobs[positions[at]].findings.has(finding)
+    }
+  }
+
+  prove every at, job in @jobs {
+    if job.is_advised_by(clause) { positions.has(at) }
+  }
+
+  prove if @has_jobs_for(clause) {
+    every at in positions { at < @jobs.size and @jobs[at].is_advised_by(clause) }
+  }
+
+  Set.of(positions).keys().sorted()
 }
 
 // A job gets quoted alone, so it starts afresh, with nothing mentioned and no turns taken.
 fn write_job(rules: Rules, number: Number, members: [Finding]) -> Job {
+  proved require members.size > 0
+  proved require every finding in members { work_of(finding) == work_of(members[0]) }
+  proved require number.severity == members[0].severity
+  claim result.number == number and work_of(result.findings[0]) == work_of(members[0])
+  claim every finding: Finding {
+    result.findings.count_of(finding) == members.count_of(finding)
+  }
+
+  claim result.stands_alone(rules)
+
   var turns = Turns.new(), context = Context.new()
   passage = outline.combine_all(rules, members)
   told = clauses.of_passage(rules, passage, edit turns)
@@ -57,7 +214,19 @@ fn write_job(rules: Rules, number: Number, members: [Finding]) -> Job {
 
 // A sentence has one piece of advice at most, whose findings are as `order findings` puts them.
 fn advised_in(body: Report) -> List<Finding> {
-  body.sections.flat_map(section => {
-    section.paragraphs.flat_map(paragraph => paragraph.flat_map(each => each.clause.advised()))
-  })
+  claim result == with_remedies(covered(body.sections, :judging))
+
+  body.sections.flat_map(section => advised_in_section(section))
+}
+
+fn advised_in_section(section: report.Section) -> List<Finding> {
+  claim result == with_remedies(section.covered(:judging))
+
+  section.paragraphs.flat_map(paragraph => advised_in_paragraph(paragraph))
+}
+
+fn advised_in_paragraph(paragraph: [Written]) -> List<Finding> {
+  claim result == with_remedies(report.covered_in(paragraph, :judging))
+
+  paragraph.flat_map(written => written.clause.advised())
 }
