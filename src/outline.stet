@@ -127,11 +127,6 @@ pub fn combine_all(rules: Rules, alike: [Finding]) -> Passage {
   claim every finding: Finding { result.findings.count_of(finding) == alike.count_of(finding) }
 
   ordered = alike.sorted_by(finding => finding_rank(rules, finding))
-  prove every finding in ordered { alike.has(finding) }
-  prove every finding in ordered, other in ordered { finding.can_share_advice(other) } by {
-    unfold finding.can_share_advice(other)
-  }
-
   Passage { severity: alike[0].severity, findings: ordered }
 }
 

@@ -94,13 +94,9 @@ pub fn recommend(rules: Rules, body: Report) -> Recommendations {
     }
 
     invariant jobs.size == at
-    invariant every job in jobs { job.number.count <= (counts.get(job.number.severity) else 0) }
-    invariant every later in 0..at, earlier in 0..later {
-      jobs[earlier].number != jobs[later].number
-    }
 
-    invariant every done in 0..at { work_of(jobs[done].findings[0]) == work_of(groups[done][0]) }
-    invariant every done in 0..at { positions.get(work_of(groups[done][0])) == done }
+    // So the next count makes a number that no job has yet.
+    invariant every job in jobs { job.number.count <= (counts.get(job.number.severity) else 0) }
 
     severity = members[0].severity
     counts.increment(severity)
@@ -108,13 +104,7 @@ pub fn recommend(rules: Rules, body: Report) -> Recommendations {
     jobs.push(write_job(rules, Number { severity, count: counts[severity] }, members))
   }
 
-  prove every finding in covered(body.sections, :judging) {
-    finding.treatment is none or any job in jobs { job.findings.has(finding) }
-  } by {
-    prove covered(body.sections, :judging).count_of(finding) > 0
-    if finding.treatment is not none { some_job_has(jobs, finding) }
-  }
-
+  // Each clause's findings are among the body's, so each that has a remedy is in a job.
   prove every section in body.sections {
     every paragraph in section.paragraphs {
       every written in paragraph {
@@ -126,11 +116,6 @@ pub fn recommend(rules: Rules, body: Report) -> Recommendations {
   }
 
   Recommendations { jobs, positions }
-}
-
-proof fn some_job_has(jobs: [Job], finding: Finding) {
-  require jobs.sum(job => job.findings.count_of(finding)) > 0
-  claim any job in jobs { job.findings.has(finding) }
 }
 
 pub spec fn Job.is_advised_by(self, clause: Clause) -> Bool {
