@@ -10,10 +10,10 @@ back to its findings.
 
 That turns eighty findings into [this report](examples/kittiwake.txt).
 
-The command is `fluent FINDINGS RULES... [--trace] [--width N]`. FINDINGS may be `-` for standard
-input, and `--width 0` leaves each paragraph on one line. It exits with 0 if every finding is in the
-body, 1 if the report lists some as unhandled, 2 if a rule, a file or an argument is wrong, and 3 if
-output was lost.
+The command is `fluent FINDINGS RULES... [--recommendations] [--trace] [--width N]`. FINDINGS may be
+`-` for standard input, and `--width 0` leaves each paragraph on one line. It exits with 0 if every
+finding is in the body, 1 if the report lists some as unhandled, 2 if a rule, a file or an argument
+is wrong, and 3 if output was lost.
 
 ## A small example
 
@@ -81,6 +81,56 @@ Rig, paragraph 2
   judges 4 as C: This is only cosmetic.
 ```
 
+## The list of recommendations
+
+`--recommendations`, or `-r`, adds a numbered list of jobs, and has each sentence of advice cite its
+own. `out/fluent small.findings small.rules -r` prints:
+
+```
+Rig
+---
+
+The port and starboard chainplates are badly corroded, and must be replaced
+before she sails. [A.1, A.2] The inner forestay is kinked at the lower terminal,
+and must be replaced before she sails. [A.3]
+
+The forestay is stained. This is only cosmetic.
+
+Recommendations
+---------------
+
+This list may be incomplete, as some findings are unhandled.
+
+Severity A
+A.1 The port chainplate is badly corroded, and must be replaced before she
+    sails.
+A.2 The starboard chainplate is badly corroded, and must be replaced before she
+    sails.
+A.3 The inner forestay is kinked at the lower terminal, and must be replaced
+    before she sails.
+
+Unhandled findings
+------------------
+
+- Line 5: 5 port stained C length=2m
+  (phrasing it as stained would leave out the detail length)
+```
+
+**A finding with no remedy isn't in the list, however serious it is.** Nor does the list warn of it,
+so it can say "None." below a grave verdict. Give a remedy to each finding that the yard or the
+insurer has to act on. An unhandled finding isn't in the list either, but the list then says that it
+may be incomplete.
+
+- **Findings share a job** if they have the same part, severity and remedy, and the same values for
+  the details that the remedy shows. Topics and `combine` rules make no difference to that.
+- **Each severity counts its jobs** in the order that the body first advises on them, and within a
+  sentence as `order findings` says. So changing the findings or the rules can renumber them.
+- **A job can be quoted alone.** It reads as its findings would if they were a report's only passage,
+  so it describes each part in full at first, and has its severity's first `advise` wording.
+- **A severity's `heading`** replaces a line such as "Severity A".
+- **The trace** has the body's references, and then each job, under a line such as
+  "Recommendation A.1".
+
 ## Findings
 
 Each line is `LABEL PART DEFECT SEVERITY [REMEDY] [NAME=VALUE ...]`. Put a value in quotes if it has
@@ -97,7 +147,7 @@ files, such as one for the house style and one for the boat's parts.
 | Rule | Meaning |
 |-|-|
 | `title "TEXT"` | The report's title. |
-| `severity NAME advise "…" judge "…"` | Declare the worst first. `advise` judges findings that have a remedy, which goes in `{remedy}`, and `judge` is a whole sentence for those that don't. Give either several times, and the wordings take turns. |
+| `severity NAME heading "…" advise "…" judge "…"` | Declare the worst first. `advise` judges findings that have a remedy, which goes in `{remedy}`, and `judge` is a whole sentence for those that don't. Give either several times, and the wordings take turns. `heading` is optional, and goes above the severity's jobs in the list. Give it once, anywhere after the name. |
 | `topic NAME "HEADING" when …` | A section. The first topic that matches takes a finding. |
 | `defect NAME say "…" when …` | What's said of the part. With several `say`s, the first is used that applies and leaves no detail out. |
 | `remedy NAME "…"` | The words for `{remedy}`, which can show details too. |
@@ -173,6 +223,18 @@ clauses, the findings that each is linked to and the form of each mention, which
 | A part is described in full the first time that a section names it. A short name is used only after that, and only if it could mean no other part that the section has brought in by the end of that sentence, and the surveyor's own words up to there don't have all of its words. The full description is repeated only if no short name would do. | Finding the words, compounds and plurals in a part's names and in the surveyor's own words is only tested. So is sharing a noun, as in "the port and starboard chainplates". |
 | A pronoun only opens a sentence, and only if the one before, in the same paragraph, had just those parts as its subjects, named no other, and had no part's noun in the surveyor's own words. A pronoun for one part never follows a sentence that shows a detail with a letter in its value. | Finding those nouns and letters is only tested. A thing with any other noun, in fixed words or a location, goes unnoticed. That a pronoun is used where it could be, and which one, are only tested. |
 
+These are proved of the jobs that `recommend` makes from that report, and of the numbers that each
+clause cites.
+
+| What's proved | Where the proof stops |
+|-|-|
+| Each finding in the body that has a remedy is in exactly one job, and no other finding is in any. A job's findings have one part, one remedy in the same words, and the severity of its number. No two jobs have all of those the same, unless their remedies show different details. | That a remedy's words and its list of details have just the values that it shows is only tested. |
+| No two jobs have the same severity and count. Each piece of advice cites all the jobs of its own findings and no others, and no other clause cites any. | The order of the jobs and of a reference's numbers, counting from 1 with no gaps, citing each just once, and printing a number with its severity's name are only tested. |
+| A job states and judges each of its findings once, in its severity's words. The rules above for short names and pronouns hold in it, with the job as the whole context. | That it has the first `advise` wording, and reads just as a report of those findings would, is only tested. |
+
+That the report is otherwise word for word the same as without the list is only tested. So are the
+list's headings, its warning and its "None."
+
 It's also proved that once any details are declared, no rules are accepted that show, test or combine
 by another. Reading the names in a `detail` rule, accepting rules that use only those, and the error's
 file and line are only tested.
@@ -183,7 +245,8 @@ of reading the rules, choosing topics, ordering and combining.
 
 The main test prints generated surveys of generated boats, at widths from 0 to 255, with details in
 defects and remedies. A separate reader recovers the findings from the printed words alone, and the
-printed trace has to agree with it, clause by clause.
+printed trace has to agree with it, clause by clause. Each survey is also printed with the list, whose
+jobs, numbers and references have to match a plain model's.
 
 These are checked each time that the rules are read, by code that's only tested:
 
