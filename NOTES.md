@@ -1,7 +1,11 @@
 # Notes
 
 ## Open questions about the spec
-None.
+- Should a job ever be folded into one of another severity? The ticket for `covers` only asks for the
+  same part, but SPEC.md says that findings of different severity are never merged under one judgment
+  (rule 2). So it isn't: a seacock that's to be cleaned at C and replaced at A still has two jobs. The
+  other way round, folding would put off urgent work. If the yard shouldn't quote for both, the milder
+  job could stay in the list and say that the other makes it needless.
 
 ## Rules that must always hold
 1. Every finding that I noted is stated exactly once in the body, or else listed once as unhandled.
@@ -19,12 +23,14 @@ None.
 7. Once I declare my details, no rule that uses another is accepted.
 8. No `judge` sentence follows a finding of another severity in its paragraph.
 9. A remedy that shows a detail is never listed with another remedy in one piece of advice.
-10. Every finding in the body that has a remedy is in exactly one job, which has that finding's part,
-    severity and remedy. No other finding is in any job.
+10. Every finding in the body that has a remedy is in exactly one job, which has that finding's part
+    and severity. The job has the finding's remedy too, or else one that covers it, if the finding's
+    shows no detail. No other finding is in any job.
 11. No two jobs have the same number, and each piece of advice in the body cites just the jobs of its
     own findings.
 12. With the list and the references taken out, the report says word for word what it says without
     `--recommendations`.
+13. Apart from the list and the references, `covers` changes no word of the report.
 
 ## Other rules that a user would notice
 - A full description that fits another part, as "anchor" fits "kedge anchor", is an error in the rules.
@@ -55,6 +61,11 @@ None.
 - A topic with no findings is left out.
 - Jobs go by a remedy's name and by its details' names and exact values, and not by how they read. So
   `with=Steel` and `with=steel` make two jobs, as do two remedies with the same words.
+- Any detail that a remedy shows keeps its job from being folded, even a bare number or an `@` mention.
+  A detail that only the defect shows doesn't.
+- Of the jobs that could take in another, the first goes by where the body advises on its own remedy,
+  and not on the findings that it takes in.
+- Covering carries on through a remedy that no finding has, and `covers` may repeat a name.
 - A severity rule with a `heading` still needs an `advise` or a `judge`.
 - A topic or a `combine` rule that goes by a detail that no defect or remedy can express is an error,
   even if the detail is declared. So is a phrasing that only tests such a detail with `is not`.
