@@ -1,5 +1,6 @@
 // Reads the rule language. A rule starts in the first column, and indented lines continue it.
 import ./conditions { Condition, Field }
+import ./covering { Covering }
 import ./english
 import ./misspellings
 import ./parts { Inventory, Name }
@@ -21,6 +22,7 @@ type Reader {
   rules: Rules = Rules {},
   parts: List<parts.Declaration> = [],
   plurals: Map<Text, Text> = Map(),
+  covered_names: Map<Text, List<Text>> = Map(),  // For each remedy, the names after `covers`.
   declared: Map<(Text, Text), Place> = Map(),  // The key is a kind of rule and a name.
   details: Set<Text> = Set(),  // The details that some phrasing or remedy can express.
   first_uses: Map<Text, Place> = Map(),  // Each detail that a rule shows, tests or combines by.
@@ -52,7 +54,7 @@ pub fn read_rules(sources: [Source]) -> Rules {
   if has_detail_rule { reader.check_details_are_declared() }
   reader.check_references()
   if not has_detail_rule { reader.check_spelling() }
-  Rules { ..reader.rules, inventory: reader.inventory() }
+  Rules { ..reader.rules, covering: reader.covering(), inventory: reader.inventory() }
 }
 
 fn split_rules(text: Str) -> List<List<Token>> {
@@ -284,7 +286,25 @@ fn Reader.read_defect(edit self, edit cursor: Cursor) {
 fn Reader.read_remedy(edit self, edit cursor: Cursor) {
   name = @read_new_name("remedy", edit cursor)
   template = @read_detail_template(edit cursor)
+  covered = if cursor.eat("covers") { cursor.word_tokens("a remedy") } else { [] }
+  for word in covered { @refer_to("remedy", word.text, word.line) }
+  @covered_names[name] = covered.map(word => word.text)
   @rules.remedies.push(Remedy { name, template })
+}
+
+// The references have to be checked first, so that each name is a remedy's.
+fn Reader.covering(self) -> Covering {
+  var positions = Map<Text, Size>()
+  for at, remedy in @rules.remedies { positions[remedy.name] = at }
+
+  named = @rules.remedies.map(remedy => @covered_names[remedy.name].map(name => positions[name]))
+  Covering.new(named) catch circle {
+    names = circle.remedies.map(at => @rules.remedies[at].name)
+    fail RuleError {
+      place: @declared[("remedy", names[0])],
+      message: "a remedy can't cover itself, but {names.join(" covers ")} covers {names[0]}",
+    }
+  }
 }
 
 fn Reader.read_details(edit self, edit cursor: Cursor) {

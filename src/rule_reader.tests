@@ -167,6 +167,34 @@ test "files share their names, and an error says which file it's in" {
   }
 }
 
+test "a remedy may cover others that are declared later, or in another file" {
+  found = read_rules([
+    Source { file: "a", text: "remedy r \"x\" covers t,\n s, t\nremedy s \"y\"" },
+    Source { file: "b", text: "remedy t \"z\"\n covers s" },
+  ])
+  expect found.covering.named == [[2, 1, 2], [], [1]]
+}
+
+test "a remedy can only cover remedies, and lists them last" {
+  expect error_in("remedy r \"x\" covers\n bent,\n s\nremedy s \"y\"\ndefect bent say \"z\"")
+    == "2: unknown remedy bent"
+  expect error_in(each(`remedy r "x" covers`, `remedy r "x" covers s,`)) == "1: expected a remedy"
+  expect error_in(`remedy r "x" covers s t`) == `1: expected nothing more, but found "t"`
+  expect error_in(`remedy r covers s "x"`)
+    == `1: expected some wording in quotes, but found "covers"`
+}
+
+test "a remedy that ends up covering itself is reported at a rule in the circle" {
+  expect error_in(`remedy r "x" covers r`) == "1: a remedy can't cover itself, but r covers r"
+  expect error_in("""
+    remedy q "w" covers r
+    remedy r "x" covers s
+    remedy s "y" covers t
+    remedy t "z" covers r
+    """)
+    == "2: a remedy can't cover itself, but r covers s covers t covers r"
+}
+
 test "a mistake in ordering or combining is reported" {
   expect error_in("order parts") == `1: expected topics or findings, but found "parts"`
   expect error_in("order topics") == "1: expected first, by or last"

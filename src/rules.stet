@@ -1,5 +1,6 @@
 // What the surveyor's rules say, once they've been read. Each list is in the order of declaration.
 import ./conditions { Condition, Field }
+import ./covering { Covering }
 import ./parts { Inventory }
 import ./templates { Template }
 
@@ -33,6 +34,7 @@ pub data Rules {
   topics: List<Topic> = [],
   defects: List<Defect> = [],
   remedies: List<Remedy> = [],
+  covering: Covering = Covering.new([]),
   declared_details: Set<Text> = Set(),  // It's empty if there's no `detail` rule.
   inventory: Inventory = Inventory.new([], Map()),
   topic_order: TopicOrder = TopicOrder {},
