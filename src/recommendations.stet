@@ -2,16 +2,14 @@
 // for the list can't change the body.
 import ./clarity { clauses_in }
 import ./clauses { Act, Clause, Turns, times, with_remedies }
-import ./findings { Finding, Treatment }
+import ./findings { Finding }
+import ./folding { Work, work_of }
 import ./grouping { count_in }
 import ./mentions { Context }
 import ./outline
 import ./prose { Written }
 import ./report { Report, covered }
 import ./rules { Rules }
-
-// What findings have in common if they share a job.
-pub data Work { part: Size, severity: Size, treatment: Treatment? }
 
 // `count` starts from 1 in each severity.
 pub data Number { severity: Size, count: Int }
@@ -56,10 +54,6 @@ spec fn could_share_job(finding: Finding, other: Finding) -> Bool {
   finding.part == other.part
     and finding.severity == other.severity
     and finding.treatment == other.treatment
-}
-
-fn work_of(finding: Finding) -> Work {
-  Work { part: finding.part, severity: finding.severity, treatment: finding.treatment }
 }
 
 pub fn recommend(rules: Rules, body: Report) -> Recommendations {
