@@ -37,6 +37,12 @@ pub fn fold(covering: Covering, works: [Work]) -> Map<Work, Work> {
   folds
 }
 
+// The work of the job that the finding ends up in.
+pub fn job_work(folds: Map<Work, Work>, finding: Finding) -> Work {
+  noted = work_of(finding)
+  folds.get(noted) else noted
+}
+
 // Returns each of the chores that some of the works cover, with the first that does.
 fn first_takers(covering: Covering, works: [Work], chores: Set<Chore>) -> Map<Chore, Work> {
   var takers = Map<Chore, Work>()

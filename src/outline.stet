@@ -1,5 +1,5 @@
 // Arranges the findings into sections, paragraphs and passages.
-import ./findings { Finding }
+import ./findings { Finding, Treatment }
 import ./grouping { count_in }
 import ./rules { FindingKey, Paragraphs, Rules }
 
@@ -118,16 +118,22 @@ fn passages_of(rules: Rules, alike: [Finding]) -> List<Passage> {
   passages
 }
 
-// The passage that these findings would make if a rule combined them all.
-pub fn combine_all(rules: Rules, alike: [Finding]) -> Passage {
-  proved require every finding in alike {
-    finding.severity == alike[0].severity and finding.treatment == alike[0].treatment
+// The passage that these findings would make if a rule combined them all, and all had this remedy.
+// Their order still goes by the remedies that were noted.
+pub fn combine_all(rules: Rules, alike: [Finding], treatment: Treatment?) -> Passage {
+  proved require every finding in alike { finding.severity == alike[0].severity }
+  claim every finding: Finding {
+    result.findings.count_of(finding) == treated(alike, treatment).count_of(finding)
   }
 
-  claim every finding: Finding { result.findings.count_of(finding) == alike.count_of(finding) }
-
-  ordered = alike.sorted_by(finding => finding_rank(rules, finding))
+  var ordered = alike.sorted_by(finding => finding_rank(rules, finding))
+  for edit finding in ordered { finding.treatment = treatment }
   Passage { severity: alike[0].severity, findings: ordered }
+}
+
+// The same findings, with this remedy in place of their own.
+pub spec fn treated(findings: [Finding], treatment: Treatment?) -> [Finding] {
+  findings.map(finding => Finding { ..finding, treatment })
 }
 
 // Tries each way of combining in turn, on the findings that the earlier ones left by themselves.

@@ -3,7 +3,7 @@
 import ./clarity { clauses_in }
 import ./clauses { Act, Clause, Turns, times, with_remedies }
 import ./findings { Finding }
-import ./folding { Work, work_of }
+import ./folding { Work, job_work, work_of }
 import ./grouping { count_in }
 import ./mentions { Context }
 import ./outline
@@ -14,22 +14,27 @@ import ./rules { Rules }
 // `count` starts from 1 in each severity.
 pub data Number { severity: Size, count: Int }
 
+// `findings` are as they were noted, but those in the paragraph's clauses all have the job's
+// remedy.
 pub type Job {
   pub readonly number: Number,
+  pub readonly work: Work,
   pub readonly findings: List<Finding>,
   pub readonly paragraph: List<Written>,
 }
-  // Its findings have one part and one remedy, and the severity that its number gives.
-  claim @findings.size > 0
+  // Its findings have one part, and the severity that its number gives.
+  claim @work.severity == @number.severity
   claim every finding in @findings {
-    finding.part == @findings[0].part
-      and finding.treatment == @findings[0].treatment
-      and finding.severity == @number.severity
+    finding.part == @work.part and finding.severity == @number.severity
   }
 
-  // Its words state and judge just those findings, once each.
+  // Its remedy was noted for one of them.
+  claim any finding in @findings { finding.treatment == @work.treatment }
+
+  // Its words state and judge just those findings, once each, and with no other remedy.
   claim every act: Act, finding: Finding {
-    times(clauses_in(@paragraph), act, finding) == @findings.count_of(finding)
+    times(clauses_in(@paragraph), act, finding)
+      == outline.treated(@findings, @work.treatment).count_of(finding)
   }
 
 // Whether the job is in its own severity's words, and clear to one who has read nothing else.
@@ -39,16 +44,25 @@ pub spec fn Job.stands_alone(self, rules: Rules) -> Bool {
 }
 
 // The jobs are in the order of their numbers.
-pub type Recommendations { pub readonly jobs: List<Job>, positions: Map<Work, Size> }
+pub type Recommendations {
+  pub readonly jobs: List<Job>,
+  folds: Map<Work, Work>,
+  positions: Map<Work, Size>,
+}
   // No two jobs have the same number.
   claim every at in 0..@jobs.size, earlier in 0..at { @jobs[earlier].number != @jobs[at].number }
 
   // The same work is never listed twice.
   claim every at in 0..@jobs.size, earlier in 0..at {
-    not could_share_job(@jobs[earlier].findings[0], @jobs[at].findings[0])
+    every finding in @jobs[at].findings, other in @jobs[earlier].findings {
+      not could_share_job(other, finding)
+    }
   }
 
-  claim every at, job in @jobs { @positions.get(work_of(job.findings[0])) == at }
+  claim every at, job in @jobs { @positions.get(job.work) == at }
+  claim every job in @jobs {
+    every finding in job.findings { job_work(@folds, finding) == job.work }
+  }
 
 spec fn could_share_job(finding: Finding, other: Finding) -> Bool {
   finding.part == other.part
@@ -80,8 +94,10 @@ pub fn recommend(rules: Rules, body: Report) -> Recommendations {
   var advised = advised_in(body)
   advised.sort_by(finding => finding.severity)
 
+  folds = folding.fold(rules.covering, Set.of(advised.map(finding => work_of(finding))).keys())
+
   var jobs = List<Job>(), positions = Map<Work, Size>(), counts = Map<Size, Int>()
-  groups = grouping.by_key(advised, finding => work_of(finding))
+  groups = grouping.by_key(advised, finding => job_work(folds, finding))
   for at, members in groups {
     invariant every finding: Finding {
       jobs.sum(job => job.findings.count_of(finding)) == count_in(groups[..at], finding)
@@ -92,10 +108,11 @@ pub fn recommend(rules: Rules, body: Report) -> Recommendations {
     // So the next count makes a number that no job has yet.
     invariant every job in jobs { job.number.count <= (counts.get(job.number.severity) else 0) }
 
-    severity = members[0].severity
+    work = job_work(folds, members[0])
+    severity = work.severity
     counts.increment(severity)
-    positions[work_of(members[0])] = jobs.size
-    jobs.push(write_job(rules, Number { severity, count: counts[severity] }, members))
+    positions[work] = jobs.size
+    jobs.push(write_job(rules, Number { severity, count: counts[severity] }, work, members))
   }
 
   // Each clause's findings are among the body's, so each that has a remedy is in a job.
@@ -109,7 +126,7 @@ pub fn recommend(rules: Rules, body: Report) -> Recommendations {
     }
   }
 
-  Recommendations { jobs, positions }
+  Recommendations { jobs, folds, positions }
 }
 
 pub spec fn Job.is_advised_by(self, clause: Clause) -> Bool {
@@ -150,9 +167,9 @@ fn Recommendations.positions_for(self, clause: Clause) -> List<Size> {
   }
 
   advised = clause.advised()
-  positions = advised.map(finding => @positions[work_of(finding)])
+  positions = advised.map(finding => @positions[job_work(@folds, finding)])
   prove every at, job in @jobs {
-    every finding in job.findings { @positions.get(work_of(finding)) == at }
+    every finding in job.findings { @positions.get(job_work(@folds, finding)) == at }
   }
 
   prove if @has_jobs_for(clause) {
@@ -173,22 +190,21 @@ fn Recommendations.positions_for(self, clause: Clause) -> List<Size> {
 }
 
 // A job gets quoted alone, so it starts afresh, with nothing mentioned and no turns taken.
-fn write_job(rules: Rules, number: Number, members: [Finding]) -> Job {
-  proved require members.size > 0
-  proved require every finding in members { work_of(finding) == work_of(members[0]) }
-  proved require number.severity == members[0].severity
-  claim result.number == number and work_of(result.findings[0]) == work_of(members[0])
-  claim every finding: Finding {
-    result.findings.count_of(finding) == members.count_of(finding)
+fn write_job(rules: Rules, number: Number, work: Work, members: [Finding]) -> Job {
+  proved require any finding in members { finding.treatment == work.treatment }
+  proved require every finding in members {
+    finding.part == work.part and finding.severity == work.severity
   }
 
+  proved require number.severity == work.severity
+  claim result.number == number and result.work == work and result.findings == members
   claim result.stands_alone(rules)
 
   var turns = Turns.new(), context = Context.new()
-  passage = outline.combine_all(rules, members)
+  passage = outline.combine_all(rules, members, work.treatment)
   told = clauses.of_passage(rules, passage, edit turns)
   paragraph = prose.write_paragraph(rules.inventory, told, edit context, proof_only([]))
-  Job { number, findings: passage.findings, paragraph }
+  Job { number, work, findings: members, paragraph }
 }
 
 // A sentence has one piece of advice at most, whose findings are as `order findings` puts them.

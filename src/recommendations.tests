@@ -126,3 +126,37 @@ test "a job's defects go as `order findings` says, whatever their topics and how
   expect wordings_of("{more}\norder findings by defect", lines)
     == ["The tiller is bent, cracked and rusty, and should be cleaned soon."]
 }
+
+const renew = `remedy renew "renewed [with {with}]" covers clean, secure`
+
+test "a job is counted where the body first advises on any of its findings" {
+  lines = ["mast bent A clean", "boom bent A clean", "mast rusty A replace", "mast cracked A renew"]
+  expect jobs_of(renew, lines) == "A.1: 1+4, A.2: 2, A.3: 3"
+}
+
+test "of two takers, the first is the one that the body advises on first, and not the first noted" {
+  more = """
+    {renew}
+    part tiller "tiller"
+    topic rust "Rust" when defect is rusty
+    topic other "Other"
+    """
+  lines = ["tiller bent A renew", "tiller rusty A renew with=oak", "tiller cracked A clean"]
+  expect jobs_of(more, lines) == "A.1: 2+3, A.2: 1"
+}
+
+test "a job that takes in others keeps their defects' details, and advises just its own remedy" {
+  lines = ["mast bent A clean where=@boom", "mast rusty A secure", "mast rusty A renew with=oak"]
+  expect wordings_of(renew, lines) == [
+    "The main mast is rusty and is bent at the boom. The mast must be renewed with oak at once.",
+  ]
+}
+
+test "a job isn't folded into one of another severity" {
+  expect wordings_of(renew, ["mast rusty A clean", "mast bent B renew", "mast cracked C clean"])
+    == [
+      "The main mast is rusty, and must be cleaned at once.",
+      "The main mast is bent, and should be renewed soon.",
+      "The main mast is cracked, and could be cleaned.",
+    ]
+}
