@@ -1,3 +1,4 @@
+import random
 import ./findings
 import ./samples
 
@@ -8,8 +9,8 @@ const remedies = """
   """
 
 // Shows each fold by the labels of the two findings.
-fn folds_of(lines: [Str]) -> Text {
-  found = samples.rules_with(remedies)
+fn folds_of(lines: [Str], more_rules: Str = remedies) -> Text {
+  found = samples.rules_with(more_rules)
   triage = findings.triage(found, samples.jot(lines))
   expect triage.unhandled.is_empty()
 
@@ -49,4 +50,66 @@ test "a remedy that shows a detail is never folded, but can take in others" {
 
 test "a detail of the defect doesn't keep its work from being folded" {
   expect folds_of(["mast bent A service degree=badly", "mast rusty A renew"]) == "1 into 2"
+}
+
+const remedy_count = 7
+
+// Remedies are called r0, r1 and so on. Each only names ones that come before it in a random order.
+fn any_covers(edit rng: random.Rng) -> List<List<Int>> {
+  var order = List.filled_by(remedy_count, at => at)
+  rng.shuffle(edit order)
+
+  var named = List.filled(remedy_count, List<Int>())
+  for at, remedy in order {
+    for other in order[..at] {
+      if rng.below(3) == 0 { named[remedy].push(other) }
+    }
+  }
+
+  named
+}
+
+fn leads_to(named: [List<Int>], remedy: Int, other: Int) -> Bool {
+  named[remedy].any(next => next == other or leads_to(named, next, other))
+}
+
+data Noted { part: Text, severity: Text, remedy: Int, detail: Text }
+
+fn Noted.can_take(self, other: Noted, named: [List<Int>]) -> Bool {
+  (@part, @severity) == (other.part, other.severity)
+    and other.detail.is_empty()
+    and leads_to(named, @remedy, other.remedy)
+}
+
+// The surveys in src/read_back.tests have too few remedies for long chains and many rivals.
+test "folds match a plain model's, however the remedies cover each other" (seed: u64) {
+  var rng = random.new(seed), rules = "", noted = List<Noted>()
+  named = any_covers(edit rng)
+  for remedy, others in named {
+    list = others.map(other => "r{other}").join(", ")
+    rules.add(
+      "remedy r{remedy} \"done [by \{by}]\" {if list.is_empty() { "" } else { "covers" }} {list}\n"
+    )
+  }
+
+  for _ in 0..rng.below(30) {
+    _ = noted.push_unique(Noted {
+      part: ["mast", "boom"][rng.below(2)],
+      severity: ["A", "B"][rng.below(2)],
+      remedy: rng.below(remedy_count),
+      detail: ["", "", "", "by=Jones", "by=@hose"][rng.below(5)],
+    })
+  }
+
+  var expected = List<Text>()
+  for at, work in noted {
+    taker = noted.find_where(other => {
+      other.can_take(work, named) and not noted.any(third => third.can_take(other, named))
+    })
+
+    if taker is some(position) { expected.push("{at + 1} into {position + 1}") }
+  }
+
+  lines = noted.map(work => "{work.part} bent {work.severity} r{work.remedy} {work.detail}")
+  expect folds_of(lines.map(line => line[..]), rules) == expected.join(", ")
 }

@@ -26,10 +26,38 @@ const house_rules = """
     say "\{is|are} sodden" when reading >= 30
     say "\{is|are} damp (reading \{reading})"
   defect chafing say "chafe\{s|} on \{on}"
-  remedy replace "replaced [with \{with}]"
-  remedy clean "cleaned"
-  remedy secure "secured to \{to}"
   """
+
+const remedies: List<(Text, Text)> = [
+  ("replace", `replaced [with {with}]`),
+  ("clean", "cleaned"),
+  ("secure", `secured to {to}`),
+]
+
+// The first remedy of each pair covers the second.
+table Covers     | pairs: List<(Text, Text)> {
+  nothing        | []
+  rivals         | [("replace", "clean"), ("secure", "clean")]
+  secure_first   | [("secure", "replace"), ("replace", "clean")]
+  secure_between | [("replace", "secure"), ("secure", "clean")]
+  clean_first    | [("clean", "replace"), ("clean", "secure")]
+}
+
+fn Covers.rules(self) -> Text {
+  var text = ""
+  for (name, words) in remedies {
+    covered = @pairs.filter(pair => pair.0 == name).map(pair => pair.1).join(", ")
+    text.add(
+      "remedy {name} \"{words}\" {if covered.is_empty() { "" } else { "covers" }} {covered}\n"
+    )
+  }
+
+  text
+}
+
+fn Covers.has(self, remedy: Str, other: Str) -> Bool {
+  @pairs.any(pair => pair.0 == remedy and (pair.1 == other or @has(pair.1, other)))
+}
 
 table Combine | rule: Str {
   part        | "combine by part"
@@ -48,7 +76,13 @@ table Arrangement | rules: Str {
 }
 
 // With no seed, the boat is the sample one.
-data Setting { boat_seed: u64?, combining: List<Combine>, arrangement: Arrangement, width: u8 }
+data Setting {
+  boat_seed: u64?,
+  combining: List<Combine>,
+  arrangement: Arrangement,
+  covers: Covers,
+  width: u8,
+}
 
 type Degree = badly | slightly
 type Rate = slow | fast
@@ -144,15 +178,29 @@ fn Cure.wording(self, boat: [Thing]) -> Wording {
 }
 
 // A finding's line, and what the report should say of it in a Reading's terms.
-data Expected { line: Text, is_handled: Bool, level: Level, fault: Text, cure: Text? }
+data Expected {
+  part: Text,
+  defect: Wording,
+  remedy: Wording?,
+  is_handled: Bool,
+  level: Level,
+  fault: Text,
+  cure: Text?,
+}
+
+fn Expected.line(self) -> Text {
+  details = "{@defect.details} {@remedy?.details else ""}"
+  "{@part} {@defect.name} {@level.name.upper_ascii()} {@remedy?.name else ""} {details}"
+}
 
 fn Noted.expected(self, boat: [Thing]) -> Expected {
   (part, fault, cure) =
     (id(boat, @thing), @fault.wording(boat), @cure.map(each => each.wording(boat)))
-  details = "{fault.details} {cure?.details else ""}"
   can_be_judged = if cure is some(given) { given.meaning is not none } else { @level is not :a }
   Expected {
-    line: "{part} {fault.name} {@level.name.upper_ascii()} {cure?.name else ""} {details}",
+    part,
+    defect: fault,
+    remedy: cure,
     is_handled: fault.meaning is not none and can_be_judged,
     level: @level,
     fault: "{part} {fault.meaning else ""}",
@@ -287,38 +335,60 @@ fn check_trace(printed: Trace, found: Found, notes: [Expected]) {
 
 // Where `order findings` puts a finding among those of its severity, before ties are broken.
 fn Arrangement.rank(self, note: Expected) -> Int? {
-  words = note.line.words().list()
   match self {
     :as_noted => 0
-    :by_part => words[0].trim_prefix("p").to_int()
-    :by_severity => ["bent", "rusty", "leaking", "damp", "chafing"].find(words[1])
+    :by_part => note.part.trim_prefix("p").to_int()
+    :by_severity => ["bent", "rusty", "leaking", "damp", "chafing"].find(note.defect.name)
   }
 }
 
-// A job as a plain model has it. A cure has its part and its remedy's details.
-data Job { level: Level, cure: Text, count: Int, labels: List<Int> = [] }
+data Work { part: Text, level: Level, remedy: Wording }
 
-fn Job.number(self) -> Text { "{@level.name.upper_ascii()}.{@count}" }
+fn Work.can_take(self, other: Work, covers: Covers) -> Bool {
+  @part == other.part
+    and @level == other.level
+    and covers.has(@remedy.name, other.remedy.name)
+    and other.remedy.details.is_empty()
+}
+
+// A job as a plain model has it.
+data Job { work: Work, count: Int, labels: List<Int> = [] }
+
+fn Job.number(self) -> Text { "{@work.level.name.upper_ascii()}.{@count}" }
 
 // Goes through the advice of a report that was printed without the list.
-fn expected_jobs(body: Trace, notes: [Expected], arrangement: Arrangement) -> List<Job> {
-  var jobs = List<Job>()
+fn advised_work(body: Trace, notes: [Expected], arrangement: Arrangement) -> List<(Int, Work)> {
+  var advised = List<(Int, Work)>()
   for link in body.links {
     level = link.level else continue
     for label in link.labels.sorted_by(
       each => (arrangement.rank(notes[each - 1]) else panic("it's declared"), each)
     ) {
-      cure = notes[label - 1].cure else continue
-      at = jobs.find_where(job => job.level == level and job.cure == cure) else jobs.size
-      if at == jobs.size {
-        jobs.push(Job { level, cure, count: jobs.count(job => job.level == level) + 1 })
-      }
-
-      jobs[at].labels.push(label)
+      remedy = notes[label - 1].remedy else continue
+      advised.push((label, Work { part: notes[label - 1].part, level, remedy }))
     }
   }
 
-  jobs.sorted_by(job => (Int(job.level), job.count))
+  advised
+}
+
+fn expected_jobs(body: Trace, notes: [Expected], setting: Setting) -> List<Job> {
+  advised = advised_work(body, notes, setting.arrangement)
+  works = advised.map(each => each.1)
+  remaining = works.filter(work => not works.any(other => other.can_take(work, setting.covers)))
+
+  var jobs = List<Job>()
+  for (label, noted) in advised {
+    work = remaining.first_where(other => other.can_take(noted, setting.covers)) else noted
+    at = jobs.find_where(job => job.work == work) else jobs.size
+    if at == jobs.size {
+      jobs.push(Job { work, count: jobs.count(job => job.work.level == work.level) + 1 })
+    }
+
+    jobs[at].labels.push(label)
+  }
+
+  jobs.sorted_by(job => (Int(job.work.level), job.count))
 }
 
 fn with_reference(link: Link, jobs: [Job]) -> Link {
@@ -327,9 +397,14 @@ fn with_reference(link: Link, jobs: [Job]) -> Link {
   Link { ..link, text: "{link.text} [{cited.map(job => job.number()).join(", ")}]" }
 }
 
-// The trace of a report of just this job's findings, under rules that make them one passage.
+// The trace of a report of just this job's findings, each with its remedy, under rules that make
+// them one passage.
 fn told_alone(job: Job, notes: [Expected], merging: Rules) -> Trace {
-  lines = job.labels.sorted().map(label => "{label} {notes[label - 1].line}")
+  lines = job.labels.sorted().map(label => {
+    note = Expected { ..notes[label - 1], remedy: job.work.remedy }
+    "{label} {note.line()}"
+  })
+
   alone = report.compose(merging, jottings.in_lines(lines))
   read_trace(layout.trace_text(merging, alone, none))
 }
@@ -340,7 +415,7 @@ fn words_in(text: Str) -> List<Text> { text.words().map(word => copy word) }
 fn check_list(rules: Rules, merging: Rules, composed: Report, notes: [Expected], setting: Setting) {
   plain = layout.report_text(rules, composed, none, setting.width)
   body = read_trace(layout.trace_text(rules, composed, none))
-  jobs = expected_jobs(body, notes, setting.arrangement)
+  jobs = expected_jobs(body, notes, setting)
 
   var links = body.links.map(link => with_reference(link, jobs))
   var places = body.paragraphs.map(paragraph => paragraph.place), listed = ""
@@ -353,7 +428,7 @@ fn check_list(rules: Rules, merging: Rules, composed: Report, notes: [Expected],
   for job in jobs {
     alone = told_alone(job, notes, merging)
     [paragraph] = alone.paragraphs else panic("a passage is one paragraph")
-    if job.count == 1 { listed.add(" Severity {job.level.name.upper_ascii()}") }
+    if job.count == 1 { listed.add(" Severity {job.work.level.name.upper_ascii()}") }
     listed.add(" {job.number()} {paragraph.text}")
     places.push("Recommendation {job.number()}")
     links.extend(alone.links)
@@ -389,18 +464,24 @@ fn check_list(rules: Rules, merging: Rules, composed: Report, notes: [Expected],
 
 fn is_number(word: Str) -> Bool { ["A.", "B.", "C."].any(start => word.starts_with(start)) }
 
-fn rules_for(boat: [Thing], arrangement: Arrangement, first_rules: Str) -> Rules {
+fn rules_for(boat: [Thing], setting: Setting, first_rules: Str) -> Rules {
   rule_reader.read_rules([
     Source { file: "first", text: first_rules },
     Source { file: "house", text: house_rules },
+    Source { file: "remedies", text: setting.covers.rules() },
     Source { file: "boat", text: boats.rules_for(boat) },
-    Source { file: "order", text: arrangement.rules },
+    Source { file: "order", text: setting.arrangement.rules },
   ])
+}
+
+fn printed_plainly(rules: Rules, composed: Report, width: Size) -> Text {
+  layout.report_text(rules, composed, none, width) + layout.trace_text(rules, composed, none)
 }
 
 fn check_reads_back(generated: [Noted], setting: Setting) {
   boat = setting.boat_seed.map(seed => boats.generate(seed)) else boats.sample
-  rules = rules_for(boat, setting.arrangement, setting.combining.map(each => each.rule).join("\n"))
+  combining = setting.combining.map(each => each.rule).join("\n")
+  rules = rules_for(boat, setting, combining)
 
   // A repeat may be merged with the original or not, so the words alone can't count it.
   var seen = Set<(Text, Level)>()
@@ -408,12 +489,19 @@ fn check_reads_back(generated: [Noted], setting: Setting) {
     .map(noted => noted.expected(boat))
     .filter(note => not note.is_handled or seen.add((note.fault, note.level)))
 
-  composed = report.compose(rules, samples.jot(notes.map(note => note.line[..])))
+  lines = notes.map(note => note.line())
+  jotted = samples.jot(lines.map(line => line[..]))
+  composed = report.compose(rules, jotted)
   found = read_report(boat, layout.report_text(rules, composed, none, setting.width), setting.width)
   check_findings(found, notes)
   check_trace(read_trace(layout.trace_text(rules, composed, none)), found, notes)
 
-  merging = rules_for(boat, setting.arrangement, "topic all \"All\"\ncombine by severity")
+  // Without the list, `covers` changes neither the report nor the trace.
+  uncovered = rules_for(boat, Setting { ..setting, covers: :nothing }, combining)
+  expect printed_plainly(uncovered, report.compose(uncovered, jotted), setting.width)
+    == printed_plainly(rules, composed, setting.width)
+
+  merging = rules_for(boat, setting, "topic all \"All\"\ncombine by severity")
   check_list(rules, merging, composed, notes, setting)
 }
 

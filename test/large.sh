@@ -37,3 +37,20 @@ sed -n 's/^Recommendation //p' out | sort | cmp - numbers
 sed '/^Recommendations$/q' out | grep -o '[AB]\.[0-9][0-9]*' | sort -u | cmp - numbers
 sed -n '/^Recommendation A\.1$/,$s/^  judges \([^:]*\) as [AB]:.*/\1/p' out |
   tr -d ' ' | tr ',' '\n' | sort | cmp - expected
+
+# A long chain of remedies covers clean, and another thousand jobs on one part could each take it in.
+awk 'BEGIN {
+  print "remedy clean \"cleaned\""
+  print "remedy renew \"renewed with {with}\" covers r0"
+  for (i = 0; i < 500; i++) print "remedy r" i " \"treated\" covers", (i < 499) ? "r" (i + 1) : "clean"
+}' > covers
+awk '{ $5 = (NR <= 10000) ? "clean" : "r" (NR % 499); print }' findings > covered
+awk 'BEGIN { for (i = 0; i < 1000; i++) print "x" i, "p0 bent A renew with=" i }' >> covered
+"$PROGRAM" covered rules covers --recommendations --trace > out
+
+# Each part and severity is left with one job, but for the one that has the thousand.
+awk '{ print $2, $4 }' covered | sort -u | awk 'END { print NR + 999 }' > job_count
+grep -c '^Recommendation ' out | cmp - job_count
+cut -d ' ' -f 1 covered | sort > expected
+sed -n '/^Recommendation A\.1$/,$s/^  judges \([^:]*\) as [AB]:.*/\1/p' out |
+  tr -d ' ' | tr ',' '\n' | sort | cmp - expected
