@@ -122,14 +122,49 @@ insurer has to act on. An unhandled finding isn't in the list either, but the li
 may be incomplete.
 
 - **Findings share a job** if they have the same part, severity and remedy, and the same values for
-  the details that the remedy shows. Topics and `combine` rules make no difference to that.
-- **Each severity counts its jobs** in the order that the body first advises on them, and within a
-  sentence as `order findings` says. So changing the findings or the rules can renumber them.
+  the details that the remedy shows. Topics and `combine` rules make no difference to that. A job can
+  also take in others that its remedy covers, as below.
+- **Each severity counts its jobs** in the order that the body first advises on any of their
+  findings, and within a sentence as `order findings` says. So changing the findings or the rules can
+  renumber them.
 - **A job can be quoted alone.** It reads as its findings would if they were a report's only passage,
   so it describes each part in full at first, and has its severity's first `advise` wording.
 - **A severity's `heading`** replaces a line such as "Severity A".
 - **The trace** has the body's references, and then each job, under a line such as
   "Recommendation A.1".
+
+### When one remedy covers another
+
+So that the yard doesn't quote for cleaning a part that it's going to replace, end a remedy's rule
+with the remedies that it makes needless:
+
+```
+remedy replace "replaced [with {with}]" covers repair, clean
+```
+
+With `1 cock corroded B clean` and `2 cock cracked B replace`, the body still gives each finding the
+remedy that was noted, but both cite one job:
+
+```
+The galley seacock is corroded, and should be cleaned. [B.1] It is also cracked,
+and should be replaced. [B.1]
+…
+B.1 The galley seacock is corroded and cracked, and should be replaced.
+```
+
+- **A job is folded into another on the same part, and of the same severity,** whose remedy covers its
+  own. A part that's to be cleaned at C and replaced at A keeps both jobs, since findings of different
+  severity never share a judgment. Give them one severity if you want one job.
+- **Covering carries on.** If replace covers service, and service covers clean, then replace covers
+  clean.
+- **If several jobs could take it,** it goes to the one that the body advises on first, among those
+  that aren't folded themselves.
+- **A job whose remedy shows a detail,** as "repaired by a sailmaker" does, is never folded, though it
+  can take in others. An unhandled finding covers nothing.
+- **The job that remains** states the defects of all its findings, ordered as `order findings` puts
+  them as they were noted. It advises just its own remedy, which the trace links to all of them.
+
+Without `--recommendations`, a valid `covers` changes nothing.
 
 ## Findings
 
@@ -150,7 +185,7 @@ files, such as one for the house style and one for the boat's parts.
 | `severity NAME heading "…" advise "…" judge "…"` | Declare the worst first. `advise` judges findings that have a remedy, which goes in `{remedy}`, and `judge` is a whole sentence for those that don't. Give either several times, and the wordings take turns. `heading` is optional, and goes above the severity's jobs in the list. Give it once, anywhere after the name. |
 | `topic NAME "HEADING" when …` | A section. The first topic that matches takes a finding. |
 | `defect NAME say "…" when …` | What's said of the part. With several `say`s, the first is used that applies and leaves no detail out. |
-| `remedy NAME "…"` | The words for `{remedy}`, which can show details too. |
+| `remedy NAME "…" covers NAME, …` | The words for `{remedy}`, which can show details too. `covers` is optional, and names the remedies that this one makes needless in the list. They may be declared later, or in another file. An unknown one is an error, and so is a remedy that ends up covering itself. |
 | `detail NAME, …` | Declares details. It's optional, but once there's one, any rule that shows, tests or combines by an undeclared detail is an error. These rules add up, in any of the files, and a name may be repeated or go unused. It can't be a built-in field, such as `area`. |
 | `part ID "NAME" in AREA located "…" short "…", "…" plural` | A part. All after its name is optional. Each name has to end with its noun, and what follows the noun goes in `located`. `plural` is for a part such as "keel bolts". |
 | `noun shelf plural shelves` | An irregular plural. |

@@ -89,7 +89,7 @@ remedy dry "dried out and resealed"
 remedy polish "polished"
 remedy rebed "rebedded"
 remedy repair "repaired [by {by}]"
-remedy replace "replaced [with {with}]"
+remedy replace "replaced [with {with}]" covers repair, service, clean, polish
 remedy reroute "rerouted"
 remedy secure "secured"
 remedy service "serviced"

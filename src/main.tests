@@ -167,6 +167,15 @@ test "the example has 64 jobs, and citing them changes none of its words" with s
   })
 }
 
+test "the example's replace covers repair, service, clean and polish" with scenarios {
+  scenarios.run(main, autostart: false, files: example, () => {
+    input = "1 gland worn C {each("repair", "service", "clean", "polish")}\n2 gland bent C replace"
+    expect run_command("- house.rules kittiwake.rules -r -w 0", input: input).stdout.ends_with(
+      "maintenance\nC.1 The stern gland is worn and bent, and can be replaced at the next lay-up.\n"
+    )
+  })
+}
+
 const short_house = """
   severity A advise "must be \{remedy} before she sails"
   severity C advise "could be \{remedy} when convenient" judge "\{this is|these are} only cosmetic"
