@@ -1,8 +1,13 @@
 // Which remedies make which others needless. Each Size is a position in the rules' remedies.
+part proofs/covering
+
 import graph
 
 // `named` has the remedies that each one's own rule lists after `covers`.
 pub type Covering { pub readonly named: List<List<Size>> }
+  where every others in named {
+    every other in others { other < named.size }
+  }
 
 // Each of these remedies names the next, and the last names the first.
 pub data Circle { remedies: List<Size> }
@@ -19,7 +24,41 @@ pub fn Covering.new(named: [List<Size>]) -> Covering {
   Covering { named }
 }
 
+spec fn Covering.names(self, remedy: Size, other: Size) -> Bool {
+  remedy < @named.size and @named[remedy].has(other)
+}
+
+// Whether a chain of this many `covers` or fewer leads from the remedy to the other.
+spec fn Covering.leads_to(self, remedy: Size, other: Size, links: Int) -> Bool {
+  decreases links
+
+  links > 0
+    and (@names(remedy, other) or any between: Size {
+      @names(between, other) and @leads_to(remedy, between, links - 1)
+    })
+}
+
+spec data Chain { links: Int }
+
+pub spec fn Covering.covers(self, remedy: Size, other: Size) -> Bool {
+  opaque
+  any chain: Chain { @leads_to(remedy, other, chain.links) }
+}
+
 // The remedies that this one names, those that they name, and so on.
-pub fn Covering.covered_by(self, remedy: Size) -> Set<Size> {
-  graph.reachable(@named[remedy], next => @named[next])
+pub fn Covering.covered_by(self, remedy: Size) -> List<Size> {
+  claim every other: Size { result.has(other) == @covers(remedy, other) }
+
+  found = graph.reachable(@named[remedy], next => @named[next]).keys()
+  prove every at, other in found { @covers(remedy, other) } by {
+    finds_only_covered(self, remedy, found, at)
+  }
+
+  prove every chain: Chain, other: Size {
+    if @leads_to(remedy, other, chain.links) { found.has(other) }
+  } by {
+    finds_all_covered(self, remedy, found, chain.links)
+  }
+
+  found
 }

@@ -1,7 +1,7 @@
 test "covering carries on, but only downward" {
   covering = Covering([[2, 3], [], [4], [4, 4], [1], []])
-  expect covering.covered_by(0) == Set.of([1, 2, 3, 4])
-  expect covering.covered_by(3) == Set.of([1, 4])
+  expect covering.covered_by(0).sorted() == [1, 2, 3, 4]
+  expect covering.covered_by(3).sorted() == [1, 4]
   expect covering.covered_by(each(1, 5)).is_empty()
 }
 

@@ -126,9 +126,12 @@ pub fn combine_all(rules: Rules, alike: [Finding], treatment: Treatment?) -> Pas
     result.findings.count_of(finding) == treated(alike, treatment).count_of(finding)
   }
 
-  var ordered = alike.sorted_by(finding => finding_rank(rules, finding))
-  for edit finding in ordered { finding.treatment = treatment }
-  Passage { severity: alike[0].severity, findings: ordered }
+  ordered = alike.sorted_by(finding => finding_rank(rules, finding))
+  proof permutation_map(ordered, alike, finding => Finding { ..finding, treatment })
+  Passage {
+    severity: alike[0].severity,
+    findings: ordered.map(finding => Finding { ..finding, treatment }),
+  }
 }
 
 // The same findings, with this remedy in place of their own.

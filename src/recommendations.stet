@@ -2,6 +2,7 @@
 // for the list can't change the body.
 import ./clarity { clauses_in }
 import ./clauses { Act, Clause, Turns, times, with_remedies }
+import ./covering { Covering }
 import ./findings { Finding }
 import ./folding { Work, job_work, work_of }
 import ./grouping { count_in }
@@ -90,20 +91,37 @@ pub fn recommend(rules: Rules, body: Report) -> Recommendations {
 
   claim every job in result.jobs { job.stands_alone(rules) }
 
+  // A finding is only in a job with another remedy if that covers its own, which shows no detail.
+  claim every job in result.jobs {
+    every finding in job.findings {
+      finding.treatment == job.work.treatment
+        or (job.work.treatment is some(advised)
+          and finding.treatment is some(noted)
+          and rules.covering.covers(advised.remedy, noted.remedy)
+          and not noted.shows_detail())
+    }
+  }
+
+  // The yard is never given a job that another could have taken in.
+  claim every job in result.jobs, other in result.jobs {
+    not other.work.can_take(job.work, rules.covering)
+  }
+
   // The sort is stable, so each severity's jobs are counted as the body comes to them.
   var advised = advised_in(body)
   advised.sort_by(finding => finding.severity)
 
-  folds = folding.fold(rules.covering, Set.of(advised.map(finding => work_of(finding))).keys())
-
   var jobs = List<Job>(), positions = Map<Work, Size>(), counts = Map<Size, Int>()
-  groups = grouping.by_key(advised, finding => job_work(folds, finding))
+  (groups, folds) = gather(rules.covering, advised)
   for at, members in groups {
     invariant every finding: Finding {
       jobs.sum(job => job.findings.count_of(finding)) == count_in(groups[..at], finding)
     }
 
     invariant jobs.size == at
+    invariant every done, job in jobs {
+      job.findings == groups[done] and job.work == job_work(folds, groups[done][0])
+    }
 
     // So the next count makes a number that no job has yet.
     invariant every job in jobs { job.number.count <= (counts.get(job.number.severity) else 0) }
@@ -127,6 +145,65 @@ pub fn recommend(rules: Rules, body: Report) -> Recommendations {
   }
 
   Recommendations { jobs, folds, positions }
+}
+
+// Returns each job's findings, in the order that the first of them come, and the folds that it
+// took.
+fn gather(covering: Covering, advised: [Finding]) -> (List<List<Finding>>, Map<Work, Work>) {
+  claim every finding: Finding { count_in(result.0, finding) == advised.count_of(finding) }
+  claim every group in result.0 {
+    group.size > 0 and is_one_job(covering, result.1, job_work(result.1, group[0]), group)
+  }
+
+  claim every at in 0..result.0.size, earlier in 0..at {
+    job_work(result.1, result.0[earlier][0]) != job_work(result.1, result.0[at][0])
+  }
+
+  claim every group in result.0, other in result.0 {
+    not job_work(result.1, other[0]).can_take(job_work(result.1, group[0]), covering)
+  }
+
+  works = Set.of(advised.map(finding => work_of(finding))).keys()
+  folds = folding.fold(covering, works)
+  groups = grouping.by_key(advised, finding => job_work(folds, finding))
+
+  // The works and the groups both hold just the advised findings.
+  prove every group in groups {
+    every finding in group { advised.has(finding) }
+  }
+
+  prove every finding in advised { works.has(work_of(finding)) }
+  prove every finding in advised, group in groups {
+    if job_work(folds, finding) == job_work(folds, group[0]) { group.has(finding) }
+  }
+
+  // A job's work was noted for some finding and isn't folded, so that finding is in the job.
+  prove every group in groups {
+    any finding in group { work_of(finding) == job_work(folds, group[0]) }
+  } by {
+    spec work = job_work(folds, group[0])
+    prove works.has(work) and not folds.has(work)
+    prove any finding in advised { work_of(finding) == work }
+    if advised.first_where(finding => work_of(finding) == work) is some(finding) {
+      prove job_work(folds, finding) == work
+      prove group.has(finding)
+    }
+  }
+
+  (groups, folds)
+}
+
+// Whether some of the findings have this work, and it has taken in the rest.
+spec fn is_one_job(
+  covering: Covering,
+  folds: Map<Work, Work>,
+  work: Work,
+  group: [Finding],
+) -> Bool {
+  (any finding in group { work_of(finding) == work }) and every finding in group {
+    job_work(folds, finding) == work
+      and (work_of(finding) == work or work.can_take(work_of(finding), covering))
+  }
 }
 
 pub spec fn Job.is_advised_by(self, clause: Clause) -> Bool {
