@@ -5,9 +5,6 @@ import graph
 
 // `named` has the remedies that each one's own rule lists after `covers`.
 pub type Covering { pub readonly named: List<List<Size>> }
-  where every others in named {
-    every other in others { other < named.size }
-  }
 
 // Each of these remedies names the next, and the last names the first.
 pub data Circle { remedies: List<Size> }
@@ -49,16 +46,43 @@ pub spec fn Covering.covers(self, remedy: Size, other: Size) -> Bool {
 pub fn Covering.covered_by(self, remedy: Size) -> List<Size> {
   claim every other: Size { result.has(other) == @covers(remedy, other) }
 
-  found = graph.reachable(@named[remedy], next => @named[next]).keys()
-  prove every at, other in found { @covers(remedy, other) } by {
-    finds_only_covered(self, remedy, found, at)
+  var found = Set<Size>(), waiting: List<Size> = [remedy]
+  while not waiting.is_empty() {
+    invariant every other in waiting { other == remedy or found.has(other) }
+    invariant every other in found { @covers(remedy, other) }
+    invariant every done: Size {
+      if done == remedy or found.has(done) { waiting.has(done) or @names_only(done, found) }
+    }
+
+    next = waiting.remove(waiting.size - 1)
+    for at, other in @named[next] {
+      invariant next == remedy or found.has(next)
+      invariant every each in waiting { each == remedy or found.has(each) }
+      invariant every each in found { @covers(remedy, each) }
+      invariant every each in @named[next][..at] { found.has(each) }
+      invariant every done: Size {
+        if done == remedy or found.has(done) {
+          done == next or waiting.has(done) or @names_only(done, found)
+        }
+      }
+
+      proof carries_on(self, remedy, next, other)
+      if found.add(other) { waiting.push(other) }
+    }
   }
 
+  // Nothing that was found names a remedy that wasn't, so no chain leads to one.
   prove every chain: Chain, other: Size {
     if @leads_to(remedy, other, chain.links) { found.has(other) }
   } by {
     finds_all_covered(self, remedy, found, chain.links)
   }
 
-  found
+  found.keys()
+}
+
+spec fn Covering.names_only(self, remedy: Size, found: Set<Size>) -> Bool {
+  every other: Size {
+    if @names(remedy, other) { found.has(other) }
+  }
 }
