@@ -49,6 +49,8 @@ pub fn Covering.covered_by(self, remedy: Size) -> List<Size> {
   var found = Set<Size>(), waiting: List<Size> = [remedy]
   while not waiting.is_empty() {
     invariant every other in waiting { other == remedy or found.has(other) }
+
+    // All that's found is covered, and is either waiting or has had its own names followed.
     invariant every other in found { @covers(remedy, other) }
     invariant every done: Size {
       if done == remedy or found.has(done) { waiting.has(done) or @names_only(done, found) }
@@ -56,8 +58,6 @@ pub fn Covering.covered_by(self, remedy: Size) -> List<Size> {
 
     next = waiting.remove(waiting.size - 1)
     for at, other in @named[next] {
-      invariant next == remedy or found.has(next)
-      invariant every each in waiting { each == remedy or found.has(each) }
       invariant every each in found { @covers(remedy, each) }
       invariant every each in @named[next][..at] { found.has(each) }
       invariant every done: Size {

@@ -85,10 +85,6 @@ fn first_takers(covering: Covering, works: [Work], chores: Set<Chore>) -> Map<Ch
 
   var takers = Map<Chore, Work>()
   for at, work in works {
-    invariant every chore in chores, done in works[..at] {
-      if done.covers(chore, covering) { takers.has(chore) }
-    }
-
     given = work.treatment else continue
     covered = covering.covered_by(given.remedy)
     for position, remedy in covered {

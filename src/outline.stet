@@ -127,7 +127,6 @@ pub fn combine_all(rules: Rules, alike: [Finding], treatment: Treatment?) -> Pas
   }
 
   ordered = alike.sorted_by(finding => finding_rank(rules, finding))
-  proof permutation_map(ordered, alike, finding => Finding { ..finding, treatment })
   Passage {
     severity: alike[0].severity,
     findings: ordered.map(finding => Finding { ..finding, treatment }),

@@ -114,6 +114,7 @@ pub fn recommend(rules: Rules, body: Report) -> Recommendations {
   var jobs = List<Job>(), positions = Map<Work, Size>(), counts = Map<Size, Int>()
   (groups, folds) = gather(rules.covering, advised)
   for at, members in groups {
+    // The jobs so far have just the findings of the groups so far.
     invariant every finding: Finding {
       jobs.sum(job => job.findings.count_of(finding)) == count_in(groups[..at], finding)
     }
@@ -184,10 +185,6 @@ fn gather(covering: Covering, advised: [Finding]) -> (List<List<Finding>>, Map<W
     spec work = job_work(folds, group[0])
     prove works.has(work) and not folds.has(work)
     prove any finding in advised { work_of(finding) == work }
-    if advised.first_where(finding => work_of(finding) == work) is some(finding) {
-      prove job_work(folds, finding) == work
-      prove group.has(finding)
-    }
   }
 
   (groups, folds)
@@ -245,22 +242,9 @@ fn Recommendations.positions_for(self, clause: Clause) -> List<Size> {
 
   advised = clause.advised()
   positions = advised.map(finding => @positions[job_work(@folds, finding)])
-  prove every at, job in @jobs {
-    every finding in job.findings { @positions.get(job_work(@folds, finding)) == at }
-  }
-
-  prove if @has_jobs_for(clause) {
-    every at, finding in advised {
-      positions[at] < @jobs.size and @jobs[positions[at]].findings.has(finding)
-    }
-  }
 
   prove every at, job in @jobs {
     if job.is_advised_by(clause) { positions.has(at) }
-  }
-
-  prove if @has_jobs_for(clause) {
-    every at in positions { at < @jobs.size and @jobs[at].is_advised_by(clause) }
   }
 
   Set.of(positions).keys().sorted()
