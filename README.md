@@ -263,12 +263,13 @@ clause cites.
 
 | What's proved | Where the proof stops |
 |-|-|
-| Each finding in the body that has a remedy is in exactly one job, and no other finding is in any. A job's findings have one part, one remedy in the same words, and the severity of its number. No two jobs have all of those the same, unless their remedies show different details. | That a remedy's words and its list of details have just the values that it shows is only tested. |
+| Each finding in the body that has a remedy is in exactly one job, and no other finding is in any. A job's findings have one part and the severity of its number, and its remedy was noted for at least one of them. Findings with the same part, severity and remedy are in the same job, unless their remedies show different details. | That a remedy's words and its list of details have just the values that it shows is only tested. |
+| A finding is in a job with another remedy only if that remedy covers its own, directly or through others, and its own shows no detail. No job is left that another in the list could have taken in. | Reading the names after `covers`, refusing an unknown remedy or a circle, and which of several jobs takes a finding are only tested. |
 | No two jobs have the same severity and count. Each piece of advice cites all the jobs of its own findings and no others, and no other clause cites any. | The order of the jobs and of a reference's numbers, counting from 1 with no gaps, citing each just once, and printing a number with its severity's name are only tested. |
-| A job states and judges each of its findings once, in its severity's words. The rules above for short names and pronouns hold in it, with the job as the whole context. | That it has the first `advise` wording, and reads just as a report of those findings would, is only tested. |
+| A job states and judges each of its findings once, in its severity's words. The rules above for short names and pronouns hold in it, with the job as the whole context. | That it has the first `advise` wording, prints just its own remedy, and reads as a report of those findings would if all had that remedy, is only tested. So is the order of its defects. |
 
-That the report is otherwise word for word the same as without the list is only tested. So are the
-list's headings, its warning and its "None."
+That the report is otherwise word for word the same as without the list, or without `covers`, is
+only tested. So are the list's headings, its warning and its "None."
 
 It's also proved that once any details are declared, no rules are accepted that show, test or combine
 by another. Reading the names in a `detail` rule, accepting rules that use only those, and the error's
@@ -281,7 +282,8 @@ of reading the rules, choosing topics, ordering and combining.
 The main test prints generated surveys of generated boats, at widths from 0 to 255, with details in
 defects and remedies. A separate reader recovers the findings from the printed words alone, and the
 printed trace has to agree with it, clause by clause. Each survey is also printed with the list, whose
-jobs, numbers and references have to match a plain model's.
+jobs, numbers and references have to match a plain model's, under several sets of `covers`. Another
+model checks which jobs are folded when remedies cover each other at random.
 
 These are checked each time that the rules are read, by code that's only tested:
 

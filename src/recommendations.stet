@@ -53,7 +53,7 @@ pub type Recommendations {
   // No two jobs have the same number.
   claim every at in 0..@jobs.size, earlier in 0..at { @jobs[earlier].number != @jobs[at].number }
 
-  // The same work is never listed twice.
+  // Findings with the same work are never in two jobs.
   claim every at in 0..@jobs.size, earlier in 0..at {
     every finding in @jobs[at].findings, other in @jobs[earlier].findings {
       not could_share_job(other, finding)
