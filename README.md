@@ -244,29 +244,30 @@ appear only if the finding has their details.
 
 ## What's proved, and what's tested
 
-These are proved of the report that `compose` makes, for any rules and findings. They're about its
-clauses, the findings that each is linked to and the form of each mention, which the trace prints.
+These are proved of the report's body, for any rules and findings. They're about what the trace shows:
+which findings each clause is linked to, and how it mentions each part. **That a clause names its
+findings' own parts, and gives their own defects or remedies, is only tested,** in both the body and
+the list.
 
 | What's proved | Where the proof stops |
 |-|-|
 | Each line that isn't blank or a comment is either stated by exactly one clause and judged by exactly one clause, or else listed once as unhandled. | Splitting the file into lines, and telling comments from findings, are only tested. |
 | A finding is in the body if its line parses, its label is new, and the rules can express it, as [src/expressing.stet](src/expressing.stet) spells out. | Parsing the line, and the reason that's given for an unhandled one, are only tested. |
-| A finding in the body has the label, part, defect, severity and remedy that were noted, and the first phrasing that applies and leaves no detail out. Each detail is in that wording or the remedy's, or is tested by the phrasing's `when`. | This is the finding's own wording. That each detail lands in its own slot, and that the wording survives being merged into clauses with the right subject, are only tested. |
-| All the findings under one judgment have that judgment's severity, and its words are one of that severity's `advise` or `judge` wordings. | Which of them is chosen, and what fills `{remedy}`, are only tested. |
-| A judgment of a finding with no remedy, which is a `judge` sentence, never follows a finding of another severity in its paragraph. | That the other breaks stay where they were, and that no needless one is added, are only tested. |
+| A finding in the body has the label, part, defect, severity and remedy that were noted, and the first phrasing that applies and leaves no detail out. Each detail is in that wording or the remedy's, or is tested by the phrasing's `when`. | That each detail lands in its own slot is only tested. So is reading a `when`, and that has a bug: `when on is @elbow` doesn't apply to `on=@elbow`, though `when on is elbow` does. See [REVIEWS.md](REVIEWS.md). |
+| All the findings under one judgment have that judgment's severity, and its words are one of that severity's `advise` or `judge` wordings. | Which of them is chosen is only tested. |
+| A judgment of a finding with no remedy, which is a `judge` sentence, never follows a finding of another severity in its paragraph. | Where else paragraphs break, and that no needless break is added, are only tested. |
 | If a finding's remedy shows a detail, all the findings under its judgment have remedies that show one and say the same. | Comparing two remedies' words and parts, and printing that remedy just once, are only tested. |
 | A part is described in full the first time that a section names it. A short name is used only after that, and only if it could mean no other part that the section has brought in by the end of that sentence, and the surveyor's own words up to there don't have all of its words. The full description is repeated only if no short name would do. | Finding the words, compounds and plurals in a part's names and in the surveyor's own words is only tested. So is sharing a noun, as in "the port and starboard chainplates". |
 | A pronoun only opens a sentence, and only if the one before, in the same paragraph, had just those parts as its subjects, named no other, and had no part's noun in the surveyor's own words. A pronoun for one part never follows a sentence that shows a detail with a letter in its value. | Finding those nouns and letters is only tested. A thing with any other noun, in fixed words or a location, goes unnoticed. That a pronoun is used where it could be, and which one, are only tested. |
 
-These are proved of the jobs that `recommend` makes from that report, and of the numbers that each
-clause cites.
+These are proved of the list's jobs, and of the numbers that the body cites.
 
 | What's proved | Where the proof stops |
 |-|-|
-| Each finding in the body that has a remedy is in exactly one job, and no other finding is in any. A job's findings have one part and the severity of its number, and its remedy was noted for at least one of them. Findings with the same part, severity and remedy are in the same job, unless their remedies show different details. | That a remedy's words and its list of details have just the values that it shows is only tested. |
-| A finding is in a job with another remedy only if that remedy covers its own, directly or through others, and its own shows no detail. No job is left that another in the list could have taken in. | Reading the names after `covers`, refusing an unknown remedy or a circle, and which of several jobs takes a finding are only tested. |
-| No two jobs have the same severity and count. Each piece of advice cites all the jobs of its own findings and no others, and no other clause cites any. | The order of the jobs and of a reference's numbers, counting from 1 with no gaps, citing each just once, and printing a number with its severity's name are only tested. |
-| A job states and judges each of its findings once, in its severity's words. The rules above for short names and pronouns hold in it, with the job as the whole context. | That it has the first `advise` wording, prints just its own remedy, and reads as a report of those findings would if all had that remedy, is only tested. So is the order of its defects. |
+| Each finding in the body that has a remedy is in exactly one job, and no other finding is in any. A job's findings have one part and the severity of its number, and its remedy was noted for at least one of them. Findings with the same part, severity and remedy are in the same job, unless their remedies show different details. | Telling whether two remedies show the same details is only tested. |
+| A finding is in a job with another remedy only if that remedy covers its own, directly or through others, and its own shows no detail. A job whose remedy shows no detail is always folded if another job with the same part and severity covers it. | Jobs of different severity are never folded, so the list can still ask to clean a part and to replace it. Reading the names after `covers`, refusing an unknown remedy or a circle, and which of several jobs takes a finding are only tested. |
+| No two jobs have the same number. Each piece of advice cites all the jobs of its own findings and no others, and no other clause cites any. | The order of the jobs and of a reference's numbers, counting from 1 with no gaps, citing each just once, and printing a number with its severity's name are only tested. |
+| A job states and judges each of its findings once, in its severity's words. The rules above for short names and pronouns hold in it, with the job as the whole context. | That it prints just its own remedy, in the first `advise` wording, is only tested. So are the wording and the order of its defects. |
 
 That the report is otherwise word for word the same as without the list, or without `covers`, is
 only tested. So are the list's headings, its warning and its "None."
