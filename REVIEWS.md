@@ -90,3 +90,103 @@ README.md or NOTES.md allows each of these. I saw each happen, and each could hu
   report piped back in as findings. `at=2\"` is unhandled, as inches need quotes: `at="2\""`.
 - 80,000 findings with the list and the trace (2 s), 5,000 different findings on one part, and a
   chain of 100,000 remedies that no finding has (each under 1 s).
+
+## 2027-01-09, second review, at 783fc33
+
+I looked where the review above didn't: at how clauses are joined and punctuated, at verdicts, and at
+ordering, combining and paragraphs. I found two small bugs. Both of the bugs above are still there.
+
+### Bugs, worst first
+
+**1. A no-break space makes two words pass for one, so "not" spreads to another finding.** It's rare,
+but the space can't be seen, and can come with wording pasted from a word processor.
+
+Rules, where `~` stands for U+00A0:
+
+```
+severity A advise "must be {remedy}"
+topic all "All"
+combine by part
+defect unsecured say "{is|are} not~secured"
+defect corroded say "{is|are} corroded"
+remedy replace "replaced"
+part tank "fuel tank"
+```
+
+Findings: `1 tank unsecured A replace` and `2 tank corroded A replace`
+
+- Right: "The fuel tank is corroded and is not secured. It must be replaced.", as with a plain space.
+  NOTES.md says that only one-word states share a verb.
+- Got: "The fuel tank is not secured and corroded, and must be replaced.", in both the body and the
+  list, with exit code 0. That can be read as "not corroded".
+
+**2. A wording's own closing mark is doubled, or left in the middle of a sentence.** It only spoils
+the look of the report, but ordinary rules meet it.
+
+Rules:
+
+```
+severity A advise "must be {remedy} now!" judge "Do not sail!"
+severity B advise "should be {remedy}." judge "Was the insurer told?"
+topic all "All"
+combine by part
+defect bent say "is bent"
+defect worn say "is worn."
+defect loose say "is loose."
+remedy replace "replaced"
+part mast "mast"
+part boom "boom"
+part vang "vang"
+part pole "pole"
+```
+
+Findings: `1 mast bent A`, `2 boom bent A replace`, `3 vang bent B`, `4 pole worn B replace` and
+`5 pole loose B replace`
+
+- Right: "Do not sail!", "must be replaced now!" and "Was the insurer told?", with nothing added.
+  README.md says that `judge` is a whole sentence, and a closing full stop isn't doubled. The pole's
+  sentence should have no full stop inside it, or else such a `say` should be refused.
+- Got: "Do not sail!.", "must be replaced now!.", "Was the insurer told?." and "The pole is worn. and
+  is loose." The list does the same. A `say "is bent."` by itself gives "is bent., and must be
+  replaced."
+
+### For the owner to decide
+
+I saw each of these happen, with exit code 0, and each could hurt a user.
+
+1. **One more detail can soften a finding.** Take `say "is saturated" when reading >= 30`, and then
+   `say "is slightly damp [at {at}]" when reading >= 15`. With `reading=45 at="the tip"`, the rudder
+   "is slightly damp at the tip", since the grave phrasing has no place for `at`. README.md gives that
+   rule, but nothing warns, even with a `detail` rule. The finding could be unhandled instead.
+2. **"Do not" can seem to cover the next defect of a plural subject.** With the example's rules,
+   `1 flares dead A replace` and `2 flares leaking A replace` give "The distress flares do not work
+   and leak." Other rules gave "The cockpit seacocks do not close and drain into the bilge", when
+   they were noted as draining into it.
+3. **In a `judge` sentence, `{it|they}` counts clauses, and not parts.** So
+   `judge "{it needs|they need} watching"` gives "The mast and the boom are corroded. It needs
+   watching.", which seems to leave out the mast, and "The boom is bent and cracked. They need
+   watching." That suits the example's `{this is|these faults are}`, and looks deliberate. But
+   README.md only says that such words agree with the subject.
+4. **A shared count reads as a total.** With the example's rules, `count=3` on each of two guardwires
+   gives "The port and starboard guardwires have 3 broken strands". There are six. The list is right.
+5. **`when noun is seacock` misses "cockpit seacocks",** and `when noun is pump` misses "bilge-pump".
+   Their findings silently go to a later topic.
+6. **A list of remedies can change the work.** "Cleaned" and "repaired or replaced" become "cleaned
+   and repaired or replaced". The example's rules list one part's remedies as they were noted, as in
+   "must be replaced and drawn for inspection".
+7. **Commenting out a rule's first line gives its other lines to the rule above.** After
+   `# severity C`, its indented `advise "can be {remedy} next year"` takes turns with severity A's
+   wording, so every second piece of A's advice is put off for a year.
+8. **A shared noun is always made plural,** as in "the steering and stern gears" and "the forward and
+   aft headses". `noun gear plural gear` is the way round it, but README.md's limits don't warn.
+
+### What else I tried, and found right
+
+- 4,000 random surveys with random `order`, `combine` and `paragraphs` rules, against a model of my
+  own. The topics, paragraphs, passages and their order all matched.
+- 20,000 runs on damaged copies of the example's rules and findings. None panicked. In the 9,665 that
+  gave a report, the stated and the unhandled findings added up to the lines that were noted.
+- Pipes in place of files, a folder, closed standard input and output, empty files, a rule file given
+  twice, a repeated label, two parts that mention each other, and a part that mentions itself.
+- 40,000 findings in one paragraph, 5,000 parts in one subject, 2,000 defects and remedies, a value of
+  200,000 words, and 200,000 lines that are nearly all unhandled. Each took under 5 s.
