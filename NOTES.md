@@ -1,11 +1,7 @@
 # Notes
 
 ## Open questions about the spec
-- Should a job ever be folded into one of another severity? The ticket for `covers` only asks for the
-  same part, but SPEC.md says that findings of different severity are never merged under one judgment
-  (rule 2). So it isn't: a seacock that's to be cleaned at C and replaced at A still has two jobs. The
-  other way round, folding would put off urgent work. If the yard shouldn't quote for both, the milder
-  job could stay in the list and say that the other makes it needless.
+None.
 
 ## Rules that must always hold
 1. Every finding that I noted is stated exactly once in the body, or else listed once as unhandled.
