@@ -396,15 +396,19 @@ const job_rules = """
   part elbow "exhaust elbow" in engine short "elbow"
   """
 
+fn run_files(options: Str, findings: Str, rules: Str) -> CommandResult {
+  write_file("f", findings)
+  write_file("r", rules)
+  run_command("f r {options}")
+}
+
 fn run_jobs(
   options: Str,
   findings: [Str],
   severities: Str = plain_severities,
   rules: Str = job_rules,
 ) -> CommandResult {
-  write_file("f", findings.join("\n"))
-  write_file("r", "{severities}\n{rules}")
-  run_command("f r {options}")
+  run_files(options, findings.join("\n"), "{severities}\n{rules}")
 }
 
 test "a report with no remedies recommends none" with scenarios {
@@ -867,5 +871,80 @@ test "covering an unknown remedy, or itself, is an error with or without the lis
       stderr: "fluent: r:13: a remedy can't cover itself, "
         + "but replace covers clean covers secure covers replace\n",
     }
+  })
+}
+
+test "a detail too many or too few doesn't soften a finding" with scenarios {
+  findings = """
+    1 rudder damp A replace reading=45 at="the tip"
+    2 deck damp A replace reading=20 at="the bow"
+    3 sole damp A replace reading=30
+    4 keel cracked A replace length=120
+    """
+  rules = """
+    severity A advise "must be \{remedy}"
+    topic all "All"
+    remedy replace "replaced"
+    defect damp
+      say "is saturated" when reading >= 30
+      say "is slightly damp [at \{at}]" when reading >= 15
+    defect cracked
+      say "is split at \{at}" when length > 100
+      say "has a hairline crack \{length} mm long"
+    part rudder "rudder"
+    part deck "foredeck"
+    part sole "cabin sole"
+    part keel "keel"
+    """
+  stdout = """
+    All
+    ---
+
+    The foredeck is slightly damp at the bow, and must be replaced. The cabin sole is saturated, and must be replaced.
+
+    Unhandled findings
+    ------------------
+
+    - Line 1: 1 rudder damp A replace reading=45 at="the tip"
+      (phrasing it as damp would leave out the detail at)
+    - Line 4: 4 keel cracked A replace length=120
+      (no phrasing of cracked applies; it may need another detail)
+
+    """
+  with_tool(() => {
+    expect run_files("--width 0", findings, rules)
+      == CommandResult { exit_code: 1, stdout, stderr: "fluent: 2 findings are unhandled\n" }
+  })
+}
+
+test "a later `say` is used if it has the same `when`, or follows none that's met" with scenarios {
+  findings = """
+    1 rudder damp A replace reading=45 at="the tip"
+    2 keel cracked A replace at="the root"
+    """
+  rules = """
+    severity A advise "must be \{remedy}"
+    topic all "All"
+    remedy replace "replaced"
+    defect damp
+      say "is saturated" when reading >= 30
+      say "is slightly damp [at \{at}]" when reading >= 15
+      say "is wet through at \{at}" when reading >= 30
+    defect cracked
+      say "has a crack \{length} long"
+      say "is cracked"
+      say "is cracked at \{at}"
+    part rudder "rudder"
+    part keel "keel"
+    """
+  stdout = """
+    All
+    ---
+
+    The rudder is wet through at the tip, and must be replaced. The keel is cracked at the root, and must be replaced.
+
+    """
+  with_tool(() => {
+    expect run_files("--width 0", findings, rules) == CommandResult { stdout }
   })
 }
