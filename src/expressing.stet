@@ -67,11 +67,35 @@ pub spec fn suits(phrasing: Phrasing, rules: Rules, entry: Entry, part: Part) ->
     }
 }
 
+pub spec fn meets_own_when(phrasing: Phrasing, entry: Entry, part: Part) -> Bool {
+  phrasing.condition.tests.size > 0 and meets(entry, part, phrasing.condition)
+}
+
+// Where the tests were written makes no difference.
+pub spec fn have_same_tests(one: Condition, other: Condition) -> Bool {
+  one.tests.size == other.tests.size and every at in 0..one.tests.size {
+    one.tests[at].field == other.tests[at].field and one.tests[at].check == other.tests[at].check
+  }
+}
+
+// Once the finding meets a `when`, each later phrasing is barred unless it has the same one.
+pub spec fn is_barred(defect: Defect, at: Int, entry: Entry, part: Part) -> Bool {
+  first = defect.phrasings.find_where(each => meets_own_when(each, entry, part)) else return false
+  first < at < defect.phrasings.size
+    and not have_same_tests(defect.phrasings[at].condition, defect.phrasings[first].condition)
+}
+
+pub spec fn may_use(defect: Defect, at: Int, rules: Rules, entry: Entry, part: Part) -> Bool {
+  0 <= at < defect.phrasings.size
+    and suits(defect.phrasings[at], rules, entry, part)
+    and not is_barred(defect, at, entry, part)
+}
+
 pub spec fn can_be_worded(rules: Rules, entry: Entry, part: Part, defect: Defect) -> Bool {
   opaque
   names_known_parts(rules.inventory, entry)
     and remedy_can_be_worded(rules, entry)
-    and (any phrasing in defect.phrasings { suits(phrasing, rules, entry, part) })
+    and (any at in 0..defect.phrasings.size { may_use(defect, at, rules, entry, part) })
     and every phrasing in defect.phrasings { has_numbers_for(entry, part, phrasing.condition) }
 }
 
@@ -118,9 +142,7 @@ pub spec fn is_right_remedy(treatment: Treatment?, rules: Rules, entry: Entry) -
     and any values: Map<Text, Phrase> { given.phrase == remedy.template.spelled(values) }
 }
 
-// Whether these are the words of the first phrasing that suits the finding, and of its remedy. Each
-// detail has to be in one of them, or else be what chose the phrasing, and each that has a slot for
-// it has to hold it as a detail.
+// Whether these are the words of the first phrasing that may be used, and of the finding's remedy.
 pub spec fn has_right_words(
   observation: Phrase,
   treatment: Treatment?,
@@ -130,8 +152,22 @@ pub spec fn has_right_words(
   defect: Defect,
 ) -> Bool {
   opaque
-  at = defect.phrasings.find_where(each => suits(each, rules, entry, part)) else return false
-  phrasing = defect.phrasings[at]
+  any at in 0..defect.phrasings.size {
+    may_use(defect, at, rules, entry, part)
+      and (every earlier in 0..at { not may_use(defect, earlier, rules, entry, part) })
+      and has_words_of(defect.phrasings[at], observation, treatment, rules, entry)
+  }
+}
+
+// Each detail has to be in the phrasing's words or the remedy's, or else be what chose the
+// phrasing, and each that has a slot for it has to hold it as a detail.
+pub spec fn has_words_of(
+  phrasing: Phrasing,
+  observation: Phrase,
+  treatment: Treatment?,
+  rules: Rules,
+  entry: Entry,
+) -> Bool {
   is_right_remedy(treatment, rules, entry)
     and (any values: Map<Text, Phrase> { observation == phrasing.template.spelled(values) })
     and (every name, detail in entry.details {

@@ -20,14 +20,14 @@ const rule_text = """
   part keel "keel"
   """
 
-fn triage_text(text: Str) -> Triage {
-  found = rule_reader.read_rules([Source { file: "rules", text: rule_text }])
+fn triage_text(text: Str, own_rules: Str = rule_text) -> Triage {
+  found = rule_reader.read_rules([Source { file: "rules", text: own_rules }])
   triage(found, jottings.in_lines(tokens.split_lines(text)))
 }
 
 // The finding's wording, or else the reason that it has none.
-fn outcome(line: Str) -> Text {
-  found = triage_text(line)
+fn outcome(line: Str, own_rules: Str = rule_text) -> Text {
+  found = triage_text(line, own_rules)
   finding = found.findings.first() else return found.unhandled[0].reason
   templates.render(finding.observation, false, part => "part {part}")
 }
@@ -73,4 +73,64 @@ test "a label that's used again is set aside, so that the trace is never in doub
   expect found.findings.map(finding => finding.line) == [1]
   expect found.unhandled.map(each => (each.jotting.line, each.reason))
     == [(3, "the label 1 was already used on line 1")]
+}
+
+// The last two are one `when`, written in two ways.
+table When  | text: Str                             | least: Int? | group: Int {
+  always    | ""                                    | none        | 0
+  damp      | "when reading >= 15"                  | 15          | 1
+  over      | "when reading > 29"                   | 30          | 2
+  of_mast   | "when reading >= 30 and part is mast" | 30          | 3
+  wet       | "when reading >= 30"                  | 30          | 4
+  wet_again | "when reading\n >= 30.0"              | 30          | 4
+}
+
+table Slot | text: Str {
+  lacking  | ""
+  optional | `[{at}]`
+  needed   | `{at}`
+}
+
+data Say { when: When, slot: Slot, shows_reading: Bool }
+
+// What should become of a finding, by a plain model. A phrasing's words are its position.
+fn expected_outcome(says: [Say], reading: Int, has_place: Bool) -> Text {
+  met = says.first_where(say => say.when.least is some(least) and reading >= least)
+  var left_out = List<Text>(), is_decided = false
+  for at, say in says {
+    if not is_decided and met == say {
+      is_decided = true
+      left_out.clear()
+    }
+
+    if say.when.group != (if is_decided { met?.when.group else 0 } else { 0 }) { continue }
+    if say.slot is :needed and not has_place { continue }
+    if say.when is :always and not say.shows_reading {
+      left_out.push("reading")
+    } else if say.slot is :lacking and has_place {
+      left_out.push("at")
+    } else {
+      place = if has_place { " top" } else { "" }
+      return if say.shows_reading { "{at}{place} {reading}" } else { "{at}{place}" }
+    }
+  }
+
+  name = left_out.first() else return "no phrasing of damp applies; it may need another detail"
+  "phrasing it as damp would leave out the detail {name}"
+}
+
+test "the first `when` that a finding meets decides its words" (first: Say, rest: List<Say>) {
+  says = [first] + rest
+  var text = "severity B judge \"x\"\ntopic all \"All\"\npart mast \"mast\"\ndefect damp\n"
+  for at, say in says {
+    shown = if say.shows_reading { `{reading}` } else { "" }
+    text.add(" say \"{at} {say.slot.text} {shown}\" {say.when.text}\n")
+  }
+
+  for reading in [14, 15, 30] {
+    for has_place in [false, true] {
+      line = "1 mast damp B reading={reading} {if has_place { "at=top" } else { "" }}"
+      expect (line, outcome(line, text)) == (line, expected_outcome(says, reading, has_place))
+    }
+  }
 }
