@@ -1,7 +1,10 @@
 # Notes
 
 ## Open questions about the spec
-None.
+- If a finding meets two different `when`s, does only the first count? The ticket on softened wording
+  says that a finding is never put in the words of a later phrasing with another `when` than one that it
+  meets. But its own case has `reading >= 30`, `reading >= 15` and `reading >= 30` again, and gives a
+  reading of 45 the third. So only the first counts (rule 14).
 
 ## Rules that must always hold
 1. Every finding that I noted is stated exactly once in the body, or else listed once as unhandled.
@@ -27,6 +30,8 @@ None.
 12. With the list and the references taken out, the report says word for word what it says without
     `--recommendations`.
 13. Apart from the list and the references, `covers` changes no word of the report.
+14. A finding is never put in the words of a phrasing that comes after the first `when` that it meets,
+    and that has another `when`, or none.
 
 ## Other rules that a user would notice
 - A full description that fits another part, as "anchor" fits "kedge anchor", is an error in the rules.
@@ -44,6 +49,10 @@ None.
 - Findings that both lack a field, such as a remedy, don't combine by it.
 - A detail counts as expressed if the wording shows it, or if the phrasing's `when` tests it with `is`
   or a comparison. `is not` doesn't count.
+- Two `when`s are the same if they have the same tests and values in the same order. Quotes and
+  how a number is written make no difference, but `>= 30` isn't `> 29`.
+- If a finding meets a `when` and is unhandled, the reason is about the phrasings with that `when`, and
+  not about an earlier one that was passed over.
 - A finding is unhandled if it reuses a label, if a rule compares one of its values with a number and
   it isn't one, or if its severity lacks the `advise` or `judge` that it needs.
 - Two findings in one passage that say the same of the same part share a clause, which the trace links

@@ -184,7 +184,7 @@ files, such as one for the house style and one for the boat's parts.
 | `title "TEXT"` | The report's title. |
 | `severity NAME heading "…" advise "…" judge "…"` | Declare the worst first. `advise` judges findings that have a remedy, which goes in `{remedy}`, and `judge` is a whole sentence for those that don't. Give either several times, and the wordings take turns. `heading` is optional, and goes above the severity's jobs in the list. Give it once, anywhere after the name. |
 | `topic NAME "HEADING" when …` | A section. The first topic that matches takes a finding. |
-| `defect NAME say "…" when …` | What's said of the part. With several `say`s, the first is used that applies and leaves no detail out. |
+| `defect NAME say "…" when …` | What's said of the part. With several `say`s, the first is used that applies and leaves no detail out. But once a finding meets a `when`, a later `say` is only tried if it has the same `when`, test for test. If none of those fits, the finding is unhandled. So put the gravest first. |
 | `remedy NAME "…" covers NAME, …` | The words for `{remedy}`, which can show details too. `covers` is optional, and names the remedies that this one makes needless in the list. They may be declared later, or in another file. An unknown one is an error, and so is a remedy that ends up covering itself. |
 | `detail NAME, …` | Declares details. It's optional, but once there's one, any rule that shows, tests or combines by an undeclared detail is an error. These rules add up, in any of the files, and a name may be repeated or go unused. It can't be a built-in field, such as `area`. |
 | `part ID "NAME" in AREA located "…" short "…", "…" plural` | A part. All after its name is optional. Each name has to end with its noun, and what follows the noun goes in `located`. `plural` is for a part such as "keel bolts". |
@@ -253,7 +253,7 @@ the list.
 |-|-|
 | Each line that isn't blank or a comment is either stated by exactly one clause and judged by exactly one clause, or else listed once as unhandled. | Splitting the file into lines, and telling comments from findings, are only tested. |
 | A finding is in the body if its line parses, its label is new, and the rules can express it, as [src/expressing.stet](src/expressing.stet) spells out. | Parsing the line, and the reason that's given for an unhandled one, are only tested. |
-| A finding in the body has the label, part, defect, severity and remedy that were noted, and the first phrasing that applies and leaves no detail out. Each detail is in that wording or the remedy's, or is tested by the phrasing's `when`. | That each detail lands in its own slot is only tested. So is reading a `when`, and that has a bug: `when on is @elbow` doesn't apply to `on=@elbow`, though `when on is elbow` does. See [REVIEWS.md](REVIEWS.md). |
+| A finding in the body has the label, part, defect, severity and remedy that were noted, and the first phrasing that applies and leaves no detail out. That's never one that comes after the first `when` that the finding meets, unless it has the same tests. Each detail is in that wording or the remedy's, or is tested by the phrasing's `when`. | That each detail lands in its own slot is only tested. So is reading a `when`, and that has a bug: `when on is @elbow` doesn't apply to `on=@elbow`, though `when on is elbow` does. See [REVIEWS.md](REVIEWS.md). |
 | All the findings under one judgment have that judgment's severity, and its words are one of that severity's `advise` or `judge` wordings. | Which of them is chosen is only tested. |
 | A judgment of a finding with no remedy, which is a `judge` sentence, never follows a finding of another severity in its paragraph. | Where else paragraphs break, and that no needless break is added, are only tested. |
 | If a finding's remedy shows a detail, all the findings under its judgment have remedies that show one and say the same. | Comparing two remedies' words and parts, and printing that remedy just once, are only tested. |

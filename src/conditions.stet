@@ -125,6 +125,16 @@ pub fn Condition.holds(self, facts: Facts) -> Bool {
   @tests.all(test => test.holds(facts))
 }
 
+// Whether the two have the same tests in the same order, wherever they were written.
+pub fn Condition.is_same_as(self, other: Condition) -> Bool {
+  if @tests.size != other.tests.size { return false }
+  for at, test in @tests {
+    if test.field != other.tests[at].field or test.check != other.tests[at].check { return false }
+  }
+
+  true
+}
+
 pub spec fn Condition.tests_detail(self, name: Text) -> Bool {
   any test in @tests { test.field == :detail(name) }
 }

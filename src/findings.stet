@@ -184,9 +184,7 @@ fn choose_words(
     }
   }
 
-  observation = choose_phrasing(defect, facts, values, in_remedy)
-  prove defect.phrasings.find_where(each => says_all(each, facts, values, in_remedy))
-    == defect.phrasings.find_where(each => expressing.suits(each, rules, entry, part))
+  observation = choose_phrasing(defect, facts, values, in_remedy, proof_only(entry), part)
   (observation, treatment)
 }
 
@@ -311,39 +309,65 @@ spec fn says_all(
     }
 }
 
-// Returns the first phrasing that applies and leaves no detail unsaid.
+// Returns the first phrasing that applies and leaves no detail unsaid. Once the finding has met a
+// `when`, only phrasings with the same one are tried, since any other may be milder.
 fn choose_phrasing(
   defect: Defect,
   facts: Facts,
   values: Map<Text, Phrase>,
   in_remedy: [Text],
+  entry: ProofOnly<Entry>,
+  part: ProofOnly<Part>,
 ) -> Phrase {
+  proved require every field: Field { facts.get(field) == expressing.fact(entry, part, field) }
   claim if fails {
-    (every phrasing in defect.phrasings { not says_all(phrasing, facts, values, in_remedy) })
+    (every at in 0..defect.phrasings.size {
+      expressing.is_barred(defect, at, entry, part)
+        or not says_all(defect.phrasings[at], facts, values, in_remedy)
+    })
       or any phrasing in defect.phrasings {
         any test in phrasing.condition.tests { test.is_puzzled_by(facts.get(test.field)) }
       }
   }
 
   claim if succeeds {
-    defect.phrasings.find_where(each => says_all(each, facts, values, in_remedy)) is some(at)
-      and result == defect.phrasings[at].template.spelled(values)
-      and every name, value in values {
-        if defect.phrasings[at].template.shows(values, name) {
-          every piece in value { result.has(piece) }
+    any at in 0..defect.phrasings.size {
+      says_all(defect.phrasings[at], facts, values, in_remedy)
+        and not expressing.is_barred(defect, at, entry, part)
+        and (every earlier in 0..at {
+          expressing.is_barred(defect, earlier, entry, part)
+            or not says_all(defect.phrasings[earlier], facts, values, in_remedy)
+        })
+        and result == defect.phrasings[at].template.spelled(values)
+        and every name, value in values {
+          if defect.phrasings[at].template.shows(values, name) {
+            every piece in value { result.has(piece) }
+          }
         }
-      }
+    }
   }
 
-  var first_unsaid: Text? = none
+  var first_met: Size? = none, first_unsaid: Text? = none
   for at, phrasing in defect.phrasings {
-    invariant every earlier in defect.phrasings[..at] {
-      not says_all(earlier, facts, values, in_remedy)
+    invariant first_met
+      == defect.phrasings[..at].find_where(each => expressing.meets_own_when(each, entry, part))
+    invariant every earlier in 0..at {
+      expressing.is_barred(defect, earlier, entry, part)
+        or not says_all(defect.phrasings[earlier], facts, values, in_remedy)
+    }
+
+    if first_met is some(met)
+        and not phrasing.condition.is_same_as(defect.phrasings[met].condition) {
+      continue
+    }
+
+    if not phrasing.condition.holds(facts) { continue }
+    if first_met is none and not phrasing.condition.tests.is_empty() {
+      first_met = at
+      first_unsaid = none  // The reason has to be about the phrasings with this `when`.
     }
 
     filled = phrasing.template.fill(values) else continue
-    if not phrasing.condition.holds(facts) { continue }
-
     said = filled.used + phrasing.condition.conveyed_details() + in_remedy
     names = values.keys()
     unsaid = names.first_where(name => not said.has(name)) else {

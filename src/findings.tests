@@ -134,3 +134,22 @@ test "the first `when` that a finding meets decides its words" (first: Say, rest
     }
   }
 }
+
+const split_rules = """
+  severity B judge "x"
+  topic all "All"
+  part keel "keel"
+  defect cracked
+    say "is cracked"
+    say "is split at \{at}" when length > 100 and part is keel
+    say "is split" when part is keel and length > 100
+    say "has a hairline crack \{length} long"
+  """
+
+test "a `when` counts even if its phrasing needs a detail that's missing" {
+  expect outcome("1 keel cracked B length=9", split_rules) == "has a hairline crack 9 long"
+  expect outcome("1 keel cracked B length=120", split_rules)
+    == "no phrasing of cracked applies; it may need another detail"
+  expect outcome("1 keel cracked B length=2m", split_rules)
+    == `a rule compares "2m" with a number, and it isn't one`
+}
