@@ -948,3 +948,39 @@ test "a later `say` is used if it has the same `when`, or follows none that's me
     expect run_files("--width 0", findings, rules) == CommandResult { stdout }
   })
 }
+
+test "a condition matches a mention that's written as it was noted" with scenarios {
+  findings = """
+    1 hose touching A reroute on=@elbow
+    2 cable touching A reroute on=@tank
+    """
+  rules = """
+    severity A advise "must be \{remedy}"
+    topic text "Plain text" when on is "@elbow"
+    topic other "Other" when on is not @elbow
+    topic fire "Fire risks" when on is @elbow
+    defect touching
+      say "is being scorched by \{on}" when on is @elbow
+      say "rests against \{on}"
+    remedy reroute "rerouted"
+    part hose "fuel hose"
+    part cable "throttle cable"
+    part elbow "exhaust elbow"
+    part tank "water tank"
+    """
+  stdout = """
+    Other
+    -----
+
+    The throttle cable rests against the water tank, and must be rerouted.
+
+    Fire risks
+    ----------
+
+    The fuel hose is being scorched by the exhaust elbow, and must be rerouted.
+
+    """
+  with_tool(() => {
+    expect run_files("--width 0", findings, rules) == CommandResult { stdout }
+  })
+}
