@@ -153,3 +153,41 @@ test "a `when` counts even if its phrasing needs a detail that's missing" {
   expect outcome("1 keel cracked B length=2m", split_rules)
     == `a rule compares "2m" with a number, and it isn't one`
 }
+
+// The ways to write a value, in a finding or in a condition.
+table Spelling   | text: Str | meaning: Str {
+  word           | `boom`    | "boom"
+  mention        | `@boom`   | "boom"
+  quoted         | `"boom"`  | "boom"
+  quoted_mention | `"@boom"` | "@boom"
+  other_word     | `mast`    | "mast"
+  other_mention  | `@mast`   | "mast"
+}
+
+test "each kind of condition reads a value as a finding does" (
+  noted: Spelling,
+  tested: Spelling,
+  alternatives: List<Spelling>,
+  is_negated: Bool,
+) {
+  values = [tested] + alternatives
+  check = "is {if is_negated { "not" } else { "" }} {values.map(each => each.text).join(" or ")}"
+  text = """
+    severity B judge "x"
+    part mast "mast"
+    part boom "boom"
+    topic met "Met" when on {check}
+    topic by_part "By part" when part {check}
+    topic other "Other"
+    defect chafing say "met \{on}" when on {check} say "other \{on}"
+    combine by part when on {check}
+    """
+  is_met = values.any(each => each.meaning == noted.meaning) != is_negated
+  is_met_by_part = values.any(each => each.meaning == "mast") != is_negated
+
+  line = "1 mast chafing B on={noted.text}"
+  finding = triage_text(line, text).findings[0]
+  expect finding.topic == if is_met { 0 } else if is_met_by_part { 1 } else { 2 }
+  expect outcome(line, text).starts_with("met") == is_met
+  expect (finding.shared_values[0] is not none) == is_met
+}
