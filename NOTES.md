@@ -49,8 +49,8 @@
 - Findings that both lack a field, such as a remedy, don't combine by it.
 - A detail counts as expressed if the wording shows it, or if the phrasing's `when` tests it with `is`
   or a comparison. `is not` doesn't count.
-- Two `when`s are the same if they have the same tests and values in the same order. Quotes and
-  how a number is written make no difference, but `>= 30` isn't `> 29`.
+- Two `when`s are the same if they have the same tests and values in the same order. Quotes, a mention's
+  `@` and how a number is written make no difference, but `>= 30` isn't `> 29`.
 - If a finding meets a `when` and is unhandled, the reason is about the phrasings with that `when`, and
   not about an earlier one that was passed over.
 - A finding is unhandled if it reuses a label, if a rule compares one of its values with a number and

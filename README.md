@@ -204,7 +204,8 @@ finding of another severity. That doesn't move the breaks that the `paragraphs` 
 also have `is not`, `<`, `<=` and `>`. A field is `part`, `noun` (in lower case), `area`, `defect`,
 `severity`, `remedy` or the name of a detail. Declare your details, so that a misnamed one is
 always refused. With no `detail` rule, a field in a phrasing is only refused if it looks like a
-misspelling of another.
+misspelling of another. An unquoted `@elbow` means just what `elbow` does, so `when on is @elbow`
+matches `on=@elbow`. In quotes it's plain text.
 
 **In wording,** `{is|are}` agrees with the subject, `{at}` is a detail, and words in square brackets
 appear only if the finding has their details.
@@ -253,7 +254,7 @@ the list.
 |-|-|
 | Each line that isn't blank or a comment is either stated by exactly one clause and judged by exactly one clause, or else listed once as unhandled. | Splitting the file into lines, and telling comments from findings, are only tested. |
 | A finding is in the body if its line parses, its label is new, and the rules can express it, as [src/expressing.stet](src/expressing.stet) spells out. | Parsing the line, and the reason that's given for an unhandled one, are only tested. |
-| A finding in the body has the label, part, defect, severity and remedy that were noted, and the first phrasing that applies and leaves no detail out. That's never one that comes after the first `when` that the finding meets, unless it has the same tests. Each detail is in that wording or the remedy's, or is tested by the phrasing's `when`. | That each detail lands in its own slot is only tested. So is reading a `when`, and that has a bug: `when on is @elbow` doesn't apply to `on=@elbow`, though `when on is elbow` does. See [REVIEWS.md](REVIEWS.md). |
+| A finding in the body has the label, part, defect, severity and remedy that were noted, and the first phrasing that applies and leaves no detail out. That's never one that comes after the first `when` that the finding meets, unless it has the same tests. Each detail is in that wording or the remedy's, or is tested by the phrasing's `when`. | That each detail lands in its own slot is only tested. So is reading a `when`. |
 | All the findings under one judgment have that judgment's severity, and its words are one of that severity's `advise` or `judge` wordings. | Which of them is chosen is only tested. |
 | A judgment of a finding with no remedy, which is a `judge` sentence, never follows a finding of another severity in its paragraph. | Where else paragraphs break, and that no needless break is added, are only tested. |
 | If a finding's remedy shows a detail, all the findings under its judgment have remedies that show one and say the same. | Comparing two remedies' words and parts, and printing that remedy just once, are only tested. |

@@ -40,9 +40,16 @@ pub data Condition { tests: List<Test> = [] }
 // A value that a rule compares with a number, and that isn't one.
 pub data NotANumber { value: Text }
 
+// A mention such as @elbow is tested by the part's id, which is what a finding's facts hold.
+fn parse_value(edit cursor: Cursor) -> Text {
+  is_word = cursor.is_at(:word)
+  text = cursor.value("a value")
+  if is_word and text != "@" { text.trim_prefix("@") } else { text }
+}
+
 fn parse_values(edit cursor: Cursor) -> List<Text> {
-  var values: List<Text> = [cursor.value("a value")]
-  while cursor.eat("or") { values.push(cursor.value("a value")) }
+  var values: List<Text> = [parse_value(edit cursor)]
+  while cursor.eat("or") { values.push(parse_value(edit cursor)) }
   values
 }
 

@@ -36,6 +36,12 @@ test "comparing words with a number fails, and isn't just false" {
   expect holds("when where > 3") fails NotANumber { value: "the heel" }
 }
 
+test "an @ makes no difference to a `when`, unless it's in quotes or names nothing" {
+  expect parse("when on is @elbow").is_same_as(parse("when on is elbow"))
+  expect not parse(`when on is "@elbow"`).is_same_as(parse("when on is elbow"))
+  expect parse("when on is @").is_same_as(parse(`when on is "@"`))
+}
+
 test "a malformed condition is refused" {
   text = each("when", "when area", "when area is", "when a > b", "when a is b and", "when a = b")
   expect parse(text) fails tokens.Mistake { .. }
