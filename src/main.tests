@@ -984,3 +984,37 @@ test "a condition matches a mention that's written as it was noted" with scenari
     expect run_files("--width 0", findings, rules) == CommandResult { stdout }
   })
 }
+
+test "a no-break space parts two words, and a line of one is blank" with scenarios {
+  findings = """
+    1 tank unsecured A replace\u{a0}
+    \u{a0}
+    2\u{202f}tank\u{2003}corroded A replace
+    """
+  rules = """
+    severity A advise "must be \{remedy}"
+    topic all "All"
+    remedy replace "replaced"
+    combine by part
+    defect unsecured say "\{is|are} not\u{a0}secured"
+    defect corroded
+    \u{a0} say "\{is|are} corroded"
+    part tank "fuel\u{a0}tank"
+    """
+  stdout = """
+    All
+    ---
+
+    The fuel tank is corroded and is not secured. It must be replaced. [A.1]
+
+    Recommendations
+    ---------------
+
+    Severity A
+    A.1 The fuel tank is corroded and is not secured. It must be replaced.
+
+    """
+  with_tool(() => {
+    expect run_files("-r --width 0", findings, rules) == CommandResult { stdout }
+  })
+}
