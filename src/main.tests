@@ -1,4 +1,5 @@
 // These tests run the real main on a simulated machine.
+import random
 import server/scenarios { CommandResult, read_file, run_command, start_command, write_file }
 
 const house = """
@@ -1016,5 +1017,36 @@ test "a no-break space parts two words, and a line of one is blank" with scenari
     """
   with_tool(() => {
     expect run_files("-r --width 0", findings, rules) == CommandResult { stdout }
+  })
+}
+
+// Unicode's space separators (Zs), written out so as not to share the program's way of finding
+// them.
+const spaces = " \u{a0}\u{1680}\u{2000}\u{2001}\u{2002}\u{2003}\u{2004}\u{2005}\u{2006}\u{2007}"
+  + "\u{2008}\u{2009}\u{200a}\u{202f}\u{205f}\u{3000}"
+
+fn with_any_spaces(text: Str, edit rng: random.Rng) -> Text {
+  choices = spaces.char_list()
+  var swapped = ""
+  for c in text.chars {
+    swapped.push_char(if c == ' ' { choices[rng.below(choices.size)] } else { c })
+  }
+
+  swapped
+}
+
+fn example_file(name: Str) -> Text { read_file(name) else panic("it's one of the examples") }
+
+test "swapping spaces for others of Unicode's changes nothing" (seed: u64, width: u8)
+    with scenarios {
+  scenarios.run(main, autostart: false, files: example, () => {
+    var rng = random.new(seed)
+    findings = "{example_file("kittiwake.findings")}\n \n #  A comment\n x1 sail torn A  \n x2 sail torn A at=\" \"\n"
+    rules = "{example_file("house.rules")}\n \n{example_file("kittiwake.rules")}"
+    options = "-r --trace --width {width}"
+    plain = run_files(options, findings, rules)
+    expect plain.stderr == "fluent: 2 findings are unhandled\n"
+    expect run_files(options, with_any_spaces(findings, edit rng), with_any_spaces(rules, edit rng))
+      == plain
   })
 }
