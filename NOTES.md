@@ -32,6 +32,8 @@
 13. Apart from the list and the references, `covers` changes no word of the report.
 14. A finding is never put in the words of a phrasing that comes after the first `when` that it meets,
     and that has another `when`, or none.
+15. Swapping a plain space for another of Unicode's spaces, in the rules or the findings, changes nothing
+    in the report.
 
 ## Other rules that a user would notice
 - A full description that fits another part, as "anchor" fits "kedge anchor", is an error in the rules.

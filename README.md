@@ -170,7 +170,9 @@ Without `--recommendations`, a valid `covers` changes nothing.
 
 Each line is `LABEL PART DEFECT SEVERITY [REMEDY] [NAME=VALUE ...]`. Put a value in quotes if it has
 a space or one of `,=<>`, and write `\"` for inches. A value such as `on=@elbow` mentions another
-part. In both kinds of file, a `#` with a space after it starts a comment.
+part. In both kinds of file, a `#` with a space after it starts a comment, and each of Unicode's
+spaces, such as a no-break space, is read and printed as a plain one, even in quotes. So a line may wrap
+there.
 
 A line that the rules can't express in full is listed under "Unhandled findings", with the reason.
 

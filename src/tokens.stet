@@ -1,5 +1,6 @@
 // The words, quotations and symbols that both rules and findings are written in.
 import scan
+import unicode
 
 pub type Kind = word | quoted | symbol
 pub data Token { kind: Kind, text: Text, line: Int }
@@ -13,10 +14,14 @@ const blanks = ascii_set(" \t")
 const symbols: List<Text> = ["<=", ">=", "<", ">", "=", ","]
 const line_endings: List<Text> = ["\r\n", "\r", "\u{b}", "\u{c}", "\u{85}", "\u{2028}", "\u{2029}"]
 
+fn with_plain_spaces(text: Str) -> Text {
+  unicode.split_where(text, c => unicode.category(c) is :space_separator).join(" ")
+}
+
 // Whatever an editor may show as a line break ends a line. Otherwise a comment could swallow the
-// findings after it.
+// findings after it. Every kind of space becomes a plain one, so no later code meets another.
 pub fn split_lines(text: Str) -> List<Text> {
-  var plain = copy text
+  var plain = with_plain_spaces(text)
   for ending in line_endings { plain = plain.replace(ending, "\n") }
   plain.lines().map(line => copy line)
 }
