@@ -1050,3 +1050,58 @@ test "swapping spaces for others of Unicode's changes nothing" (seed: u64, width
       == plain
   })
 }
+
+test "a sentence that has a closing mark gets no full stop" with scenarios {
+  findings = """
+    1 mast bent A
+    2 boom bent A replace at="12 in."
+    3 vang bent B at="12 in."
+    """
+  rules = """
+    severity A advise "must be \{remedy} now!" judge "Do not sail!"
+    severity B judge "Was the insurer told?"
+    topic all "All"
+    defect bent say "is bent [at \{at}]"
+    remedy replace "replaced"
+    part mast "mast"
+    part boom "boom"
+    part vang "vang"
+    """
+  stdout = """
+    All
+    ---
+
+    The mast is bent. Do not sail! The boom is bent at 12 in., and must be replaced now! [A.1]
+
+    The vang is bent at 12 in. Was the insurer told?
+
+    Recommendations
+    ---------------
+
+    Severity A
+    A.1 The boom is bent at 12 in., and must be replaced now!
+
+    """
+  with_tool(() => {
+    expect run_files("-r --width 0", findings, rules) == CommandResult { stdout }
+  })
+}
+
+test "a `say` or a remedy that can end in a closing mark is refused" with scenarios {
+  rules = """
+    severity A advise "must be \{remedy}"
+    topic all "All"
+    remedy replace "replaced"
+    defect worn say "is worn"
+    remedy clean "cleaned [by \{by}]"
+    part pole "pole"
+    """
+  (right, wrong, line) =
+    each((`"is worn"`, `"is worn. [See photo {photo}]"`, 4), (`{by}]`, `{by}!]`, 5))
+  stderr = "fluent: r:{line}: a defect's or a remedy's wording can't end in . ! or ?, "
+    + "as its sentence may go on\n"
+  with_tool(() => {
+    expect run_files("--width 0", "1 pole worn A replace", rules.replace(right, wrong))
+      == CommandResult { exit_code: 2, stderr }
+  })
+}
