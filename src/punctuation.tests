@@ -1,0 +1,103 @@
+// Draws wordings that are full of marks, spaces and brackets, and checks how they're punctuated.
+import ./jottings
+import ./report
+import ./rule_reader { Source }
+import ./rules { Rules }
+
+table Scrap   | text: Str {
+  nothing     | ""
+  space       | " "
+  word        | "worn"
+  digit       | "5"
+  stop        | "."
+  spaced_stop | ". "
+  bang        | "!"
+  query       | "?"
+  comma       | ","
+  semicolon   | ";"
+  colon       | ":"
+  open        | "("
+  close       | ")"
+}
+
+type Bit = fixed(Scrap) | agreeing(Scrap, Scrap) | detail | brackets(before: Scrap, after: Scrap)
+type Wording = List<Bit> where it.size <= 6
+
+// Each slot is named by its position.
+fn as_written(wording: [Bit]) -> Text {
+  var text = "is"
+  for at, bit in wording {
+    text.add(match bit {
+      :fixed(scrap) => scrap.text
+      :agreeing(singular, plural) => "\{{singular.text}|{plural.text}}"
+      :detail => "\{d{at}}"
+      :brackets(before, after) => "[{before.text}\{d{at}}{after.text}]"
+    })
+  }
+
+  text
+}
+
+// Each detail has this value. Brackets are kept if their position's bit is set in `kept`.
+fn as_read(wording: [Bit], is_plural: Bool, kept: Int, value: Str) -> Text {
+  var text = "is"
+  for at, bit in wording {
+    text.add(match bit {
+      :fixed(scrap) => scrap.text
+      :agreeing(singular, plural) => if is_plural { plural.text } else { singular.text }
+      :detail => value
+      :brackets(before, after) => if is_kept(kept, at) {
+        "{before.text}{value}{after.text}"
+      } else {
+        ""
+      }
+    })
+  }
+
+  text
+}
+
+fn is_kept(kept: Int, at: Size) -> Bool { ((kept >> at) & 1) == 1 }
+
+fn is_closed(text: Str) -> Bool { text.trim().bytes.last() is some('.' | '!' | '?') }
+
+fn read_rules(text: Str) -> Rules { rule_reader.read_rules([Source { file: "r", text }]) }
+
+fn line_refused(text: Str) -> Int? {
+  _ = read_rules(text) catch e { return e.place.line }
+  none
+}
+
+test "a defect or a remedy is refused just if it can end its sentence" (wording: Wording) {
+  var can_close = false
+  for kept in 0..1 << wording.size {
+    for is_plural in [false, true] {
+      if is_closed(as_read(wording, is_plural, kept, "x")) { can_close = true }
+    }
+  }
+
+  for opening in ["defect d say", "defect d say \"is bent\" say", "remedy r"] {
+    expect line_refused("{opening}\n \"{as_written(wording)}\"") == if can_close { 2 } else { none }
+  }
+}
+
+// The clauses of a report on one mast.
+fn told(more_rules: Str, finding: Str) -> List<Text> {
+  found = read_rules("topic all \"All\"\npart mast \"mast\"\n{more_rules}")
+  composed = report.compose(found, jottings.in_lines(["1 mast {finding}"]))
+  composed.sections[0].paragraphs[0].map(written => written.text)
+}
+
+test "a sentence gets a full stop just if it has no closing mark" (last: Scrap, other: Scrap) {
+  ending = "x{other.text.trim()}{last.text}"
+  closed = if is_closed(ending) { ending.trim() } else { "{ending.trim()}." }
+  more = """
+    severity A advise "must be \{remedy} {ending}" judge "see {ending}"
+    severity B advise "should be \{remedy}"
+    defect bent say "is bent [at \{at}]"
+    remedy move "moved [to \{to}]"
+    """
+  expect told(more, "bent A at=\"{ending}\"") == ["The mast is bent at {closed}", "See {closed}"]
+  expect told(more, "bent A move")[1] == "and must be moved {closed}"
+  expect told(more, "bent B move to=\"{ending}\"")[1] == "and should be moved to {closed}"
+}
