@@ -34,6 +34,7 @@
     and that has another `when`, or none.
 15. Swapping a plain space for another of Unicode's spaces, in the rules or the findings, changes nothing
     in the report.
+16. The program never adds a full stop after a closing mark.
 
 ## Other rules that a user would notice
 - A full description that fits another part, as "anchor" fits "kedge anchor", is an error in the rules.
@@ -65,6 +66,10 @@
 - Only one-word states share a verb, as in "is bent and cracked", and they come before the part's other
   defects.
 - `up to N` splits evenly, so five passages with a limit of four make paragraphs of three and two.
+- Only a sentence's last character counts as its closing mark, so "(do not sail!)" gets a full stop. A
+  mark in an `advise` wording is always printed, even after a detail that ends in one.
+- In looking for a closing mark at the end of a `say` or a remedy, the singular and the plural both
+  count, and so does leaving out any of its brackets, even if another slot has the same detail.
 - A topic with no findings is left out.
 - Jobs go by a remedy's name and by its details' names and exact values, and not by how they read. So
   `with=Steel` and `with=steel` make two jobs, as do two remedies with the same words.

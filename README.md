@@ -212,6 +212,12 @@ matches `on=@elbow`. In quotes it's plain text.
 **In wording,** `{is|are}` agrees with the subject, `{at}` is a detail, and words in square brackets
 appear only if the finding has their details.
 
+**Closing marks.** A sentence gets a full stop unless it already ends in `.`, `!` or `?`, as
+`judge "Do not sail!"` does. A `say` or a remedy may be followed by more of its sentence, so it's an
+error if its fixed words can end in one of those, with or without its brackets. That refuses a closing
+abbreviation too. Spell it out, as in `say "is worn by {depth} inches"`, or put it in the detail, as in
+`depth="2 in."`, which keeps its mark.
+
 ## How parts are mentioned
 
 - A part is described **in full** the first time in each section.

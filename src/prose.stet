@@ -326,6 +326,12 @@ fn name_all(inventory: Inventory, made: [Mention]) -> Text {
 }
 
 fn punctuate(text: Str, joiner: Joiner, next: Joiner) -> Text {
-  marked = if text.ends_with(next.mark) { copy text } else { "{text}{next.mark}" }
+  is_marked = if next is :new_sentence {
+    english.has_closing_mark(text)
+  } else {
+    text.ends_with(next.mark)
+  }
+
+  marked = if is_marked { copy text } else { "{text}{next.mark}" }
   if joiner is :new_sentence { english.capitalize(marked) } else { marked }
 }

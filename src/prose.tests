@@ -263,7 +263,7 @@ test "any declared plural is printed as it was written, and still compared witho
   expect tell_of_pair("Thing", plural).starts_with("The fixed and spare {plural} are bent.")
 
   rules = "part a \"fixed Thing\" in rig\nnoun Thing plural {plural}"
-  expect tell_of_place(rules, "mast", plural).contains(" The mast is also rusty")
+  expect tell_of_place(rules, "mast", "{plural} aloft").contains(" The mast is also rusty")
 }
 
 test "a noun isn't shared if its plural would name another part" {

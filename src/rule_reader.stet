@@ -259,6 +259,12 @@ fn Reader.read_detail_template(edit self, edit cursor: Cursor) -> Template {
     @details.add(slot)
   }
 
+  if template.can_close_sentence() {
+    fail cursor.mistake(
+      "a defect's or a remedy's wording can't end in . ! or ?, as its sentence may go on"
+    )
+  }
+
   template
 }
 

@@ -1,5 +1,6 @@
 // Templates, such as "{is|are} [{degree}] corroded [at {where}]", and the phrases that they become.
 import scan
+import ./english
 
 // A phrase has its details filled in. It still has to agree with a subject, and how it mentions a
 // part depends on where in the report it lands.
@@ -78,6 +79,25 @@ fn Segment.always_speaks(self) -> Bool {
     :piece(:words(words)) => not words.is_blank()
     :piece(:agreeing(singular, plural)) => not singular.is_blank() and not plural.is_blank()
     :piece(:detail(_) | :part(_)) | :slot(_) => true
+  })
+}
+
+// The segment's own words, with a stand-in for each value.
+fn Segment.sample(self, is_plural: Bool) -> Text {
+  phrase: Phrase = @items.map(item => if item is :piece(piece) { piece } else { Piece.detail("x") })
+  render(phrase, is_plural, _ => "x")
+}
+
+// Whether its fixed words can end it with a closing mark, whichever brackets are left out.
+pub fn Template.can_close_sentence(self) -> Bool {
+  [false, true].any(is_plural => {
+    for segment in reverse @segments {
+      words = segment.sample(is_plural)
+      if english.has_closing_mark(words) { return true }
+      if not segment.is_optional and not words.is_empty() { break }
+    }
+
+    false
   })
 }
 
