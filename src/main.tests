@@ -1105,3 +1105,42 @@ test "a `say` or a remedy that can end in a closing mark is refused" with scenar
       == CommandResult { exit_code: 2, stderr }
   })
 }
+
+test "brackets that are left out leave no space beside a mark" with scenarios {
+  findings = """
+    1 mast bent A replace
+    2 boom bent B replace at="the .5 m mark"
+    3 vang worn B replace with=alloy
+    """
+  rules = """
+    severity A advise "must be \{remedy}; do not sail until then"
+    severity B advise "should be \{remedy}."
+    topic all "All"
+    defect bent say "is bent [at \{at}]"
+    defect worn say "is worn ([\{degree}] scored [at \{at}] [by \{by}])"
+    remedy replace "replaced [with \{with}]"
+    part mast "mast"
+    part boom "boom"
+    part vang "vang"
+    """
+  stdout = """
+    All
+    ---
+
+    The mast is bent, and must be replaced; do not sail until then. [A.1] The boom is bent at the .5 m mark, and should be replaced. [B.1] The vang is worn (scored), and should be replaced with alloy. [B.2]
+
+    Recommendations
+    ---------------
+
+    Severity A
+    A.1 The mast is bent, and must be replaced; do not sail until then.
+
+    Severity B
+    B.1 The boom is bent at the .5 m mark, and should be replaced.
+    B.2 The vang is worn (scored), and should be replaced with alloy.
+
+    """
+  with_tool(() => {
+    expect run_files("-r --width 0", findings, rules) == CommandResult { stdout }
+  })
+}
