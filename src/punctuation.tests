@@ -38,7 +38,8 @@ fn as_written(wording: [Bit]) -> Text {
   text
 }
 
-// Each detail has this value. Brackets are kept if their position's bit is set in `kept`.
+// Each detail has this value. Brackets are kept if their position's bit is set in `kept`, and
+// otherwise leave a gap, which is written _.
 fn as_read(wording: [Bit], is_plural: Bool, kept: Int, value: Str) -> Text {
   var text = "is"
   for at, bit in wording {
@@ -49,7 +50,7 @@ fn as_read(wording: [Bit], is_plural: Bool, kept: Int, value: Str) -> Text {
       :brackets(before, after) => if is_kept(kept, at) {
         "{before.text}{value}{after.text}"
       } else {
-        ""
+        "_"
       }
     })
   }
@@ -72,7 +73,7 @@ test "a defect or a remedy is refused just if it can end its sentence" (wording:
   var can_close = false
   for kept in 0..1 << wording.size {
     for is_plural in [false, true] {
-      if is_closed(as_read(wording, is_plural, kept, "x")) { can_close = true }
+      if is_closed(as_read(wording, is_plural, kept, "x").replace("_", "")) { can_close = true }
     }
   }
 
@@ -100,4 +101,59 @@ test "a sentence gets a full stop just if it has no closing mark" (last: Scrap, 
   expect told(more, "bent A at=\"{ending}\"") == ["The mast is bent at {closed}", "See {closed}"]
   expect told(more, "bent A move")[1] == "and must be moved {closed}"
   expect told(more, "bent B move to=\"{ending}\"")[1] == "and should be moved to {closed}"
+}
+
+// Goes through each run of spaces and gaps, and decides by the characters on either side of it.
+fn spaced(text: Str) -> Text {
+  var done = "", has_space = false, has_gap = false
+  for at, byte in text.bytes {
+    if byte == ' ' {
+      has_space = true
+      continue
+    }
+
+    if byte == '_' {
+      has_gap = true
+      continue
+    }
+
+    is_decimal_point = byte == '.' and text.get(at + 1) == '5'
+    is_tight = done.ends_with("(") or (".,;:!?)".bytes.has(byte) and not is_decimal_point)
+    if has_space and byte != ',' and not (has_gap and is_tight) { done.add(" ") }
+    done.add(text[at..at + 1])
+    (has_space, has_gap) = (false, false)
+  }
+
+  done
+}
+
+table Value | text: Str {
+  word      | "x"
+  decimal   | ".5 m"
+  spaced    | "x ; ( x ."
+}
+
+test "spaces go only where brackets are left out beside a mark" (
+  wording: Wording,
+  kept: u8,
+  value: Value,
+  after: Scrap,
+) {
+  var details = ""
+  for at, bit in wording {
+    if bit is :detail or (bit is :brackets(_, _) and is_kept(kept, at)) {
+      details.add(" d{at}=\"{value.text}\"")
+    }
+  }
+
+  // The remedy ends in brackets, so what follows them is in another wording.
+  more = """
+    severity A advise "must be \{remedy}{after.text} now"
+    defect bent say "{as_written(wording)} x"
+    remedy move "{as_written(wording)} x [to \{to}]"
+    """
+  words = as_read(wording, false, kept, value.text)
+  [stated, advised] = told(more, "bent A move{details}") else panic("there are two clauses")
+  expect stated[..stated.size - 1] == spaced("The mast {words} x")
+  expect advised.ends_with(spaced("must be {words} x _{after.text} now."))
 }
