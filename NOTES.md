@@ -5,6 +5,9 @@
   says that a finding is never put in the words of a later phrasing with another `when` than one that it
   meets. But its own case has `reading >= 30`, `reading >= 15` and `reading >= 30` again, and gives a
   reading of 45 the third. So only the first counts (rule 14).
+- Should the space before a decimal point go, where brackets are left out just before it? The same
+  ticket lists `.` with no exception, but `"is worn [{degree}] {depth} deep"` with `depth=".5 mm"` would
+  then read "is worn.5 mm deep". So a point with a digit after it isn't taken for a mark.
 
 ## Rules that must always hold
 1. Every finding that I noted is stated exactly once in the body, or else listed once as unhandled.
@@ -34,7 +37,8 @@
     and that has another `when`, or none.
 15. Swapping a plain space for another of Unicode's spaces, in the rules or the findings, changes nothing
     in the report.
-16. The program never adds a full stop after a closing mark.
+16. The program never adds a full stop after a closing mark, and brackets that are left out leave no
+    space before one.
 
 ## Other rules that a user would notice
 - A full description that fits another part, as "anchor" fits "kedge anchor", is an error in the rules.
@@ -70,6 +74,8 @@
   mark in an `advise` wording is always printed, even after a detail that ends in one.
 - In looking for a closing mark at the end of a `say` or a remedy, the singular and the plural both
   count, and so does leaving out any of its brackets, even if another slot has the same detail.
+- A `say` that opens with a mark, once its brackets are left out, is still spaced from an "also" or from
+  the comma of another defect before it.
 - A topic with no findings is left out.
 - Jobs go by a remedy's name and by its details' names and exact values, and not by how they read. So
   `with=Steel` and `with=steel` make two jobs, as do two remedies with the same words.

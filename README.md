@@ -210,7 +210,8 @@ misspelling of another. An unquoted `@elbow` means just what `elbow` does, so `w
 matches `on=@elbow`. In quotes it's plain text.
 
 **In wording,** `{is|are}` agrees with the subject, `{at}` is a detail, and words in square brackets
-appear only if the finding has their details.
+appear only if the finding has their details. Brackets that are left out leave no space just before
+one of `. , ; : ! ? )`, or just after `(`. A decimal point, as in ".5 m", keeps its space.
 
 **Closing marks.** A sentence gets a full stop unless it already ends in `.`, `!` or `?`, as
 `judge "Do not sail!"` does. A `say` or a remedy may be followed by more of its sentence, so it's an

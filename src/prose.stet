@@ -257,9 +257,17 @@ pub fn text_of(inventory: Inventory, paragraph: [Clause], at: Size, made: [Menti
     name_all(inventory, made[used - 1..used])
   })
 
-  text.add(
-    if adds_to_last_statement(paragraph, at) { english.with_also(predicate) } else { predicate }
-  )
+  words = if adds_to_last_statement(paragraph, at) {
+    english.with_also(predicate)
+  } else {
+    predicate
+  }
+
+  if clause.predicate.first() is some(:gap) {
+    templates.add_after_gap(edit text, words)
+  } else {
+    text.add(words)
+  }
 
   next = paragraph.get(at + 1)?.joiner else Joiner.new_sentence
   punctuate(text, clause.joiner, next)

@@ -153,7 +153,19 @@ test "spaces go only where brackets are left out beside a mark" (
     remedy move "{as_written(wording)} x [to \{to}]"
     """
   words = as_read(wording, false, kept, value.text)
-  [stated, advised] = told(more, "bent A move{details}") else panic("there are two clauses")
-  expect stated[..stated.size - 1] == spaced("The mast {words} x")
-  expect advised.ends_with(spaced("must be {words} x _{after.text} now."))
+  [statement, advice] = told(more, "bent A move{details}") else panic("there are two clauses")
+  expect statement[..statement.size - 1] == spaced("The mast {words} x")
+  expect advice.ends_with(spaced("must be {words} x _{after.text} now."))
+}
+
+fn stated(wording: Str, details: Str) -> Text {
+  told("severity A judge \"x\"\ndefect bent say \"{wording}\"", "bent A {details}")[0]
+}
+
+test stated {
+  `is worn [{degree}] {depth} deep`, `depth=".5 mm"` => "The mast is worn .5 mm deep."
+  `is worn [at {at}] ; see ( it )`, ""               => "The mast is worn; see ( it )."
+  `is worn [at {at}] ; see ( it )`, "at=3"           => "The mast is worn at 3 ; see ( it )."
+  `is worn ( [{degree}] [{side}] scored)`, ""        => "The mast is worn (scored)."
+  `[({side})], too, is worn`, ""                     => "The mast, too, is worn."
 }

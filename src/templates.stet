@@ -6,8 +6,13 @@ import ./english
 // part depends on where in the report it lands.
 pub type Phrase = List<Piece>
 
-// A template has only the first two. The others are the values of a finding's details.
-pub type Piece = words(Text) | agreeing(singular: Text, plural: Text) | detail(Text) | part(Size)
+// A template has only the first two. The next two are the values of a finding's details.
+pub type Piece =
+  | words(Text)
+  | agreeing(singular: Text, plural: Text)
+  | detail(Text)
+  | part(Size)
+  | gap  // where brackets were left out, since the mark after a remedy's is in another template
 
 type Item = piece(Piece) | slot(Text)
 type Segment { is_optional: Bool, items: List<Item> }
@@ -79,6 +84,7 @@ fn Segment.always_speaks(self) -> Bool {
     :piece(:words(words)) => not words.is_blank()
     :piece(:agreeing(singular, plural)) => not singular.is_blank() and not plural.is_blank()
     :piece(:detail(_) | :part(_)) | :slot(_) => true
+    :piece(:gap) => false
   })
 }
 
@@ -129,10 +135,10 @@ spec fn Item.spelled(self, values: Map<Text, Phrase>) -> [Piece] {
 }
 
 spec fn Segment.spelled(self, values: Map<Text, Phrase>) -> [Piece] {
-  if @is_complete(values) { @items.flat_map(item => item.spelled(values)) } else { [] }
+  if @is_complete(values) { @items.flat_map(item => item.spelled(values)) } else { [:gap] }
 }
 
-// The template's words with the values in its slots, leaving out any brackets that lack one.
+// The template's words with the values in its slots, and a gap for any brackets that lack one.
 pub spec fn Template.spelled(self, values: Map<Text, Phrase>) -> [Piece] {
   @segments.flat_map(segment => segment.spelled(values))
 }
@@ -176,7 +182,9 @@ pub fn Template.fill(self, values: Map<Text, Phrase>) -> Filled? {
     if slots.all(name => values.has(name)) {
       phrase.append(segment.fill(values))
       used.append(slots)
-    } else if not segment.is_optional {
+    } else if segment.is_optional {
+      phrase.push(:gap)
+    } else {
       return none
     }
   }
@@ -208,17 +216,43 @@ pub fn parts_in(phrase: [Piece]) -> List<Size> {
   phrase.filter_map(piece => if piece is :part(part) { part } else { none })
 }
 
+const tight_marks = ascii_set(".,;:!?)")
+
+// The point in ".5 m" isn't such a mark, as "worn.5 m" would change the number.
+fn starts_with_tight_mark(text: Str) -> Bool {
+  match text.bytes {
+    ['.', '0'..='9', ..] => false
+    [first, ..] => tight_marks.has(first)
+    [] => false
+  }
+}
+
+// Adds the words that follow a gap, with no space if there's a mark that takes none.
+pub fn add_after_gap(edit text: Text, words: Str) {
+  if text.trim_end().ends_with("(") or starts_with_tight_mark(words.trim_start()) {
+    text.truncate(text.trim_end().size)
+    text.add(words.trim_start())
+  } else {
+    text.add(words)
+  }
+}
+
 // Writes a phrase out, with one space between its words.
 pub fn render(phrase: [Piece], is_plural: Bool, mention: fn(Size) -> Text) -> Text {
-  var text = ""
+  var text = "", since_gap = ""
   for piece in phrase {
     match piece {
-      :words(words) | :detail(words) => text.add(words)
-      :agreeing(singular, plural) => text.add(if is_plural { plural } else { singular })
-      :part(part) => text.add(mention(part))
+      :words(words) | :detail(words) => since_gap.add(words)
+      :agreeing(singular, plural) => since_gap.add(if is_plural { plural } else { singular })
+      :part(part) => since_gap.add(mention(part))
+      :gap => {
+        add_after_gap(edit text, since_gap)
+        since_gap.clear()
+      }
     }
   }
 
+  add_after_gap(edit text, since_gap)
   text.words().list().join(" ").replace(" ,", ",")
 }
 
