@@ -257,17 +257,11 @@ pub fn text_of(inventory: Inventory, paragraph: [Clause], at: Size, made: [Menti
     name_all(inventory, made[used - 1..used])
   })
 
-  words = if adds_to_last_statement(paragraph, at) {
-    english.with_also(predicate)
-  } else {
-    predicate
-  }
-
-  if clause.predicate.first() is some(:gap) {
-    templates.add_after_gap(edit text, words)
-  } else {
-    text.add(words)
-  }
+  start = text.size
+  text.add(
+    if adds_to_last_statement(paragraph, at) { english.with_also(predicate) } else { predicate }
+  )
+  if clause.predicate.first() is some(:gap) { templates.close_gap(edit text, start) }
 
   next = paragraph.get(at + 1)?.joiner else Joiner.new_sentence
   punctuate(text, clause.joiner, next)

@@ -227,32 +227,31 @@ fn starts_with_tight_mark(text: Str) -> Bool {
   }
 }
 
-// Adds the words that follow a gap, with no space if there's a mark that takes none.
-pub fn add_after_gap(edit text: Text, words: Str) {
-  if text.trim_end().ends_with("(") or starts_with_tight_mark(words.trim_start()) {
-    text.truncate(text.trim_end().size)
-    text.add(words.trim_start())
-  } else {
-    text.add(words)
-  }
+// Takes out the spaces around a gap, if it's beside a mark that takes none.
+pub fn close_gap(edit text: Text, at: Size) {
+  (before, after) = (text[..at].trim_end(), text[at..].trim_start())
+  if not before.ends_with("(") and not starts_with_tight_mark(after) { return }
+  (end, rest) = (before.size, copy after)
+  text.truncate(end)
+  text.add(rest)
 }
 
 // Writes a phrase out, with one space between its words.
 pub fn render(phrase: [Piece], is_plural: Bool, mention: fn(Size) -> Text) -> Text {
-  var text = "", since_gap = ""
+  var text = "", last_gap: Size? = none  // It's closed once the words after it are known.
   for piece in phrase {
     match piece {
-      :words(words) | :detail(words) => since_gap.add(words)
-      :agreeing(singular, plural) => since_gap.add(if is_plural { plural } else { singular })
-      :part(part) => since_gap.add(mention(part))
+      :words(words) | :detail(words) => text.add(words)
+      :agreeing(singular, plural) => text.add(if is_plural { plural } else { singular })
+      :part(part) => text.add(mention(part))
       :gap => {
-        add_after_gap(edit text, since_gap)
-        since_gap.clear()
+        if last_gap is some(at) { close_gap(edit text, at) }
+        last_gap = text.size
       }
     }
   }
 
-  add_after_gap(edit text, since_gap)
+  if last_gap is some(at) { close_gap(edit text, at) }
   text.words().list().join(" ").replace(" ,", ",")
 }
 
