@@ -296,6 +296,10 @@ printed trace has to agree with it, clause by clause. Each survey is also printe
 jobs, numbers and references have to match a plain model's, under several sets of `covers`. Another
 model checks which jobs are folded when remedies cover each other at random.
 
+Closing marks, the spaces beside brackets that are left out, and an `@` in a condition are only tested,
+on generated wordings and conditions. So is reading Unicode's spaces as plain ones, by swapping those in
+the example at random.
+
 These are checked each time that the rules are read, by code that's only tested:
 
 - No part's full description fits another part, word for word. "Water pump" is refused beside "raw
@@ -303,6 +307,7 @@ These are checked each time that the rules are read, by code that's only tested:
 - A name seems to end with its noun. That goes by a list of words, so "cleat aft" is refused and
   "pump electric" isn't. "The pump" is still not used as a short name beside the second, but "a pump"
   in fixed words doesn't count as mentioning it, so a pronoun can follow.
+- No `say` or remedy has fixed words that can end it in `.`, `!` or `?`.
 - With no `detail` rule, no field in a phrasing looks like a misspelling of another, as NOTES.md
   defines that. A wholly wrong word isn't caught then.
 
