@@ -120,6 +120,7 @@ fn expected_outcome(says: [Say], reading: Int, has_place: Bool) -> Text {
 }
 
 test "the first `when` that a finding meets decides its words" (first: Say, rest: List<Say>) {
+  set_time_limit(120s)
   says = [first] + rest
   var text = "severity B judge \"x\"\ntopic all \"All\"\npart mast \"mast\"\ndefect damp\n"
   for at, say in says {

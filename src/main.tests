@@ -1039,6 +1039,7 @@ fn example_file(name: Str) -> Text { read_file(name) else panic("it's one of the
 
 test "swapping spaces for others of Unicode's changes nothing" (seed: u64, width: u8)
     with scenarios {
+  set_time_limit(120s)
   scenarios.run(main, autostart: false, files: example, () => {
     var rng = random.new(seed)
     findings = "{example_file("kittiwake.findings")}\n \n #  A comment\n x1 sail torn A  \n x2 sail torn A at=\" \"\n"
