@@ -1,6 +1,23 @@
 // These tests run the real main on a simulated machine.
 import random
-import server/scenarios { CommandResult, read_file, run_command, start_command, write_file }
+import server/scenarios { CommandResult, run_command, start_command, write_file }
+
+// Runs the command on a machine that has just these files. The rule files are r1, r2 and so on.
+pub fn run_survey(findings: Str, rule_files: [Str], options: Str = "") -> CommandResult {
+  var outcome = CommandResult {}
+  scenarios.run(main, autostart: false, () => {
+    var names = "f"
+    write_file("f", findings)
+    for at, rules in rule_files {
+      write_file("r{at + 1}", rules)
+      names.add(" r{at + 1}")
+    }
+
+    outcome = run_command("{names} {options}")
+  })
+
+  outcome
+}
 
 const house = """
   severity A advise "must be \{remedy} at once" advise "\{has|have} to be \{remedy} now"
@@ -43,13 +60,13 @@ const expected = """
 
   """
 
-fn with_tool(scene: fn()) {
+fn with_sample_files(scene: fn()) {
   files = [("house", house), ("boat", boat), ("notes", notes)]
   scenarios.run(main, autostart: false, files: files.map(x => (x.0, x.1.bytes)), scene)
 }
 
 test "findings from a file or standard input become a report" with scenarios {
-  with_tool(() => {
+  with_sample_files(() => {
     expect run_command("notes house boat") == CommandResult { stdout: expected }
     expect run_command("- house boat", input: notes) == CommandResult { stdout: expected }
     expect run_command("- house", input: "") == CommandResult {}
@@ -86,7 +103,7 @@ const expected_trace = """
   """
 
 test "the trace follows the report, and links each clause to its findings" with scenarios {
-  with_tool(() => {
+  with_sample_files(() => {
     more = """
       combine by defect
       defect worn say "\{is|are} worn"
@@ -108,7 +125,7 @@ test "the trace follows the report, and links each clause to its findings" with 
 }
 
 test "unhandled findings are listed after the body, and the exit code is 1" with scenarios {
-  with_tool(() => {
+  with_sample_files(() => {
     expect run_command("- house boat", input: "{notes}\n4 sail\ttorn\u{1b} A") == CommandResult {
       exit_code: 1,
       stdout: expected
@@ -120,14 +137,14 @@ test "unhandled findings are listed after the body, and the exit code is 1" with
 }
 
 test "a finding after a comment and a word processor's line break is reported" with scenarios {
-  with_tool(() => {
+  with_sample_files(() => {
     expect run_command("- house boat", input: "# Aloft\u{2028}{notes}")
       == CommandResult { stdout: expected }
   })
 }
 
 test "bad rules, files or arguments give no report, and the exit code is 2" with scenarios {
-  with_tool(() => {
+  with_sample_files(() => {
     write_file("latin", [0xe9])
     expect run_command("notes house house") == CommandResult {
       exit_code: 2,
@@ -141,40 +158,37 @@ test "bad rules, files or arguments give no report, and the exit code is 2" with
 }
 
 test "a reader that goes away ends the tool with 141" with scenarios {
-  with_tool(() => {
+  with_sample_files(() => {
     process = start_command("notes house boat")
     process.close_output()
     expect process.wait_for_exit(1m) == 141
   })
 }
 
-const example: [(Str, [u8])] = embed "../examples/"
+const example_findings: Str = embed "../examples/kittiwake.findings"
+const example_house: Str = embed "../examples/house.rules"
+const example_boat: Str = embed "../examples/kittiwake.rules"
+const example_report: Str = embed "../examples/kittiwake.txt"
 
 test "the example's eighty findings give the report that's kept beside them" with scenarios {
-  scenarios.run(main, autostart: false, files: example, () => {
-    expect run_command("kittiwake.findings house.rules kittiwake.rules")
-      == CommandResult { stdout: read_file("kittiwake.txt") else panic("it's one of the examples") }
-  })
+  expect run_survey(example_findings, [example_house, example_boat])
+    == CommandResult { stdout: example_report }
 }
 
 test "the example has 64 jobs, and citing them changes none of its words" with scenarios {
-  scenarios.run(main, autostart: false, files: example, () => {
-    command = "kittiwake.findings house.rules kittiwake.rules --width 0"
-    printed = run_command("{command} -r").stdout
-    (body, some(list)) = printed.cut_text("\nRecommendations\n") else panic("there's a list")
-    uncited = body.split_text(" [").map(piece => copy (piece.cut(']').1 else piece)).join("")
-    expect uncited == run_command(command).stdout
-    expect list.lines().count(row => row.get(1) == '.') == 64
-  })
+  rules = [example_house, example_boat]
+  printed = run_survey(example_findings, rules, "--width 0 -r").stdout
+  (body, some(list)) = printed.cut_text("\nRecommendations\n") else panic("there's a list")
+  uncited = body.split_text(" [").map(piece => copy (piece.cut(']').1 else piece)).join("")
+  expect uncited == run_survey(example_findings, rules, "--width 0").stdout
+  expect list.lines().count(row => row.get(1) == '.') == 64
 }
 
 test "the example's replace covers repair, service, clean and polish" with scenarios {
-  scenarios.run(main, autostart: false, files: example, () => {
-    input = "1 gland worn C {each("repair", "service", "clean", "polish")}\n2 gland bent C replace"
-    expect run_command("- house.rules kittiwake.rules -r -w 0", input: input).stdout.ends_with(
-      "maintenance\nC.1 The stern gland is worn and bent, and can be replaced at the next lay-up.\n"
-    )
-  })
+  findings = "1 gland worn C {each("repair", "service", "clean", "polish")}\n2 gland bent C replace"
+  expect run_survey(findings, [example_house, example_boat], "-r -w 0").stdout.ends_with(
+    "maintenance\nC.1 The stern gland is worn and bent, and can be replaced at the next lay-up.\n"
+  )
 }
 
 const short_house = """
@@ -183,23 +197,12 @@ const short_house = """
   topic all "Findings"
   """
 
-// Runs the findings under the short house style, with these rules after it in the same file.
-fn run_survey(findings: Str, rules: Str, boat_rules: Str = "") -> CommandResult {
-  write_file("f", findings)
-  write_file("house.rules", "{short_house}\n{rules}")
-  write_file("boat.rules", boat_rules)
-  run_command("f house.rules boat.rules --width 0")
-}
-
 fn report_of(paragraphs: [Str]) -> CommandResult {
   CommandResult { stdout: "Findings\n--------\n\n{paragraphs.join("\n\n")}\n" }
 }
 
 fn undeclared(line: Int, name: Str) -> CommandResult {
-  CommandResult {
-    exit_code: 2,
-    stderr: "fluent: house.rules:{line}: no detail rule declares {name}\n",
-  }
+  CommandResult { exit_code: 2, stderr: "fluent: r2:{line}: no detail rule declares {name}\n" }
 }
 
 test "a misnamed detail is refused, and doesn't soften a finding" with scenarios {
@@ -215,11 +218,11 @@ test "a misnamed detail is refused, and doesn't soften a finding" with scenarios
     remedy repair "repaired [by \{tradesman}]"
     part mast "mast"
     """
-  with_tool(() => {
-    rudder = "detail reading\npart rudder \"spade rudder\""
-    expect run_survey("1 rudder damp A dry reading=45", damp, rudder) == undeclared(5, "meter")
-    expect run_survey(`1 mast bent C at="the foot"`, bent) == undeclared(6, "tradesman")
-  })
+  rudder = "detail reading\npart rudder \"spade rudder\""
+  expect run_survey("1 rudder damp A dry reading=45", [short_house, damp, rudder])
+    == undeclared(2, "meter")
+  expect run_survey(`1 mast bent C at="the foot"`, [short_house, bent])
+    == undeclared(3, "tradesman")
 }
 
 test "declared details may be spelled alike" with scenarios {
@@ -237,12 +240,10 @@ test "declared details may be spelled alike" with scenarios {
     part pump "bilge pump"
     detail rate, date
     """
-  with_tool(() => {
-    expect run_survey(findings, rules, boat_rules) == report_of([
-      "The gas hose expired in 2022, and must be replaced before she sails. "
-        + "The bilge pump leaks at a drip a minute, and must be replaced before she sails.",
-    ])
-  })
+  expect run_survey(findings, [short_house, rules, boat_rules], "--width 0") == report_of([
+    "The gas hose expired in 2022, and must be replaced before she sails. "
+      + "The bilge pump leaks at a drip a minute, and must be replaced before she sails.",
+  ])
 }
 
 const deck_rules = """
@@ -266,14 +267,12 @@ test "a mild verdict doesn't follow a serious finding in its paragraph" with sce
     4 hood faded C
     5 hatch cracked A repair
     """
-  with_tool(() => {
-    expect run_survey(findings, deck_rules) == report_of([
-      "The spade rudder is cracked, and must be repaired before she sails.",
-      "The rudder is stained and faded. These are only cosmetic. "
-        + "The sprayhood is faded. This is only cosmetic. "
-        + "The forward hatch is cracked, and must be repaired before she sails.",
-    ])
-  })
+  expect run_survey(findings, [short_house, deck_rules], "--width 0") == report_of([
+    "The spade rudder is cracked, and must be repaired before she sails.",
+    "The rudder is stained and faded. These are only cosmetic. "
+      + "The sprayhood is faded. This is only cosmetic. "
+      + "The forward hatch is cracked, and must be repaired before she sails.",
+  ])
 }
 
 test "a break before a verdict doesn't move those of the paragraphs rule" with scenarios {
@@ -284,15 +283,14 @@ test "a break before a verdict doesn't move those of the paragraphs rule" with s
     4 keel stained C
     5 hatch cracked A repair
     """
-  with_tool(() => {
-    expect run_survey(findings, deck_rules, "paragraphs up to 4") == report_of([
+  expect run_survey(findings, [short_house, deck_rules, "paragraphs up to 4"], "--width 0")
+    == report_of([
       "The spade rudder is cracked, and must be repaired before she sails. "
         + "The sprayhood is stained, and could be cleaned when convenient.",
       "The forward hatch is faded. This is only cosmetic.",
       "The keel is stained. This is only cosmetic. "
         + "The hatch is cracked, and must be repaired before she sails.",
     ])
-  })
 }
 
 test "a part is named again after a detail that could be taken for it" with scenarios {
@@ -319,16 +317,14 @@ test "a part is named again after a detail that could be taken for it" with scen
     part main "main halyard" short "halyard"
     part lift "topping lift" short "lift"
     """
-  with_tool(() => {
-    expect run_survey(findings, rules) == report_of([
-      "The wet exhaust hose is perished and chafes against a fuel pipe. "
-        + "The hose must be replaced before she sails. "
-        + "The spade rudder shows a moisture reading of 38, and weeps. "
-        + "It must be dried out before she sails. "
-        + "The main halyard chafes against a bracket, and the topping lift is perished. "
-        + "Both must be rerouted before she sails.",
-    ])
-  })
+  expect run_survey(findings, [short_house, rules], "--width 0") == report_of([
+    "The wet exhaust hose is perished and chafes against a fuel pipe. "
+      + "The hose must be replaced before she sails. "
+      + "The spade rudder shows a moisture reading of 38, and weeps. "
+      + "It must be dried out before she sails. "
+      + "The main halyard chafes against a bracket, and the topping lift is perished. "
+      + "Both must be rerouted before she sails.",
+  ])
 }
 
 const remedy_rules = """
@@ -352,12 +348,10 @@ test "a remedy with a detail isn't repeated without it" with scenarios {
     2 hose perished A replace
     3 hose stained A clean
     """
-  with_tool(() => {
-    expect run_survey(findings, remedy_rules) == report_of([
-      "The fuel hose is chafed, and must be replaced with steel pipe before she sails. "
-        + "The hose is also perished and stained, and must be replaced and cleaned before she sails.",
-    ])
-  })
+  expect run_survey(findings, [short_house, remedy_rules], "--width 0") == report_of([
+    "The fuel hose is chafed, and must be replaced with steel pipe before she sails. "
+      + "The hose is also perished and stained, and must be replaced and cleaned before she sails.",
+  ])
 }
 
 test "a remedy's detail doesn't spread to another remedy" with scenarios {
@@ -366,13 +360,11 @@ test "a remedy's detail doesn't spread to another remedy" with scenarios {
     2 main torn A repair by="a sailmaker"
     3 jib torn A repair by="a sailmaker"
     """
-  with_tool(() => {
-    expect run_survey(findings, remedy_rules) == report_of([
-      "The mainsail is stained, and must be cleaned before she sails. "
-        + "The mainsail and the storm jib are torn, "
-        + "and must be repaired by a sailmaker before she sails.",
-    ])
-  })
+  expect run_survey(findings, [short_house, remedy_rules], "--width 0") == report_of([
+    "The mainsail is stained, and must be cleaned before she sails. "
+      + "The mainsail and the storm jib are torn, "
+      + "and must be repaired by a sailmaker before she sails.",
+  ])
 }
 
 const plain_severities = """
@@ -397,21 +389,6 @@ const job_rules = """
   part elbow "exhaust elbow" in engine short "elbow"
   """
 
-fn run_files(options: Str, findings: Str, rules: Str) -> CommandResult {
-  write_file("f", findings)
-  write_file("r", rules)
-  run_command("f r {options}")
-}
-
-fn run_jobs(
-  options: Str,
-  findings: [Str],
-  severities: Str = plain_severities,
-  rules: Str = job_rules,
-) -> CommandResult {
-  run_files(options, findings.join("\n"), "{severities}\n{rules}")
-}
-
 test "a report with no remedies recommends none" with scenarios {
   stdout = """
     Rig
@@ -425,33 +402,30 @@ test "a report with no remedies recommends none" with scenarios {
     None.
 
     """
-  with_tool(() => {
-    expect run_jobs(each("-r", "--recommendations"), ["1 stay worn B"]) == CommandResult { stdout }
-  })
+  expect run_survey("1 stay worn B", [plain_severities, job_rules], each("-r", "--recommendations"))
+    == CommandResult { stdout }
 }
 
 test "a heading changes nothing without the option, and a second is an error" with scenarios {
-  findings = ["1 stay worn A replace"]
+  findings = "1 stay worn A replace"
   one = plain_severities.replace(`now"`, `now" heading "Urgent"`)
   two = plain_severities.replace("severity A", `severity A heading "Urgent" heading "Now"`)
-  with_tool(() => {
-    expect run_jobs("", findings, one) == CommandResult {
-      stdout: "Rig\n---\n\nThe inner forestay is worn, and must be replaced now.\n",
-    }
+  expect run_survey(findings, [one, job_rules]) == CommandResult {
+    stdout: "Rig\n---\n\nThe inner forestay is worn, and must be replaced now.\n",
+  }
 
-    expect run_jobs("-r", findings, two)
-      == CommandResult { exit_code: 2, stderr: "fluent: r:1: a severity takes only one heading\n" }
-  })
+  expect run_survey(findings, [two, job_rules], "-r")
+    == CommandResult { exit_code: 2, stderr: "fluent: r1:1: a severity takes only one heading\n" }
 }
 
 test "each piece of advice cites its jobs, which are listed by severity" with scenarios {
-  findings = [
-    "1 stay loose B secure",
-    "2 port bent A replace",
-    "3 stbd bent A replace",
-    "4 hose worn A replace",
-    "5 elbow worn B",
-  ]
+  findings = """
+    1 stay loose B secure
+    2 port bent A replace
+    3 stbd bent A replace
+    4 hose worn A replace
+    5 elbow worn B
+    """
   stdout = """
     Rig
     ---
@@ -477,20 +451,18 @@ test "each piece of advice cites its jobs, which are listed by severity" with sc
     B.1 The inner forestay is loose, and should be secured.
 
     """
-  with_tool(() => {
-    rules = "{job_rules}\ncombine by defect, remedy"
-    expect run_jobs("--recommendations --width 0", findings, rules: rules)
-      == CommandResult { stdout }
-  })
+  rules = "{job_rules}\ncombine by defect, remedy"
+  expect run_survey(findings, [plain_severities, rules], "--recommendations --width 0")
+    == CommandResult { stdout }
 }
 
 test "a job that spans two topics is cited in both" with scenarios {
-  findings = [
-    "1 stay damp A replace reading=40",
-    "2 stay bent A replace",
-    "3 stay worn A replace with=rod",
-    "4 stay loose B replace",
-  ]
+  findings = """
+    1 stay damp A replace reading=40
+    2 stay bent A replace
+    3 stay worn A replace with=rod
+    4 stay loose B replace
+    """
   rules = job_rules.replace(
     "when area is rig",
     "when area is rig and defect is not damp\ntopic damp \"Moisture\" when defect is damp",
@@ -517,13 +489,15 @@ test "a job that spans two topics is cited in both" with scenarios {
     B.1 The inner forestay is loose, and should be replaced.
 
     """
-  with_tool(() => {
-    expect run_jobs("-r --width 0", findings, rules: rules) == CommandResult { stdout }
-  })
+  expect run_survey(findings, [plain_severities, rules], "-r --width 0") == CommandResult { stdout }
 }
 
 test "references wrap like other words, and a job is indented past its number" with scenarios {
-  findings = ["1 elbow worn B replace", "2 hose chafed B secure on=@elbow", "3 hose loose B secure"]
+  findings = """
+    1 elbow worn B replace
+    2 hose chafed B secure on=@elbow
+    3 hose loose B secure
+    """
   severities = plain_severities + ` heading "Within three months"`
   stdout = """
     Engine
@@ -546,12 +520,14 @@ test "references wrap like other words, and a job is indented past its number" w
         The hose should be secured.
 
     """
-  with_tool(() => {
-    expect run_jobs("-r --width 40", findings, severities) == CommandResult { stdout }
-  })
+  expect run_survey(findings, [severities, job_rules], "-r --width 40") == CommandResult { stdout }
 }
 
 test "the list warns of unhandled findings, and comes before them" with scenarios {
+  findings = """
+    1 mast bent A replace
+    2 stay worn B replace
+    """
   stdout = """
     Rig
     ---
@@ -573,14 +549,16 @@ test "the list warns of unhandled findings, and comes before them" with scenario
       (unknown part "mast")
 
     """
-  with_tool(() => {
-    expect run_jobs("-r", ["1 mast bent A replace", "2 stay worn B replace"])
-      == CommandResult { exit_code: 1, stdout, stderr: "fluent: 1 finding is unhandled\n" }
-  })
+  expect run_survey(findings, [plain_severities, job_rules], "-r")
+    == CommandResult { exit_code: 1, stdout, stderr: "fluent: 1 finding is unhandled\n" }
 }
 
 test "the trace has the body's references, and then each job" with scenarios {
-  findings = ["1 hose loose A secure", "2 hose worn A replace", "3 hose bent A replace"]
+  findings = """
+    1 hose loose A secure
+    2 hose worn A replace
+    3 hose bent A replace
+    """
   severities = plain_severities.replace("severity A", `severity A heading "Before she sails"`)
   rules = "{job_rules}\ncombine by part\norder findings by remedy"
   stdout = """
@@ -618,9 +596,8 @@ test "the trace has the body's references, and then each job" with scenarios {
       judges 1 as A: and must be secured now.
 
     """
-  with_tool(() => {
-    expect run_jobs("-r --trace --width 0", findings, severities, rules) == CommandResult { stdout }
-  })
+  expect run_survey(findings, [severities, rules], "-r --trace --width 0")
+    == CommandResult { stdout }
 }
 
 const seacock_rules = """
@@ -645,17 +622,13 @@ const covering_remedies = """
   remedy secure "secured"
   """
 
-fn run_covering(options: Str, findings: [Str], remedies: Str = covering_remedies) -> CommandResult {
-  run_jobs("{options} --width 0", findings, seacock_rules, remedies)
-}
-
 test "a covered job is folded, and the body cites the job that took it" with scenarios {
-  findings = [
-    "1 cock corroded B clean",
-    "2 pump stiff B repair",
-    "3 cock cracked B replace",
-    "4 sail torn A repair",
-  ]
+  findings = """
+    1 cock corroded B clean
+    2 pump stiff B repair
+    3 cock cracked B replace
+    4 sail torn A repair
+    """
   stdout = """
     Plumbing
     --------
@@ -678,18 +651,17 @@ test "a covered job is folded, and the body cites the job that took it" with sce
     B.2 The bilge pump is stiff, and should be repaired.
 
     """
-  with_tool(() => {
-    expect run_covering("-r", findings) == CommandResult { stdout }
-  })
+  expect run_survey(findings, [seacock_rules, covering_remedies], "-r --width 0")
+    == CommandResult { stdout }
 }
 
 test "without the list, `covers` changes nothing" with scenarios {
-  findings = [
-    "1 cock corroded B clean",
-    "2 pump stiff B repair",
-    "3 cock cracked B replace",
-    "4 sail torn A repair",
-  ]
+  findings = """
+    1 cock corroded B clean
+    2 pump stiff B repair
+    3 cock cracked B replace
+    4 sail torn A repair
+    """
   stdout = """
     Plumbing
     --------
@@ -702,20 +674,19 @@ test "without the list, `covers` changes nothing" with scenarios {
     The mainsail is torn, and must be repaired now.
 
     """
-  with_tool(() => {
-    expect run_covering("", findings) == CommandResult { stdout }
-  })
+  expect run_survey(findings, [seacock_rules, covering_remedies], "--width 0")
+    == CommandResult { stdout }
 }
 
 test "covering carries on, across files" with scenarios {
-  findings = [
-    "1 cock corroded B clean",
-    "2 cock stiff B service",
-    "3 cock cracked B replace",
-    "4 pump corroded B clean",
-    "5 pump loose B secure",
-    "6 pump cracked B replace",
-  ]
+  findings = """
+    1 cock corroded B clean
+    2 cock stiff B service
+    3 cock cracked B replace
+    4 pump corroded B clean
+    5 pump loose B secure
+    6 pump cracked B replace
+    """
   more = """
     remedy service "serviced" covers clean
     remedy clean "cleaned"
@@ -736,21 +707,19 @@ test "covering carries on, across files" with scenarios {
     B.3 The bilge pump is loose, and should be secured.
 
     """
-  with_tool(() => {
-    write_file("s", more)
-    remedies = "remedy replace \"replaced\" covers service\ncombine by part"
-    expect run_covering("s -r", findings, remedies) == CommandResult { stdout }
-  })
+  remedies = "remedy replace \"replaced\" covers service\ncombine by part"
+  expect run_survey(findings, [seacock_rules, remedies, more], "-r --width 0")
+    == CommandResult { stdout }
 }
 
 test "a remedy with a detail takes in others, and isn't folded" with scenarios {
-  findings = [
-    "1 cock cracked B replace with=bronze",
-    "2 cock stiff B replace",
-    "3 cock corroded B clean",
-    `4 sail torn B repair by="a sailmaker"`,
-    "5 sail stiff B replace",
-  ]
+  findings = """
+    1 cock cracked B replace with=bronze
+    2 cock stiff B replace
+    3 cock corroded B clean
+    4 sail torn B repair by="a sailmaker"
+    5 sail stiff B replace
+    """
   stdout = """
     Plumbing
     --------
@@ -772,17 +741,16 @@ test "a remedy with a detail takes in others, and isn't folded" with scenarios {
     B.4 The mainsail is stiff, and should be replaced.
 
     """
-  with_tool(() => {
-    expect run_covering("-r", findings) == CommandResult { stdout }
-  })
+  expect run_survey(findings, [seacock_rules, covering_remedies], "-r --width 0")
+    == CommandResult { stdout }
 }
 
 test "an unhandled finding covers nothing" with scenarios {
-  findings = [
-    "1 cock corroded B clean",
-    "2 cock cracked B replace length=2cm",
-    "3 pump cracked B replace",
-  ]
+  findings = """
+    1 cock corroded B clean
+    2 cock cracked B replace length=2cm
+    3 pump cracked B replace
+    """
   stdout = """
     Plumbing
     --------
@@ -805,14 +773,15 @@ test "an unhandled finding covers nothing" with scenarios {
       (phrasing it as cracked would leave out the detail length)
 
     """
-  with_tool(() => {
-    expect run_covering("-r", findings)
-      == CommandResult { exit_code: 1, stdout, stderr: "fluent: 1 finding is unhandled\n" }
-  })
+  expect run_survey(findings, [seacock_rules, covering_remedies], "-r --width 0")
+    == CommandResult { exit_code: 1, stdout, stderr: "fluent: 1 finding is unhandled\n" }
 }
 
 test "a job's findings go by their noted remedies, and its advice links to all" with scenarios {
-  findings = ["1 cock corroded A clean", "2 cock cracked A replace"]
+  findings = """
+    1 cock corroded A clean
+    2 cock cracked A replace
+    """
   stdout = """
     Corrosion
     ---------
@@ -850,29 +819,25 @@ test "a job's findings go by their noted remedies, and its advice links to all" 
       judges 2, 1 as A: and must be replaced now.
 
     """
-  with_tool(() => {
-    first = "topic rust \"Corrosion\" when defect is corroded\n{seacock_rules}"
-    rest = "{covering_remedies}\norder findings by remedy"
-    expect run_jobs("-r --width 0 --trace", findings, first, rest) == CommandResult { stdout }
-  })
+  first = "topic rust \"Corrosion\" when defect is corroded\n{seacock_rules}"
+  rest = "{covering_remedies}\norder findings by remedy"
+  expect run_survey(findings, [first, rest], "-r --width 0 --trace") == CommandResult { stdout }
 }
 
 test "covering an unknown remedy, or itself, is an error with or without the list" with scenarios {
-  findings = ["1 cock corroded B clean"]
+  findings = "1 cock corroded B clean"
   unknown = covering_remedies.replace("repair, clean", "repair, scrub")
   circle = covering_remedies
     .replace(`"cleaned"`, `"cleaned" covers secure`)
     .replace(`"secured"`, `"secured" covers replace`)
-  with_tool(() => {
-    options = each("-r", "")
-    expect run_covering(options, findings, unknown)
-      == CommandResult { exit_code: 2, stderr: "fluent: r:13: unknown remedy scrub\n" }
-    expect run_covering(options, findings, circle) == CommandResult {
-      exit_code: 2,
-      stderr: "fluent: r:13: a remedy can't cover itself, "
-        + "but replace covers clean covers secure covers replace\n",
-    }
-  })
+  options = each("-r --width 0", "--width 0")
+  expect run_survey(findings, [seacock_rules, unknown], options)
+    == CommandResult { exit_code: 2, stderr: "fluent: r2:1: unknown remedy scrub\n" }
+  expect run_survey(findings, [seacock_rules, circle], options) == CommandResult {
+    exit_code: 2,
+    stderr: "fluent: r2:1: a remedy can't cover itself, "
+      + "but replace covers clean covers secure covers replace\n",
+  }
 }
 
 test "a detail too many or too few doesn't soften a finding" with scenarios {
@@ -912,10 +877,8 @@ test "a detail too many or too few doesn't soften a finding" with scenarios {
       (no phrasing of cracked applies; it may need another detail)
 
     """
-  with_tool(() => {
-    expect run_files("--width 0", findings, rules)
-      == CommandResult { exit_code: 1, stdout, stderr: "fluent: 2 findings are unhandled\n" }
-  })
+  expect run_survey(findings, [rules], "--width 0")
+    == CommandResult { exit_code: 1, stdout, stderr: "fluent: 2 findings are unhandled\n" }
 }
 
 test "a later `say` is used if it has the same `when`, or follows none that's met" with scenarios {
@@ -945,9 +908,7 @@ test "a later `say` is used if it has the same `when`, or follows none that's me
     The rudder is wet through at the tip, and must be replaced. The keel is cracked at the root, and must be replaced.
 
     """
-  with_tool(() => {
-    expect run_files("--width 0", findings, rules) == CommandResult { stdout }
-  })
+  expect run_survey(findings, [rules], "--width 0") == CommandResult { stdout }
 }
 
 test "a condition matches a mention that's written as it was noted" with scenarios {
@@ -981,9 +942,7 @@ test "a condition matches a mention that's written as it was noted" with scenari
     The fuel hose is being scorched by the exhaust elbow, and must be rerouted.
 
     """
-  with_tool(() => {
-    expect run_files("--width 0", findings, rules) == CommandResult { stdout }
-  })
+  expect run_survey(findings, [rules], "--width 0") == CommandResult { stdout }
 }
 
 test "a no-break space parts two words, and a line of one is blank" with scenarios {
@@ -1015,9 +974,7 @@ test "a no-break space parts two words, and a line of one is blank" with scenari
     A.1 The fuel tank is corroded and is not secured. It must be replaced.
 
     """
-  with_tool(() => {
-    expect run_files("-r --width 0", findings, rules) == CommandResult { stdout }
-  })
+  expect run_survey(findings, [rules], "-r --width 0") == CommandResult { stdout }
 }
 
 // Unicode's space separators (Zs), written out so as not to share the program's way of finding
@@ -1035,21 +992,20 @@ fn with_any_spaces(text: Str, edit rng: random.Rng) -> Text {
   swapped
 }
 
-fn example_file(name: Str) -> Text { read_file(name) else panic("it's one of the examples") }
-
 test "swapping spaces for others of Unicode's changes nothing" (seed: u64, width: u8)
     with scenarios {
   set_time_limit(120s)
-  scenarios.run(main, autostart: false, files: example, () => {
-    var rng = random.new(seed)
-    findings = "{example_file("kittiwake.findings")}\n \n #  A comment\n x1 sail torn A  \n x2 sail torn A at=\" \"\n"
-    rules = "{example_file("house.rules")}\n \n{example_file("kittiwake.rules")}"
-    options = "-r --trace --width {width}"
-    plain = run_files(options, findings, rules)
-    expect plain.stderr == "fluent: 2 findings are unhandled\n"
-    expect run_files(options, with_any_spaces(findings, edit rng), with_any_spaces(rules, edit rng))
-      == plain
-  })
+  var rng = random.new(seed)
+  findings = "{example_findings}\n \n #  A comment\n x1 sail torn A  \n x2 sail torn A at=\" \"\n"
+  rules = "{example_house}\n \n{example_boat}"
+  options = "-r --trace --width {width}"
+  plain = run_survey(findings, [rules], options)
+  expect plain.stderr == "fluent: 2 findings are unhandled\n"
+  expect run_survey(
+    with_any_spaces(findings, edit rng),
+    [with_any_spaces(rules, edit rng)],
+    options,
+  ) == plain
 }
 
 test "a sentence that has a closing mark gets no full stop" with scenarios {
@@ -1083,9 +1039,7 @@ test "a sentence that has a closing mark gets no full stop" with scenarios {
     A.1 The boom is bent at 12 in., and must be replaced now!
 
     """
-  with_tool(() => {
-    expect run_files("-r --width 0", findings, rules) == CommandResult { stdout }
-  })
+  expect run_survey(findings, [rules], "-r --width 0") == CommandResult { stdout }
 }
 
 test "a `say` or a remedy that can end in a closing mark is refused" with scenarios {
@@ -1099,12 +1053,10 @@ test "a `say` or a remedy that can end in a closing mark is refused" with scenar
     """
   (right, wrong, line) =
     each((`"is worn"`, `"is worn. [See photo {photo}]"`, 4), (`{by}]`, `{by}!]`, 5))
-  stderr = "fluent: r:{line}: a defect's or a remedy's wording can't end in . ! or ?, "
+  stderr = "fluent: r1:{line}: a defect's or a remedy's wording can't end in . ! or ?, "
     + "as its sentence may go on\n"
-  with_tool(() => {
-    expect run_files("--width 0", "1 pole worn A replace", rules.replace(right, wrong))
-      == CommandResult { exit_code: 2, stderr }
-  })
+  expect run_survey("1 pole worn A replace", [rules.replace(right, wrong)], "--width 0")
+    == CommandResult { exit_code: 2, stderr }
 }
 
 test "brackets that are left out leave no space beside a mark" with scenarios {
@@ -1141,7 +1093,5 @@ test "brackets that are left out leave no space beside a mark" with scenarios {
     B.2 The vang is worn (scored), and should be replaced with alloy.
 
     """
-  with_tool(() => {
-    expect run_files("-r --width 0", findings, rules) == CommandResult { stdout }
-  })
+  expect run_survey(findings, [rules], "-r --width 0") == CommandResult { stdout }
 }
