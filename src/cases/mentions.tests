@@ -1,5 +1,5 @@
 // How parts are mentioned.
-import server/scenarios
+import server/scenarios { CommandResult }
 import ../main { run_survey }
 import ./house_style { report_of, short_house }
 
@@ -35,4 +35,40 @@ test "a part is named again after a detail that could be taken for it" with scen
       + "The main halyard chafes against a bracket, and the topping lift is perished. "
       + "Both must be rerouted before she sails.",
   ])
+}
+
+test "a short name gives way to a compound, a longer name or the surveyor's words" with scenarios {
+  findings = """
+    1 baby bent A replace
+    2 pump bent A replace
+    3 baby worn A replace
+    4 fore bent A replace
+    5 handle bent A replace
+    6 baby chafed A replace on="a fuel hose"
+    7 pump worn A replace
+    8 hose bent A replace
+    9 handle worn A replace
+    10 hose worn A replace
+    """
+  rules = """
+    severity A advise "must be \{remedy}"
+    topic all "All"
+    remedy replace "replaced"
+    defect bent say "is bent"
+    defect worn say "is worn"
+    defect chafed say "chafes on \{on}"
+    part baby "baby stay" short "stay"
+    part fore "forestay"
+    part pump "manual pump" short "pump"
+    part handle "pump handle" short "handle"
+    part hose "inlet hose" short "hose"
+    """
+  stdout = """
+    All
+    ---
+
+    The baby stay is bent, and must be replaced. The manual pump is bent, and must be replaced. The stay is worn, and must be replaced. The forestay is bent, and must be replaced. The pump handle is bent, and must be replaced. The baby stay chafes on a fuel hose, and must be replaced. The manual pump is worn, and must be replaced. The inlet hose is bent, and must be replaced. The handle is worn, and must be replaced. The inlet hose is worn, and must be replaced.
+
+    """
+  expect run_survey(findings, [rules], "--width 0") == CommandResult { stdout }
 }

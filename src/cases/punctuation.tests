@@ -89,3 +89,35 @@ test "brackets that are left out leave no space beside a mark" with scenarios {
     """
   expect run_survey(findings, [rules], "-r --width 0") == CommandResult { stdout }
 }
+
+test "a decimal point keeps its space, and a comma loses it" with scenarios {
+  findings = """
+    1 mast worn A replace depth=".5 mm"
+    2 boom bent A replace at="frame 3 , port"
+    3 vang loose A replace
+    4 pole bent B at=3
+    """
+  rules = """
+    severity A advise "must be \{remedy}"
+    topic all "All"
+    remedy replace "replaced"
+    severity B judge "see my note (urgent!)"
+    defect worn say "is worn [\{degree}] \{depth} deep"
+    defect bent say "is bent at \{at}"
+    defect loose say "[(\{side})], too, is loose"
+    part mast "mast"
+    part boom "boom"
+    part vang "vang"
+    part pole "pole"
+    """
+  stdout = """
+    All
+    ---
+
+    The mast is worn .5 mm deep, and must be replaced. The boom is bent at frame 3, port, and must be replaced. The vang, too, is loose, and must be replaced.
+
+    The pole is bent at 3. See my note (urgent!).
+
+    """
+  expect run_survey(findings, [rules], "--width 0") == CommandResult { stdout }
+}
