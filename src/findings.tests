@@ -1,4 +1,4 @@
-import ./rule_reader { Source }
+import ./samples
 
 const rule_text = """
   severity A advise "must be \{remedy}"
@@ -21,8 +21,7 @@ const rule_text = """
   """
 
 fn triage_text(text: Str, own_rules: Str = rule_text) -> Triage {
-  found = rule_reader.read_rules([Source { file: "rules", text: own_rules }])
-  triage(found, jottings.in_lines(tokens.split_lines(text)))
+  triage(samples.rules_alone(own_rules), jottings.in_lines(tokens.split_lines(text)))
 }
 
 // The finding's wording, or else the reason that it has none.

@@ -1,5 +1,4 @@
 import random
-import ./findings
 import ./samples
 
 const remedies = """
@@ -9,12 +8,9 @@ const remedies = """
   """
 
 // Shows each fold by the labels of the two findings.
-fn folds_of(lines: [Str], more_rules: Str = remedies) -> Text {
+fn folds_of(lines: [Text], more_rules: Str = remedies) -> Text {
   found = samples.rules_with(more_rules)
-  triage = findings.triage(found, samples.jot(lines))
-  expect triage.unhandled.is_empty()
-
-  labels = Map.of(triage.findings, finding => (work_of(finding), finding.label))
+  labels = Map.of(samples.expressed(found, lines), finding => (work_of(finding), finding.label))
   fold(found.covering, labels.keys())
     .map((work, taker) => "{labels[work]} into {labels[taker]}")
     .join(", ")
@@ -111,5 +107,5 @@ test "folds match a plain model's, however the remedies cover each other" (seed:
   }
 
   lines = noted.map(work => "{work.part} bent {work.severity} r{work.remedy} {work.detail}")
-  expect folds_of(lines.map(line => line[..]), rules) == expected.join(", ")
+  expect folds_of(lines, rules) == expected.join(", ")
 }

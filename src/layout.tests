@@ -1,16 +1,20 @@
 import ./samples
 
 // The report's list of jobs, from below its heading to the report's end.
-fn list_of(more_rules: Str, lines: [Str], width: Size) -> Text {
-  found = samples.rules_with(more_rules)
-  composed = report.compose(found, samples.jot(lines))
-  text = report_text(found, composed, recommendations.recommend(found, composed), width)
+fn list_of(more_rules: Str, lines: [Text], width: Size) -> Text {
+  survey = samples.survey(more_rules, lines)
+  text = survey.printed(width, survey.list())
   text.cut_text("Recommendations\n---------------\n\n").1 else panic("the list has a heading")
 }
 
 test "each severity that has jobs is listed under an unwrapped line" {
   more = `severity D heading "Whenever the owner likes" advise "may be {remedy}"`
-  lines = ["boom bent D clean", "boom rusty B", "boom bent A clean", "boom cracked A replace"]
+  lines: List<Text> = [
+    "boom bent D clean",
+    "boom rusty B",
+    "boom bent A clean",
+    "boom cracked A replace",
+  ]
   expect list_of(more, lines, 22) == """
     Severity A
     A.1 The boom is bent,
@@ -31,8 +35,7 @@ test "each severity that has jobs is listed under an unwrapped line" {
 
 test "a job's indent is as wide as its own number is shown" {
   lines = List.filled_by(10, at => "boom bent 急 secure to={at}")
-  text =
-    list_of(`severity 急 advise "{needs|need} to be {remedy}"`, lines.map(line => line[..]), 40)
+  text = list_of(`severity 急 advise "{needs|need} to be {remedy}"`, lines, 40)
   expect text.ends_with("""
     急.9 The boom is bent, and needs to be
          secured to 8.
@@ -77,14 +80,13 @@ test "a reference has each of its jobs once, with the lowest number first" {
     combine by part
     """
   earlier = List.filled_by(8, at => "mast bent A secure to={at}")
-  lines = earlier.map(line => line[..]) + [
+  lines = earlier + [
     "tiller bent A clean",
     "tiller leaking A replace",
     "tiller cracked A clean",
     "tiller cracked A replace",
   ]
-  found = samples.rules_with(more)
-  composed = report.compose(found, samples.jot(lines))
-  text = report_text(found, composed, recommendations.recommend(found, composed), 0)
+  survey = samples.survey(more, lines)
+  text = survey.printed(0, survey.list())
   expect text.contains("It must be replaced and cleaned at once. [A.9, A.10]\n")
 }

@@ -1,12 +1,9 @@
-import ./findings
 import ./samples
 
 // Shows an outline by its labels. A + joins a passage's findings, and a | separates paragraphs.
-fn shape(more_rules: Str, lines: [Str]) -> Text {
+fn shape(more_rules: Str, lines: [Text]) -> Text {
   found = samples.rules_with(more_rules)
-  triage = findings.triage(found, samples.jot(lines))
-  expect triage.unhandled == []
-  sections = arrange(found, triage.findings).map(section => {
+  sections = arrange(found, samples.expressed(found, lines)).map(section => {
     paragraphs = section.paragraphs.map(paragraph => {
       paragraph.map(passage => passage.findings.map(each => each.label).join("+")).join(" ")
     })
@@ -18,7 +15,7 @@ fn shape(more_rules: Str, lines: [Str]) -> Text {
 }
 
 test "topics come as they were declared, unless a rule orders them" {
-  lines = ["hose bent B", "rudder bent A replace", "mast bent B", "inlet bent C"]
+  lines: List<Text> = ["hose bent B", "rudder bent A replace", "mast bent B", "inlet bent C"]
   expect shape("", lines) == "rig: 3; hull: 2; plumbing: 1 | 4"
   expect shape("order topics by severity", lines) == "hull: 2; rig: 3; plumbing: 1 | 4"
   expect shape("order topics by severity, count", lines) == "hull: 2; plumbing: 1 | 4; rig: 3"
@@ -27,7 +24,7 @@ test "topics come as they were declared, unless a rule orders them" {
   expect shape("order topics last hull, rig", lines) == "plumbing: 1 | 4; hull: 2; rig: 3"
 }
 
-const rig: List<Str> = ["boom rusty C", "mast rusty B clean", "boom bent B replace", "mast bent C"]
+const rig: List<Text> = ["boom rusty C", "mast rusty B clean", "boom bent B replace", "mast bent C"]
 
 test "findings come as they were noted, unless a rule orders them" {
   expect shape("", rig) == "rig: 1 2 3 | 4"
@@ -44,7 +41,7 @@ test "a paragraph ends when its key changes or it's full" {
 }
 
 test "findings combine if they share what a rule names" {
-  lines = [
+  lines: List<Text> = [
     "mast bent B replace",
     "boom rusty B replace",
     "mast rusty B clean",
@@ -58,7 +55,7 @@ test "findings combine if they share what a rule names" {
 }
 
 test "an earlier rule has the first choice, and a later one takes what's left" {
-  lines = [
+  lines: List<Text> = [
     "mast bent B clean",
     "boom bent B clean",
     "mast rusty B clean",
@@ -72,13 +69,23 @@ test "an earlier rule has the first choice, and a later one takes what's left" {
 }
 
 test "findings that both lack something don't share it" {
-  lines = ["mast bent C", "boom bent C", "mast bent C where=top", "boom bent C where=top"]
+  lines: List<Text> = [
+    "mast bent C",
+    "boom bent C",
+    "mast bent C where=top",
+    "boom bent C where=top",
+  ]
   expect shape("combine by remedy", lines) == "rig: 1 2 3 4"
   expect shape("combine by where", lines) == "rig: 1 2 3+4"
 }
 
 test "no rule combines findings that need different judgments" {
-  lines = ["mast bent A replace", "mast bent B replace", "mast bent C replace", "mast bent B"]
+  lines: List<Text> = [
+    "mast bent A replace",
+    "mast bent B replace",
+    "mast bent C replace",
+    "mast bent B",
+  ]
   expect shape("combine by {each("part", "defect", "remedy", "area", "noun")}", lines)
     == "rig: 1 2 3 | 4"
 }
@@ -121,7 +128,7 @@ test "a verdict after another severity adds a break, and nothing else moves one"
   }
 
   lines = judgments.map(judgment => "mast bent {judgment.noted}")
-  expect shape(rule, lines.map(line => line[..])) == expected
+  expect shape(rule, lines) == expected
 }
 
 const more_remedies = """
@@ -153,11 +160,11 @@ test "findings combine just if their remedies show no detail, or say the same" (
   }
 
   lines = cures.map(cure => "mast bent B {cure.noted}")
-  expect shape("{more_remedies}\ncombine by part", lines.map(line => line[..]))
+  expect shape("{more_remedies}\ncombine by part", lines)
     == "rig: {passages.values().map(labels => labels.join("+")).join(" ")}"
 }
 
 test "a limit counts just the findings that can combine" {
-  lines = ["mast bent B clean", "mast rusty B secure to=@boom", "mast cracked B clean"]
+  lines: List<Text> = ["mast bent B clean", "mast rusty B secure to=@boom", "mast cracked B clean"]
   expect shape("combine by part up to 2", lines) == "rig: 1+3 2"
 }

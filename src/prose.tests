@@ -1,12 +1,10 @@
-import ./report
 import ./samples
 
 // The report's paragraphs, with " / " between them.
-fn tell(more_rules: Str, lines: [Str]) -> Text {
-  composed = report.compose(samples.rules_with(more_rules), samples.jot(lines))
-  expect composed.unhandled == []
-  paragraphs = composed.sections.flat_map(section => section.paragraphs)
-  paragraphs.map(paragraph => paragraph.map(written => written.text).join(" ")).join(" / ")
+fn tell(more_rules: Str, lines: [Text]) -> Text {
+  survey = samples.survey(more_rules, lines)
+  expect survey.report.unhandled == []
+  survey.paragraphs().map(paragraph => samples.paragraph_text(paragraph)).join(" / ")
 }
 
 test "a part is described in full, then by a pronoun, and later by a short name" {
@@ -23,7 +21,9 @@ test "a part is described in full, then by a pronoun, and later by a short name"
 }
 
 test "a short name stops being used once it fits a second part" {
-  lines = ["inlet bent C", "inlet rusty C", "drain bent C", "inlet leaking C", "drain rusty C"]
+  lines: List<Text> = [
+    "inlet bent C", "inlet rusty C", "drain bent C", "inlet leaking C", "drain rusty C",
+  ]
   expect tell("", lines).replace(" This is cosmetic.", "")
     == "The bronze inlet seacock is bent. The seacock is also rusty. "
       + "The drain seacock under the sink is bent. "
@@ -123,9 +123,9 @@ const detail_rules = """
   """
 
 // Tells these findings of the part and then another, and returns the second sentence's first word.
-fn opening_after(part: Str, findings: [Str]) -> Text {
+fn opening_after(part: Str, findings: [Text]) -> Text {
   lines = findings.map(finding => "{part} {finding}") + ["{part} leaking C clean"]
-  told = tell(detail_rules, lines.map(line => line[..]))
+  told = tell(detail_rules, lines)
   sentence = told.split_text(". ").get(1) else panic("there are two passages")
   sentence.cut(' ').0
 }
@@ -146,8 +146,7 @@ test "it and they follow a shown detail just if its value has no letter" {
     ["bent B renew with={value}", "rusty B renew with={value}"],
     ["bent B clean", "state B clean state={value}"],
   )
-  expect opening_after(part, findings.map(each => each[..]))
-    == if has_letter { "The" } else { pronoun }
+  expect opening_after(part, findings) == if has_letter { "The" } else { pronoun }
 }
 
 test "a detail counts as shown when it's merged with the same fixed words" {
@@ -174,7 +173,7 @@ test "a detail only rules out a pronoun in the very next sentence" {
 }
 
 test "a pronoun for several parts still follows a detail" {
-  lines = ["mast bent B clean degree=badly", "boom rusty B clean"]
+  lines: List<Text> = ["mast bent B clean degree=badly", "boom rusty B clean"]
   expect tell("combine by remedy", lines).ends_with(" Both should be cleaned soon.")
   expect tell("combine by remedy", lines + ["port-plate rusty B clean"]).contains(" All three")
   expect tell("combine by remedy", ["bolts bent B clean degree=badly", "rudder rusty B clean"])
@@ -193,7 +192,7 @@ test "the surveyor's own words may name another hose, which the rules don't decl
 }
 
 test "a pronoun stays in its paragraph, and a short name in its section" {
-  lines = ["mast bent A replace", "mast rusty B clean"]
+  lines: List<Text> = ["mast bent A replace", "mast rusty B clean"]
   expect tell("paragraphs by severity", lines)
     .ends_with(" / The mast is rusty, and should be cleaned soon.")
   sail = `part sail "storm jib" short "jib"`
@@ -315,8 +314,7 @@ fn Note.line(self, uses_synonyms: Bool) -> Text {
 
 // The report's clauses, with the subject named in place of each "It".
 fn tell_without_it(lines: [Text]) -> List<Text> {
-  composed = report.compose(samples.rules_with(synonyms), samples.jot(lines.map(line => line[..])))
-  composed.sections.flat_map(section => section.paragraphs).flat_map(paragraph => {
+  samples.survey(synonyms, lines).paragraphs().flat_map(paragraph => {
     paragraph.map(written => {
       rest = written.text.strip_prefix("It ") else return copy written.text
       "The {Spar.all[written.clause.subject[0]].name} {rest}"
@@ -331,5 +329,5 @@ test "findings merge by their words, whichever rules gave them" (notes: List<Not
 
   // Only a synonym that shows a detail can cost a pronoun.
   if notes.any(note => note.has_synonyms and note.defect is :rusty) { return }
-  expect tell(synonyms, mixed.map(line => line[..])) == tell(synonyms, usual.map(line => line[..]))
+  expect tell(synonyms, mixed) == tell(synonyms, usual)
 }

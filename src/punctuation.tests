@@ -1,8 +1,5 @@
 // Draws wordings that are full of marks, spaces and brackets, and checks how they're punctuated.
-import ./jottings
-import ./report
-import ./rule_reader { Source }
-import ./rules { Rules }
+import ./samples { Survey }
 
 table Scrap   | text: Str {
   nothing     | ""
@@ -62,10 +59,8 @@ fn is_kept(kept: Int, at: Size) -> Bool { ((kept >> at) & 1) == 1 }
 
 fn is_closed(text: Str) -> Bool { text.trim().bytes.last() is some('.' | '!' | '?') }
 
-fn read_rules(text: Str) -> Rules { rule_reader.read_rules([Source { file: "r", text }]) }
-
 fn line_refused(text: Str) -> Int? {
-  _ = read_rules(text) catch e { return e.place.line }
+  _ = samples.rules_alone(text) catch e { return e.place.line }
   none
 }
 
@@ -83,10 +78,9 @@ test "a defect or a remedy is refused just if it can end its sentence" (wording:
 }
 
 // The clauses of a report on one mast.
-fn told(more_rules: Str, finding: Str) -> List<Text> {
-  found = read_rules("topic all \"All\"\npart mast \"mast\"\n{more_rules}")
-  composed = report.compose(found, jottings.in_lines(["1 mast {finding}"]))
-  composed.sections[0].paragraphs[0].map(written => written.text)
+fn mast_clauses(more_rules: Str, finding: Str) -> List<Text> {
+  found = samples.rules_alone("topic all \"All\"\npart mast \"mast\"\n{more_rules}")
+  Survey(found, ["mast {finding}"]).paragraphs()[0].map(written => written.text)
 }
 
 test "a sentence gets a full stop just if it has no closing mark" (last: Scrap, other: Scrap) {
@@ -98,9 +92,10 @@ test "a sentence gets a full stop just if it has no closing mark" (last: Scrap, 
     defect bent say "is bent [at \{at}]"
     remedy move "moved [to \{to}]"
     """
-  expect told(more, "bent A at=\"{ending}\"") == ["The mast is bent at {closed}", "See {closed}"]
-  expect told(more, "bent A move")[1] == "and must be moved {closed}"
-  expect told(more, "bent B move to=\"{ending}\"")[1] == "and should be moved to {closed}"
+  expect mast_clauses(more, "bent A at=\"{ending}\"")
+    == ["The mast is bent at {closed}", "See {closed}"]
+  expect mast_clauses(more, "bent A move")[1] == "and must be moved {closed}"
+  expect mast_clauses(more, "bent B move to=\"{ending}\"")[1] == "and should be moved to {closed}"
 }
 
 // Goes through each run of spaces and gaps, and decides by the characters on either side of it.
@@ -153,13 +148,14 @@ test "spaces go only where brackets are left out beside a mark" (
     remedy move "{as_written(wording)} x [to \{to}]"
     """
   words = as_read(wording, false, kept, value.text)
-  [statement, advice] = told(more, "bent A move{details}") else panic("there are two clauses")
+  [statement, advice] =
+    mast_clauses(more, "bent A move{details}") else panic("there are two clauses")
   expect statement[..statement.size - 1] == spaced("The mast {words} x")
   expect advice.ends_with(spaced("must be {words} x _{after.text} now."))
 }
 
 fn stated(wording: Str, details: Str) -> Text {
-  told("severity A judge \"x\"\ndefect bent say \"{wording}\"", "bent A {details}")[0]
+  mast_clauses("severity A judge \"x\"\ndefect bent say \"{wording}\"", "bent A {details}")[0]
 }
 
 test stated {

@@ -8,7 +8,7 @@ import ./recommendations
 import ./report { Report }
 import ./rule_reader { Source }
 import ./rules { Rules }
-import ./samples
+import ./samples { Survey }
 
 const house_rules = """
   severity A advise "must be \{remedy}"
@@ -490,15 +490,14 @@ fn check_reads_back(generated: [Noted], setting: Setting) {
     .filter(note => not note.is_handled or seen.add((note.fault, note.level)))
 
   lines = notes.map(note => note.line())
-  jotted = samples.jot(lines.map(line => line[..]))
-  composed = report.compose(rules, jotted)
+  composed = Survey(rules, lines).report
   found = read_report(boat, layout.report_text(rules, composed, none, setting.width), setting.width)
   check_findings(found, notes)
   check_trace(read_trace(layout.trace_text(rules, composed, none)), found, notes)
 
   // Without the list, `covers` changes neither the report nor the trace.
   uncovered = rules_for(boat, Setting { ..setting, covers: :nothing }, combining)
-  expect printed_plainly(uncovered, report.compose(uncovered, jotted), setting.width)
+  expect printed_plainly(uncovered, Survey(uncovered, lines).report, setting.width)
     == printed_plainly(rules, composed, setting.width)
 
   merging = rules_for(boat, setting, "topic all \"All\"\ncombine by severity")

@@ -1,19 +1,18 @@
 import ./samples
 
 // Shows each job by its number and its findings' labels.
-fn jobs_of(more_rules: Str, lines: [Str]) -> Text {
-  found = samples.rules_with(more_rules)
-  list = recommend(found, report.compose(found, samples.jot(lines)))
-  list.jobs
+fn jobs_of(more_rules: Str, lines: [Text]) -> Text {
+  survey = samples.survey(more_rules, lines)
+  survey.list().jobs
     .map(job => {
       labels = job.findings.map(finding => finding.label).sorted().join("+")
-      "{found.severities[job.number.severity].name}.{job.number.count}: {labels}"
+      "{survey.rules.severities[job.number.severity].name}.{job.number.count}: {labels}"
     })
     .join(", ")
 }
 
 test "findings share a job if they have the same part, severity and remedy" {
-  lines = [
+  lines: List<Text> = [
     "mast bent A replace",
     "mast rusty A replace",
     "mast cracked A clean",
@@ -29,12 +28,12 @@ test "a job can gather findings from several topics" {
     topic rust "Rust" when defect is rusty
     topic other "Other"
     """
-  lines = ["tiller bent A clean", "tiller bent A replace", "tiller rusty A replace"]
+  lines: List<Text> = ["tiller bent A clean", "tiller bent A replace", "tiller rusty A replace"]
   expect jobs_of(more, lines) == "A.1: 2+3, A.2: 1"
 }
 
 test "only the details that a remedy shows keep its jobs apart" {
-  lines = [
+  lines: List<Text> = [
     "hose bent B secure to=@mast",
     "hose rusty B secure to=mast",
     `hose leaking B secure to="mast"`,
@@ -67,17 +66,27 @@ test "a finding that's unhandled, or has no remedy, makes no job" {
 }
 
 test "the worst severity is first, and its jobs are counted as the body advises on them" {
-  lines = ["hose bent C clean", "rudder bent A replace", "boom bent C clean", "mast bent A clean"]
+  lines: List<Text> = [
+    "hose bent C clean",
+    "rudder bent A replace",
+    "boom bent C clean",
+    "mast bent A clean",
+  ]
   expect jobs_of("", lines) == "A.1: 4, A.2: 2, C.1: 3, C.2: 1"
   expect jobs_of("order topics first plumbing, hull", lines) == "A.1: 2, A.2: 4, C.1: 1, C.2: 3"
 
   // One sentence states all three, and the next advises on the first and the third.
-  bent = ["mast bent A replace", "boom bent A clean", "port-plate bent A replace"]
+  bent: List<Text> = ["mast bent A replace", "boom bent A clean", "port-plate bent A replace"]
   expect jobs_of("combine by defect", bent) == "A.1: 1, A.2: 3, A.3: 2"
 }
 
 test "jobs that are new in one sentence go as `order findings` says" {
-  lines = ["boom bent A clean", "mast bent A clean", "boom rusty A replace", "mast rusty A replace"]
+  lines: List<Text> = [
+    "boom bent A clean",
+    "mast bent A clean",
+    "boom rusty A replace",
+    "mast rusty A replace",
+  ]
   expect jobs_of("combine by area", lines) == "A.1: 1, A.2: 2, A.3: 3, A.4: 4"
   expect jobs_of("combine by area\norder findings by part", lines)
     == "A.1: 2, A.2: 4, A.3: 1, A.4: 3"
@@ -85,14 +94,12 @@ test "jobs that are new in one sentence go as `order findings` says" {
     == "A.1: 4, A.2: 3, A.3: 2, A.4: 1"
 }
 
-fn wordings_of(more_rules: Str, lines: [Str]) -> List<Text> {
-  found = samples.rules_with(more_rules)
-  list = recommend(found, report.compose(found, samples.jot(lines)))
-  list.jobs.map(job => job.paragraph.map(written => written.text).join(" "))
+fn wordings_of(more_rules: Str, lines: [Text]) -> List<Text> {
+  samples.survey(more_rules, lines).list().jobs.map(job => samples.paragraph_text(job.paragraph))
 }
 
 test "a job is its own context for short names, pronouns and \"also\"" {
-  lines = ["inlet rusty A clean", "inlet bent A replace", "inlet leaking A replace"]
+  lines: List<Text> = ["inlet rusty A clean", "inlet bent A replace", "inlet leaking A replace"]
   expect wordings_of("", lines + ["drain rusty A secure to=@inlet"]) == [
     "The bronze inlet seacock is rusty, and must be cleaned at once.",
     "The bronze inlet seacock is bent and leaks. It must be replaced at once.",
@@ -120,7 +127,7 @@ test "a job's defects go as `order findings` says, whatever their topics and how
     topic other "Other"
     combine by part up to 2
     """
-  lines = ["tiller cracked B clean", "tiller rusty B clean", "tiller bent B clean"]
+  lines: List<Text> = ["tiller cracked B clean", "tiller rusty B clean", "tiller bent B clean"]
   expect wordings_of(more, lines)
     == ["The tiller is cracked, rusty and bent, and should be cleaned soon."]
   expect wordings_of("{more}\norder findings by defect", lines)
@@ -130,7 +137,12 @@ test "a job's defects go as `order findings` says, whatever their topics and how
 const renew = `remedy renew "renewed [with {with}]" covers clean, secure`
 
 test "a job is counted where the body first advises on any of its findings" {
-  lines = ["mast bent A clean", "boom bent A clean", "mast rusty A replace", "mast cracked A renew"]
+  lines: List<Text> = [
+    "mast bent A clean",
+    "boom bent A clean",
+    "mast rusty A replace",
+    "mast cracked A renew",
+  ]
   expect jobs_of(renew, lines) == "A.1: 1+4, A.2: 2, A.3: 3"
 }
 
@@ -141,12 +153,20 @@ test "of two takers, the first is the one that the body advises on first, and no
     topic rust "Rust" when defect is rusty
     topic other "Other"
     """
-  lines = ["tiller bent A renew", "tiller rusty A renew with=oak", "tiller cracked A clean"]
+  lines: List<Text> = [
+    "tiller bent A renew",
+    "tiller rusty A renew with=oak",
+    "tiller cracked A clean",
+  ]
   expect jobs_of(more, lines) == "A.1: 2+3, A.2: 1"
 }
 
 test "a job that takes in others keeps their defects' details, and advises just its own remedy" {
-  lines = ["mast bent A clean where=@boom", "mast rusty A secure", "mast rusty A renew with=oak"]
+  lines: List<Text> = [
+    "mast bent A clean where=@boom",
+    "mast rusty A secure",
+    "mast rusty A renew with=oak",
+  ]
   expect wordings_of(renew, lines) == [
     "The main mast is rusty and is bent at the boom. The mast must be renewed with oak at once.",
   ]

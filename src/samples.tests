@@ -1,5 +1,11 @@
-// A small boat and a vocabulary, for tests to add their own rules to.
+// The way from rules to a report that the modules' tests share. It has a small boat and a
+// vocabulary, for tests to add their own rules to.
+import ./findings { Finding }
 import ./jottings
+import ./layout
+import ./prose { Written }
+import ./recommendations { Recommendations }
+import ./report { Report }
 import ./rule_reader { Source }
 import ./rules { Rules }
 
@@ -36,9 +42,43 @@ pub fn rules_with(more: Str) -> Rules {
   ])
 }
 
+// Reads these rules without the sample's.
+pub fn rules_alone(text: Str) -> Rules { rule_reader.read_rules([Source { file: "rules", text }]) }
+
 // Takes findings without their labels, and labels them 1, 2, 3 and so on.
-pub fn jot(lines: [Str]) -> List<jottings.Jotting> {
+fn jot(lines: [Text]) -> List<jottings.Jotting> {
   var labeled = List<Text>()
   for index, line in lines { labeled.push("{index + 1} {line}") }
   jottings.in_lines(labeled)
+}
+
+// The findings, all of which the rules have to express.
+pub fn expressed(rules: Rules, lines: [Text]) -> List<Finding> {
+  triage = findings.triage(rules, jot(lines))
+  expect triage.unhandled == []
+  triage.findings
+}
+
+// A report, with the rules that it was composed under.
+pub data Survey { rules: Rules, report: Report }
+
+pub fn Survey.new(rules: Rules, lines: [Text]) -> Survey {
+  Survey { rules, report: report.compose(rules, jot(lines)) }
+}
+
+// A survey of the sample boat.
+pub fn survey(more_rules: Str, lines: [Text]) -> Survey { Survey(rules_with(more_rules), lines) }
+
+pub fn Survey.paragraphs(self) -> List<List<Written>> {
+  @report.sections.flat_map(section => section.paragraphs)
+}
+
+pub fn Survey.list(self) -> Recommendations { recommendations.recommend(@rules, @report) }
+
+pub fn Survey.printed(self, width: Size, list: Recommendations? = none) -> Text {
+  layout.report_text(@rules, @report, list, width)
+}
+
+pub fn paragraph_text(paragraph: [Written]) -> Text {
+  paragraph.map(written => written.text).join(" ")
 }
