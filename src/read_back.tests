@@ -1,215 +1,15 @@
 // Prints generated surveys, and checks that a reader gets back the findings that went in.
 import random
-import ./boats { Noun, Thing }
+import ./boats { Thing }
 import ./human_reader { Level, Reader, Reading }
-import ./jottings
 import ./layout
+import ./list_model { expected_jobs, told_alone, with_reference }
 import ./recommendations
 import ./report { Report }
-import ./rule_reader { Source }
 import ./rules { Rules }
 import ./samples { Survey }
-
-const house_rules = """
-  severity A advise "must be \{remedy}"
-  severity B advise "should be \{remedy} soon" judge "\{this|these} can wait"
-  severity C advise "could be \{remedy}" judge "\{this is|these are} cosmetic"
-  topic rig "Rig" when area is rig
-  topic hull "Hull" when area is hull
-  topic plumbing "Plumbing" when area is plumbing
-  defect bent say "\{is|are} [\{degree}] bent [at \{where}]"
-  defect rusty say "\{is|are} rusty"
-  defect leaking
-    say "weep\{s|}" when rate is slow
-    say "leak\{s|}"
-  defect damp
-    say "\{is|are} sodden" when reading >= 30
-    say "\{is|are} damp (reading \{reading})"
-  defect chafing say "chafe\{s|} on \{on}"
-  """
-
-const remedies: List<(Text, Text)> = [
-  ("replace", `replaced [with {with}]`),
-  ("clean", "cleaned"),
-  ("secure", `secured to {to}`),
-]
-
-// The first remedy of each pair covers the second.
-table Covers     | pairs: List<(Text, Text)> {
-  nothing        | []
-  rivals         | [("replace", "clean"), ("secure", "clean")]
-  secure_first   | [("secure", "replace"), ("replace", "clean")]
-  secure_between | [("replace", "secure"), ("secure", "clean")]
-  clean_first    | [("clean", "replace"), ("clean", "secure")]
-}
-
-fn Covers.rules(self) -> Text {
-  var text = ""
-  for (name, words) in remedies {
-    covered = @pairs.filter(pair => pair.0 == name).map(pair => pair.1).join(", ")
-    text.add(
-      "remedy {name} \"{words}\" {if covered.is_empty() { "" } else { "covers" }} {covered}\n"
-    )
-  }
-
-  text
-}
-
-fn Covers.has(self, remedy: Str, other: Str) -> Bool {
-  @pairs.any(pair => pair.0 == remedy and (pair.1 == other or @has(pair.1, other)))
-}
-
-table Combine | rule: Str {
-  part        | "combine by part"
-  remedy      | "combine by remedy"
-  defect      | "combine by defect"
-  pairs       | "combine by remedy up to 2"
-  noun        | "combine by noun, defect"
-  area        | "combine by area"
-  place       | "combine by where when severity is not A"
-}
-
-table Arrangement | rules: Str {
-  as_noted        | ""
-  by_part         | "order findings by part\norder topics by count"
-  by_severity     | "order findings by severity, defect\nparagraphs by severity up to 3"
-}
-
-// With no seed, the boat is the sample one.
-data Setting {
-  boat_seed: u64?,
-  combining: List<Combine>,
-  arrangement: Arrangement,
-  covers: Covers,
-  width: u8,
-}
-
-type Degree = badly | slightly
-type Rate = slow | fast
-type Material = bronze | steel
-type MeterReading = Int where 27 <= it <= 32
-
-// The last two have a part's noun in the surveyor's own words.
-type Spot = heel | frame(u8) | foot_of(Noun) | joint(Noun, Noun)
-
-// A u8 picks one of the boat's parts. No wording has a place for rust's degree.
-type Fault =
-  | bent(Degree?, Spot?)
-  | rusty(Degree?)
-  | leaking(Rate?)
-  | damp(MeterReading?)
-  | chafing(on: u8)
-
-type Cure = replace(Material?) | clean | secure(to: u8?)
-data Noted { thing: u8, fault: Fault, level: Level, cure: Cure? }
-
-fn id(boat: [Thing], thing: u8) -> Text { "p{Int(thing) % boat.size}" }
-
-fn Spot.words(self) -> Text {
-  match self {
-    :heel => "its heel"
-    :frame(number) => "frame {number}.5"
-    :foot_of(noun) => "a {noun.name}'s foot"
-    :joint(one, other) => "a {one.name}/{other.name} joint"
-  }
-}
-
-// How a fault or a cure is jotted down, and what a reader should make of the report's words for it.
-// It has no meaning if the rules can't express it.
-data Wording { name: Text, details: Text = "", meaning: Text? }
-
-fn bent(degree: Degree?, spot: Spot?) -> Wording {
-  var details = "", meaning = "bent"
-  if degree is some(how) {
-    details.add("degree={how.name} ")
-    meaning = "{how.name} bent"
-  }
-
-  if spot is some(place) {
-    details.add("where=\"{place.words()}\"")
-    meaning.add(" at {place.words()}")
-  }
-
-  Wording { name: "bent", details, meaning }
-}
-
-fn Fault.wording(self, boat: [Thing]) -> Wording {
-  match self {
-    :bent(degree, spot) => bent(degree, spot)
-    :rusty(none) => Wording { name: "rusty", meaning: "rusty" }
-    :rusty(some(degree)) => Wording {
-      name: "rusty",
-      details: "degree={degree.name}",
-      meaning: none,
-    }
-    :leaking(none) => Wording { name: "leaking", meaning: "leak" }
-    :leaking(some(:slow)) => Wording { name: "leaking", details: "rate=slow", meaning: "weep" }
-    :leaking(some(:fast)) => Wording { name: "leaking", details: "rate=fast", meaning: none }
-    :damp(none) => Wording { name: "damp", details: "reading=high", meaning: none }
-    :damp(some(reading)) => Wording {
-      name: "damp",
-      details: "reading={reading}",
-      meaning: if reading >= 30 { "sodden" } else { "damp (reading {reading})" },
-    }
-    :chafing(on) => Wording {
-      name: "chafing",
-      details: "on=@{id(boat, on)}",
-      meaning: "chafe on {id(boat, on)}",
-    }
-  }
-}
-
-fn Cure.wording(self, boat: [Thing]) -> Wording {
-  match self {
-    :replace(none) => Wording { name: "replace", meaning: "replaced" }
-    :replace(some(new)) => Wording {
-      name: "replace",
-      details: "with={new.name}",
-      meaning: "replaced with {new.name}",
-    }
-    :clean => Wording { name: "clean", meaning: "cleaned" }
-    :secure(none) => Wording { name: "secure", meaning: none }
-    :secure(some(to)) => Wording {
-      name: "secure",
-      details: "to=@{id(boat, to)}",
-      meaning: "secured to {id(boat, to)}",
-    }
-  }
-}
-
-// A finding's line, and what the report should say of it in a Reading's terms.
-data Expected {
-  part: Text,
-  defect: Wording,
-  remedy: Wording?,
-  is_handled: Bool,
-  level: Level,
-  fault: Text,
-  cure: Text?,
-}
-
-fn Expected.line(self) -> Text {
-  details = "{@defect.details} {@remedy?.details else ""}"
-  "{@part} {@defect.name} {@level.name.upper_ascii()} {@remedy?.name else ""} {details}"
-}
-
-fn Noted.expected(self, boat: [Thing]) -> Expected {
-  (part, fault, cure) =
-    (id(boat, @thing), @fault.wording(boat), @cure.map(each => each.wording(boat)))
-  can_be_judged = if cure is some(given) { given.meaning is not none } else { @level is not :a }
-  Expected {
-    part,
-    defect: fault,
-    remedy: cure,
-    is_handled: fault.meaning is not none and can_be_judged,
-    level: @level,
-    fault: "{part} {fault.meaning else ""}",
-    cure: cure.map(each => "{part} {each.meaning else ""}"),
-  }
-}
-
-// A paragraph, and where it is in the trace's words.
-data Paragraph { place: Text, text: Text }
+import ./surveys { Expected, Noted, Setting, any_noted, rules_for }
+import ./trace_reader { Paragraph, Trace, read_trace }
 
 // What a reader finds in the body, and the lines that are listed as unhandled.
 data Found { paragraphs: List<Paragraph>, readings: List<Reading>, unhandled: List<Int> }
@@ -268,47 +68,6 @@ fn check_findings(found: Found, notes: [Expected]) {
   expect cures_read == cures
 }
 
-// One clause of the printed trace.
-data Link { level: Level?, labels: List<Int>, text: Text, mentions: List<Text> = [] }
-
-data Trace { paragraphs: List<Paragraph>, links: List<Link> }
-
-// Reads "states 1, 2: ..." or "judges 1, 2 as A: ...".
-fn read_link(row: Str) -> Link {
-  (role, some(text)) = row.cut_text(": ") else panic("a clause follows its role")
-  (verb, some(rest)) = role.cut(' ') else panic("a role has labels")
-  (labels, severity) = rest.cut_text(" as ")
-  level = Level.from_name((severity else "").lower_ascii())
-  expect verb == if level is none { "states" } else { "judges" }
-  Link {
-    level,
-    labels: labels.split_text(", ").map(label => label.to_int() else panic("labels are numbers")),
-    text,
-  }
-}
-
-fn read_trace(text: Str) -> Trace {
-  var paragraphs = List<Paragraph>(), links = List<Link>()
-  for block in text.split_text("\n\n").list()[1..] {
-    rows = block.lines()
-    start = links.size
-    for row in rows[1..] {
-      if row.strip_prefix("      ") is some(mention) {
-        links[links.size - 1].mentions.push(mention)
-      } else {
-        links.push(read_link(row.trim()))
-      }
-    }
-
-    paragraphs.push(Paragraph {
-      place: rows[0],
-      text: links[start..].map(link => link.text).join(" "),
-    })
-  }
-
-  Trace { paragraphs, links }
-}
-
 // The trace has the report's own words, and links each clause to just what the reader found in it.
 fn check_trace(printed: Trace, found: Found, notes: [Expected]) {
   expect printed.paragraphs == found.paragraphs
@@ -331,82 +90,6 @@ fn check_trace(printed: Trace, found: Found, notes: [Expected]) {
   for index, note in notes {
     expect roles[index] == if note.is_handled { [none, note.level] } else { [] }
   }
-}
-
-// Where `order findings` puts a finding among those of its severity, before ties are broken.
-fn Arrangement.rank(self, note: Expected) -> Int? {
-  match self {
-    :as_noted => 0
-    :by_part => note.part.trim_prefix("p").to_int()
-    :by_severity => ["bent", "rusty", "leaking", "damp", "chafing"].find(note.defect.name)
-  }
-}
-
-data Work { part: Text, level: Level, remedy: Wording }
-
-fn Work.can_take(self, other: Work, covers: Covers) -> Bool {
-  @part == other.part
-    and @level == other.level
-    and covers.has(@remedy.name, other.remedy.name)
-    and other.remedy.details.is_empty()
-}
-
-// A job as a plain model has it.
-data Job { work: Work, count: Int, labels: List<Int> = [] }
-
-fn Job.number(self) -> Text { "{@work.level.name.upper_ascii()}.{@count}" }
-
-// Goes through the advice of a report that was printed without the list.
-fn advised_work(body: Trace, notes: [Expected], arrangement: Arrangement) -> List<(Int, Work)> {
-  var advised = List<(Int, Work)>()
-  for link in body.links {
-    level = link.level else continue
-    for label in link.labels.sorted_by(
-      each => (arrangement.rank(notes[each - 1]) else panic("it's declared"), each)
-    ) {
-      remedy = notes[label - 1].remedy else continue
-      advised.push((label, Work { part: notes[label - 1].part, level, remedy }))
-    }
-  }
-
-  advised
-}
-
-fn expected_jobs(body: Trace, notes: [Expected], setting: Setting) -> List<Job> {
-  advised = advised_work(body, notes, setting.arrangement)
-  works = advised.map(each => each.1)
-  remaining = works.filter(work => not works.any(other => other.can_take(work, setting.covers)))
-
-  var jobs = List<Job>()
-  for (label, noted) in advised {
-    work = remaining.first_where(other => other.can_take(noted, setting.covers)) else noted
-    at = jobs.find_where(job => job.work == work) else jobs.size
-    if at == jobs.size {
-      jobs.push(Job { work, count: jobs.count(job => job.work.level == work.level) + 1 })
-    }
-
-    jobs[at].labels.push(label)
-  }
-
-  jobs.sorted_by(job => (Int(job.work.level), job.count))
-}
-
-fn with_reference(link: Link, jobs: [Job]) -> Link {
-  cited = jobs.filter(job => job.labels.any(label => link.labels.has(label)))
-  if link.level is none or cited.is_empty() { return link }
-  Link { ..link, text: "{link.text} [{cited.map(job => job.number()).join(", ")}]" }
-}
-
-// The trace of a report of just this job's findings, each with its remedy, under rules that make
-// them one passage.
-fn told_alone(job: Job, notes: [Expected], merging: Rules) -> Trace {
-  lines = job.labels.sorted().map(label => {
-    note = Expected { ..notes[label - 1], remedy: job.work.remedy }
-    "{label} {note.line()}"
-  })
-
-  alone = report.compose(merging, jottings.in_lines(lines))
-  read_trace(layout.trace_text(merging, alone, none))
 }
 
 fn words_in(text: Str) -> List<Text> { text.words().map(word => copy word) }
@@ -464,16 +147,6 @@ fn check_list(rules: Rules, merging: Rules, composed: Report, notes: [Expected],
 
 fn is_number(word: Str) -> Bool { ["A.", "B.", "C."].any(start => word.starts_with(start)) }
 
-fn rules_for(boat: [Thing], setting: Setting, first_rules: Str) -> Rules {
-  rule_reader.read_rules([
-    Source { file: "first", text: first_rules },
-    Source { file: "house", text: house_rules },
-    Source { file: "remedies", text: setting.covers.rules() },
-    Source { file: "boat", text: boats.rules_for(boat) },
-    Source { file: "order", text: setting.arrangement.rules },
-  ])
-}
-
 fn printed_plainly(rules: Rules, composed: Report, width: Size) -> Text {
   layout.report_text(rules, composed, none, width) + layout.trace_text(rules, composed, none)
 }
@@ -507,51 +180,6 @@ fn check_reads_back(generated: [Noted], setting: Setting) {
 test "a reader gets back the findings that went in" (notes: List<Noted>, setting: Setting) {
   set_time_limit(120s)
   check_reads_back(notes, setting)
-}
-
-fn any_thing(edit rng: random.Rng) -> u8 { u8(rng.below(256)) }
-
-fn one_of<T: Copy>(edit rng: random.Rng, choices: [T]) -> T { choices[rng.below(choices.size)] }
-
-fn one_or_none<T: Copy>(edit rng: random.Rng, choices: [T]) -> T? {
-  if rng.below(2) == 0 { one_of(edit rng, choices) } else { none }
-}
-
-fn any_fault(edit rng: random.Rng) -> Fault {
-  (noun, other) = (one_of(edit rng, Noun.all), one_of(edit rng, Noun.all))
-  spots: List<Spot> = [:heel, :frame(u8(rng.below(3))), :foot_of(noun), :joint(noun, other)]
-  faults: List<Fault> = [
-    :bent(none, none),
-    :bent(one_or_none(edit rng, Degree.all), one_or_none(edit rng, spots)),
-    :bent(none, one_of(edit rng, spots)),
-    :rusty(none),
-    :rusty(one_or_none(edit rng, Degree.all)),
-    :leaking(one_or_none(edit rng, Rate.all)),
-    :damp(MeterReading.of(26 + rng.below(7))),
-    :chafing(any_thing(edit rng)),
-  ]
-
-  one_of(edit rng, faults)
-}
-
-fn any_noted(edit rng: random.Rng) -> Noted {
-  cures: List<Cure?> = [
-    none,
-    none,
-    :clean,
-    :clean,
-    :replace(none),
-    :replace(one_of(edit rng, Material.all)),
-    :secure(any_thing(edit rng)),
-    :secure(one_or_none(edit rng, [any_thing(edit rng)])),
-  ]
-
-  Noted {
-    thing: any_thing(edit rng),
-    fault: any_fault(edit rng),
-    level: one_of(edit rng, Level.all),
-    cure: one_of(edit rng, cures),
-  }
 }
 
 // Generated lists are short, and it takes a crowded section to put the names under pressure.
