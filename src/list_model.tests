@@ -1,10 +1,11 @@
 // A plain model of the list of recommendations. It works from the trace of a report that has no
 // list, and calls none of the code that gathers, folds or numbers jobs.
+import ./boats { Thing }
 import ./human_reader { Level }
 import ./jottings
-import ./layout
 import ./report
 import ./rules { Rules }
+import ./samples { Survey }
 import ./surveys { Arrangement, Covers, Expected, Setting, Wording }
 import ./trace_reader { Link, Trace, read_trace }
 
@@ -21,7 +22,7 @@ fn Arrangement.rank(self, note: Expected) -> Int? {
   }
 }
 
-pub data Work { part: Text, level: Level, remedy: Wording }
+data Work { part: Text, level: Level, remedy: Wording }
 
 fn Work.can_take(self, other: Work, covers: Covers) -> Bool {
   @part == other.part
@@ -31,9 +32,9 @@ fn Work.can_take(self, other: Work, covers: Covers) -> Bool {
 }
 
 // A job as a plain model has it.
-pub data Job { work: Work, count: Int, labels: List<Int> = [] }
+data Job { work: Work, count: Int, labels: List<Int> = [] }
 
-pub fn Job.number(self) -> Text { "{@work.level.name.upper_ascii()}.{@count}" }
+fn Job.number(self) -> Text { "{@work.level.name.upper_ascii()}.{@count}" }
 
 // Goes through the advice of a report that was printed without the list.
 fn advised_work(body: Trace, notes: [Expected], arrangement: Arrangement) -> List<(Int, Work)> {
@@ -51,7 +52,7 @@ fn advised_work(body: Trace, notes: [Expected], arrangement: Arrangement) -> Lis
   advised
 }
 
-pub fn expected_jobs(body: Trace, notes: [Expected], setting: Setting) -> List<Job> {
+fn expected_jobs(body: Trace, notes: [Expected], setting: Setting) -> List<Job> {
   advised = advised_work(body, notes, setting.arrangement)
   works = advised.map(each => each.1)
   remaining = works.filter(work => not works.any(other => other.can_take(work, setting.covers)))
@@ -70,7 +71,7 @@ pub fn expected_jobs(body: Trace, notes: [Expected], setting: Setting) -> List<J
   jobs.sorted_by(job => (Int(job.work.level), job.count))
 }
 
-pub fn with_reference(link: Link, jobs: [Job]) -> Link {
+fn with_reference(link: Link, jobs: [Job]) -> Link {
   cited = jobs.filter(job => job.labels.any(label => link.labels.has(label)))
   if link.level is none or cited.is_empty() { return link }
   Link { ..link, text: "{link.text} [{cited.map(job => job.number()).join(", ")}]" }
@@ -78,12 +79,48 @@ pub fn with_reference(link: Link, jobs: [Job]) -> Link {
 
 // The trace of a report of just this job's findings, each with its remedy, under rules that make
 // them one passage.
-pub fn told_alone(job: Job, notes: [Expected], merging: Rules) -> Trace {
+fn told_alone(job: Job, notes: [Expected], merging: Rules) -> Trace {
   lines = job.labels.sorted().map(label => {
     note = Expected { ..notes[label - 1], remedy: job.work.remedy }
     "{label} {note.line()}"
   })
 
-  alone = report.compose(merging, jottings.in_lines(lines))
-  read_trace(layout.trace_text(merging, alone, none))
+  alone = Survey { rules: merging, report: report.compose(merging, jottings.in_lines(lines)) }
+  read_trace(alone.traced())
+}
+
+// What asking for the list should give.
+pub data ExpectedList {
+  numbers: List<Text>,
+  text: Text,          // The words below the list's heading, on one line.
+  links: List<Link>,   // The whole trace's clauses, with the body's first.
+  places: List<Text>,  // Where the trace says that its paragraphs are.
+}
+
+pub fn expected_list(
+  body: Trace,
+  boat: [Thing],
+  notes: [Expected],
+  setting: Setting,
+) -> ExpectedList {
+  jobs = expected_jobs(body, notes, setting)
+  var links = body.links.map(link => with_reference(link, jobs))
+  var places = body.paragraphs.map(paragraph => paragraph.place), text = ""
+  if notes.any(note => not note.is_handled) {
+    text = "This list may be incomplete, as some findings are unhandled."
+  } else if jobs.is_empty() {
+    text = "None."
+  }
+
+  merging = surveys.rules_for(boat, setting, "topic all \"All\"\ncombine by severity")
+  for job in jobs {
+    alone = told_alone(job, notes, merging)
+    [paragraph] = alone.paragraphs else panic("a passage is one paragraph")
+    if job.count == 1 { text.add(" Severity {job.work.level.name.upper_ascii()}") }
+    text.add(" {job.number()} {paragraph.text}")
+    places.push("Recommendation {job.number()}")
+    links.extend(alone.links)
+  }
+
+  ExpectedList { numbers: jobs.map(job => job.number()), text, links, places }
 }

@@ -2,11 +2,7 @@
 import random
 import ./boats { Thing }
 import ./human_reader { Level, Reader, Reading }
-import ./layout
-import ./list_model { expected_jobs, told_alone, with_reference }
-import ./recommendations
-import ./report { Report }
-import ./rules { Rules }
+import ./list_model { ExpectedList }
 import ./samples { Survey }
 import ./surveys { Expected, Noted, Setting, any_noted, rules_for }
 import ./trace_reader { Paragraph, Trace, read_trace }
@@ -94,67 +90,52 @@ fn check_trace(printed: Trace, found: Found, notes: [Expected]) {
 
 fn words_in(text: Str) -> List<Text> { text.words().map(word => copy word) }
 
-// The list is what the model says, and the rest is the plain report with its references.
-fn check_list(rules: Rules, merging: Rules, composed: Report, notes: [Expected], setting: Setting) {
-  plain = layout.report_text(rules, composed, none, setting.width)
-  body = read_trace(layout.trace_text(rules, composed, none))
-  jobs = expected_jobs(body, notes, setting)
+// A report that was printed with the list, cut at the last two headings.
+data Listed { body: Text, list: Text, unhandled: Text? }
 
-  var links = body.links.map(link => with_reference(link, jobs))
-  var places = body.paragraphs.map(paragraph => paragraph.place), listed = ""
-  if notes.any(note => not note.is_handled) {
-    listed = "This list may be incomplete, as some findings are unhandled."
-  } else if jobs.is_empty() {
-    listed = "None."
-  }
-
-  for job in jobs {
-    alone = told_alone(job, notes, merging)
-    [paragraph] = alone.paragraphs else panic("a passage is one paragraph")
-    if job.count == 1 { listed.add(" Severity {job.work.level.name.upper_ascii()}") }
-    listed.add(" {job.number()} {paragraph.text}")
-    places.push("Recommendation {job.number()}")
-    links.extend(alone.links)
-  }
-
-  list = recommendations.recommend(rules, composed)
-  traced = read_trace(layout.trace_text(rules, composed, list))
-  expect traced.links == links
-  expect traced.paragraphs.map(paragraph => paragraph.place) == places
-
-  printed = layout.report_text(rules, composed, list, setting.width)
-  (cited, some(rest)) =
+fn cut_at_list(printed: Str) -> Listed {
+  (body, some(rest)) =
     printed.cut_text("Recommendations\n---------------\n") else panic("there's a list")
-  (list_text, unhandled) = rest.cut_text("Unhandled findings\n")
-  (plain_body, plain_unhandled) = plain.cut_text("Unhandled findings\n")
-  expect words_in(list_text) == words_in(listed) and unhandled == plain_unhandled
-  expect words_in(cited).filter(word => not word.starts_with("[") and not is_number(word))
-    == words_in(plain_body)
-
-  // Each reference is printed where the trace has it.
-  paragraphs =
-    cited.split_text("\n\n").filter(block => not block.is_empty() and not block.contains("\n---"))
-  expect paragraphs.map(block => block.replace("\n", " "))
-    == traced.paragraphs[..body.paragraphs.size].map(each => each.text)
-
-  // A row is too long only if it has one word, besides any number.
-  for row in "{cited}{list_text}".lines() {
-    if setting.width == 0 or row.size <= setting.width or row.starts_with("Severity ") { continue }
-    words = words_in(row)
-    expect words.size == 1 or (words.size == 2 and jobs.any(job => job.number() == words[0]))
-  }
+  (list, unhandled) = rest.cut_text("Unhandled findings\n")
+  Listed { body, list, unhandled }
 }
 
-fn is_number(word: Str) -> Bool { ["A.", "B.", "C."].any(start => word.starts_with(start)) }
+fn check_matches_model(listed: Listed, traced: Trace, expected: ExpectedList) {
+  expect words_in(listed.list) == words_in(expected.text)
+  expect traced.links == expected.links
+  expect traced.paragraphs.map(paragraph => paragraph.place) == expected.places
+}
 
-fn printed_plainly(rules: Rules, composed: Report, width: Size) -> Text {
-  layout.report_text(rules, composed, none, width) + layout.trace_text(rules, composed, none)
+fn is_in_reference(word: Str) -> Bool {
+  ["[", "A.", "B.", "C."].any(start => word.starts_with(start))
+}
+
+// Apart from the list and the references, the report is the one that's printed without them.
+fn check_rest_is_unchanged(listed: Listed, plain: Str) {
+  (body, unhandled) = plain.cut_text("Unhandled findings\n")
+  expect words_in(listed.body).filter(word => not is_in_reference(word)) == words_in(body)
+  expect listed.unhandled == unhandled
+}
+
+// Each reference is printed where the trace has it.
+fn check_references(body: Str, traced: [Paragraph]) {
+  paragraphs =
+    body.split_text("\n\n").filter(block => not block.is_empty() and not block.contains("\n---"))
+  expect paragraphs.map(block => block.replace("\n", " ")) == traced.map(each => each.text)
+}
+
+// A row is too long only if it has one word, besides any job's number.
+fn check_wrapping(listed: Listed, numbers: [Text], width: Size) {
+  for row in "{listed.body}{listed.list}".lines() {
+    if width == 0 or row.size <= width or row.starts_with("Severity ") { continue }
+    words = words_in(row)
+    expect words.size == 1 or (words.size == 2 and numbers.has(words[0]))
+  }
 }
 
 fn check_reads_back(generated: [Noted], setting: Setting) {
   boat = setting.boat_seed.map(seed => boats.generate(seed)) else boats.sample
   combining = setting.combining.map(each => each.rule).join("\n")
-  rules = rules_for(boat, setting, combining)
 
   // A repeat may be merged with the original or not, so the words alone can't count it.
   var seen = Set<(Text, Level)>()
@@ -163,18 +144,24 @@ fn check_reads_back(generated: [Noted], setting: Setting) {
     .filter(note => not note.is_handled or seen.add((note.fault, note.level)))
 
   lines = notes.map(note => note.line())
-  composed = Survey(rules, lines).report
-  found = read_report(boat, layout.report_text(rules, composed, none, setting.width), setting.width)
+  survey = Survey(rules_for(boat, setting, combining), lines)
+  (plain, plain_trace) = (survey.printed(setting.width), survey.traced())
+  (found, body) = (read_report(boat, plain, setting.width), read_trace(plain_trace))
   check_findings(found, notes)
-  check_trace(read_trace(layout.trace_text(rules, composed, none)), found, notes)
+  check_trace(body, found, notes)
 
   // Without the list, `covers` changes neither the report nor the trace.
-  uncovered = rules_for(boat, Setting { ..setting, covers: :nothing }, combining)
-  expect printed_plainly(uncovered, Survey(uncovered, lines).report, setting.width)
-    == printed_plainly(rules, composed, setting.width)
+  uncovered = Survey(rules_for(boat, Setting { ..setting, covers: :nothing }, combining), lines)
+  expect uncovered.printed(setting.width) == plain and uncovered.traced() == plain_trace
 
-  merging = rules_for(boat, setting, "topic all \"All\"\ncombine by severity")
-  check_list(rules, merging, composed, notes, setting)
+  list = survey.list()
+  (listed, traced) =
+    (cut_at_list(survey.printed(setting.width, list)), read_trace(survey.traced(list)))
+  expected = list_model.expected_list(body, boat, notes, setting)
+  check_matches_model(listed, traced, expected)
+  check_rest_is_unchanged(listed, plain)
+  check_references(listed.body, traced.paragraphs[..body.paragraphs.size])
+  check_wrapping(listed, expected.numbers, setting.width)
 }
 
 test "a reader gets back the findings that went in" (notes: List<Noted>, setting: Setting) {

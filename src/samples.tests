@@ -79,6 +79,10 @@ pub fn Survey.printed(self, width: Size, list: Recommendations? = none) -> Text 
   layout.report_text(@rules, @report, list, width)
 }
 
+pub fn Survey.traced(self, list: Recommendations? = none) -> Text {
+  layout.trace_text(@rules, @report, list)
+}
+
 pub fn paragraph_text(paragraph: [Written]) -> Text {
   paragraph.map(written => written.text).join(" ")
 }
