@@ -207,3 +207,45 @@ test "a mistake in ordering or combining is reported" {
     == `1: expected a whole number from 2 up, but found "1"`
   expect error_in("paragraphs up to 0") == `1: expected a whole number from 1 up, but found "0"`
 }
+
+test "a rule that's given twice is named as it was written" {
+  (rule, name) = each(
+    (`severity A judge "x"`, "severity A"),
+    (`topic t "T"`, "topic t"),
+    (`defect d say "x"`, "defect d"),
+    (`part p "mast"`, "part p"),
+    ("noun Shelf plural shelves", "noun shelf"),
+    ("noun - plural dashes", "noun"),
+    ("order topics by count", "order topics"),
+    ("order findings by part", "order findings"),
+    ("paragraphs up to 2", "paragraphs"),
+  )
+  expect error_in("{rule}\n{rule}") == "2: {name} was already given at a:1"
+}
+
+test "an undeclared detail is reported at its name, and an unknown one where its test or list ends" {
+  rule =
+    each("topic t \"T\" when meter\n is low\n and part is p", "combine by meter,\n part\n up to 2")
+  expect error_in("{rule}\ndetail other") == "1: no detail rule declares meter"
+  expect error_in(rule) == "2: no defect or remedy uses a detail named meter"
+}
+
+test "of several unknown names, the one that was used first is reported" {
+  expect error_in(`topic t "T" when meter > 1 and defect is d`).ends_with("a detail named meter")
+  expect error_in(`topic t "T" when defect is d and meter > 1`) == "1: unknown defect d"
+}
+
+// Each has an error that comes before those of the later ones, wherever in the file it is.
+const wrong_rules: List<(Str, Str)> = [
+  ("severity A", "expected advise or judge"),
+  ("detail other", "no detail rule declares"),
+  ("order topics first rig", "unknown topic"),
+  (`defect d say "x" when raeding > 1 say "{reading}"`, "spelled almost alike"),
+  (`remedy r "x" covers r`, "can't cover itself"),
+  ("part a \"mizzen mast\"\npart b \"mast\"", "also fits"),
+]
+
+test "the checks across rules come after reading them all, and always in one order" {
+  rest = wrong_rules[each(0..wrong_rules.size)..]
+  expect error_in(rest.reversed().map(wrong => wrong.0).join("\n")).contains(rest[0].1)
+}
