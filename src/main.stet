@@ -6,9 +6,10 @@ import io
 import system
 import ./jottings
 import ./layout
+import ./ledger { RuleError }
 import ./recommendations { Recommendations }
 import ./report
-import ./rule_reader { RuleError, Source }
+import ./rule_reader { Source }
 import ./tokens
 
 // Turns a surveyor's findings into paragraphs, as the rule files direct.

@@ -2,6 +2,7 @@
 import ./conditions { Condition, Field }
 import ./covering { Covering }
 import ./english
+import ./ledger { Kind, Ledger, Place, RuleError }
 import ./misspellings
 import ./parts { Inventory, Name }
 import ./rules {
@@ -11,27 +12,17 @@ import ./templates { Template }
 import ./tokens { Cursor, Mistake, Token }
 
 pub data Source { file: Text, text: Text }
-pub data Place { file: Text, line: Int }
-pub data RuleError { place: Place, message: Text }
-
-// A name that one rule uses, and that some rule has to declare. It's looked up once all the files
-// have been read, so that rules can come in any order.
-data Reference { kind: Text, name: Text, place: Place }
 
 type Reader {
   rules: Rules = Rules {},
   parts: List<parts.Declaration> = [],
   plurals: Map<Text, Text> = Map(),
   covered_names: Map<Text, List<Text>> = Map(),  // For each remedy, the names after `covers`.
-  declared: Map<(Text, Text), Place> = Map(),  // The key is a kind of rule and a name.
-  details: Set<Text> = Set(),  // The details that some phrasing or remedy can express.
-  first_uses: Map<Text, Place> = Map(),  // Each detail that a rule shows, tests or combines by.
-  references: List<Reference> = [],
   phrasing_places: List<List<Place>> = [],  // For each defect, where each of its phrasings starts.
-  file: Text = "",
+  ledger: Ledger = Ledger.new(),
 }
   claim every name: Text {
-    if @rules.use_detail(name) { @first_uses.has(name) }
+    if @rules.use_detail(name) { @ledger.has_detail(name) }
   }
 
 pub fn read_rules(sources: [Source]) -> Rules {
@@ -44,15 +35,15 @@ pub fn read_rules(sources: [Source]) -> Rules {
 
   var reader = Reader {}
   for source in sources {
-    reader.file = source.file
+    reader.ledger.file = source.file
     reader.read_file(source.text) catch mistake {
-      fail RuleError { place: reader.place(mistake.line), message: mistake.message }
+      fail RuleError { place: reader.ledger.place(mistake.line), message: mistake.message }
     }
   }
 
   has_detail_rule = not reader.rules.declared_details.is_empty()
   if has_detail_rule { reader.check_details_are_declared() }
-  reader.check_references()
+  reader.check_names_are_known()
   if not has_detail_rule { reader.check_spelling() }
   Rules { ..reader.rules, covering: reader.covering(), inventory: reader.inventory() }
 }
@@ -96,60 +87,46 @@ fn Reader.read_file(edit self, text: Str) {
   }
 }
 
-fn Reader.place(self, line: Int) -> Place { Place { file: @file, line } }
-
-// A rule that can only be given once has an empty name.
-fn Reader.declare(edit self, kind: Str, name: Str, cursor: Cursor) {
-  key: (Text, Text) = (kind, name)
-  if @declared.get(key) is some(earlier) {
-    what = if name.is_empty() { copy kind } else { "{kind} {name}" }
-    fail cursor.mistake("{what} was already given at {earlier.file}:{earlier.line}")
-  }
-
-  @declared[key] = @place(cursor.line)
-}
-
-fn Reader.read_new_name(edit self, kind: Str, edit cursor: Cursor) -> Text {
-  name = cursor.word("a name for the {kind}")
-  @declare(kind, name, cursor)
+fn Reader.read_new_name(edit self, kind: Kind, edit cursor: Cursor) -> Text {
+  name = cursor.word("a name for the {kind.name}")
+  @ledger.give(:named(kind, name), cursor.line)
   name
-}
-
-fn Reader.refer_to(edit self, kind: Str, name: Str, line: Int) {
-  @references.push(Reference { kind, name, place: @place(line) })
-}
-
-fn Reader.note_use(edit self, detail: Str, line: Int) {
-  if not @first_uses.has(detail) { @first_uses[detail] = @place(line) }
 }
 
 // Parts, nouns and areas aren't looked up, as rules for every boat may name some that this one
 // lacks.
 fn Reader.read_condition(edit self, edit cursor: Cursor) -> Condition {
-  claim every name, _ in old @first_uses { @first_uses.has(name) }
+  claim every name: Text {
+    if (old @ledger).has_detail(name) { @ledger.has_detail(name) }
+  }
+
   claim if succeeds {
     every name: Text {
-      if result.tests_detail(name) { @first_uses.has(name) }
+      if result.tests_detail(name) { @ledger.has_detail(name) }
     }
   }
 
   condition = conditions.parse_when(edit cursor)
   for test in condition.tests {
-    kind = match test.field {
-      :defect => "defect"
-      :severity => "severity"
-      :remedy => "remedy"
+    kind: Kind = match test.field {
+      :defect => :defect
+      :severity => :severity
+      :remedy => :remedy
       :part | :noun | :area => continue
       :detail(name) => {
-        @note_use(name, test.field_line)
-        @refer_to("detail", name, test.line)
+        @ledger.use_detail(name, test.field_line, test.line)
         continue
       }
     }
 
     match test.check {
-      :one_of(names) | :none_of(names) => for name in names { @refer_to(kind, name, test.line) }
-      :compare(_, _) => fail Mistake { line: test.line, message: "test a {kind} with is or is not" }
+      :one_of(names) | :none_of(names) => for name in names {
+        @ledger.use_rule(kind, name, test.line)
+      }
+      :compare(_, _) => fail Mistake {
+        line: test.line,
+        message: "test a {kind.name} with is or is not",
+      }
     }
   }
 
@@ -157,25 +134,41 @@ fn Reader.read_condition(edit self, edit cursor: Cursor) -> Condition {
 }
 
 fn Reader.check_details_are_declared(self) {
-  claim succeeds == every name, _ in @first_uses { @rules.declared_details.has(name) }
+  claim succeeds == every name: Text {
+    if @ledger.has_detail(name) { @rules.declared_details.has(name) }
+  }
 
-  for name, place in @first_uses {
-    if not @rules.declared_details.has(name) {
-      fail RuleError { place, message: "no detail rule declares {name}" }
+  for use in @ledger.uses {
+    if use is :detail(name, start, _) and not @rules.declared_details.has(name) {
+      fail RuleError { place: start, message: "no detail rule declares {name}" }
     }
   }
 }
 
-fn Reader.check_references(self) {
-  for reference in @references {
-    Reference { kind, name, place } = reference
-    if kind == "detail" {
-      if @details.has(name) { continue }
-      fail RuleError { place, message: "no defect or remedy uses a detail named {name}" }
+// The details that some phrasing or remedy can express.
+fn expressible_details(rules: Rules) -> Set<Text> {
+  var details = Set<Text>()
+  for defect in rules.defects {
+    for phrasing in defect.phrasings {
+      details.extend(phrasing.template.slots())
+      details.extend(phrasing.condition.conveyed_details())
     }
+  }
 
-    if not @declared.has((kind, name)) {
-      fail RuleError { place, message: "unknown {kind} {name}" }
+  for remedy in rules.remedies { details.extend(remedy.template.slots()) }
+  details
+}
+
+fn Reader.check_names_are_known(self) {
+  details = expressible_details(@rules)
+  for use in @ledger.uses {
+    match use {
+      :rule(kind, name, place) => if not @ledger.given.has(:named(kind, name)) {
+        fail RuleError { place, message: "unknown {kind.name} {name}" }
+      }
+      :detail(name, _, end) => if not details.has(name) {
+        fail RuleError { place: end, message: "no defect or remedy uses a detail named {name}" }
+      }
     }
   }
 }
@@ -192,7 +185,7 @@ fn Reader.check_spelling(self) {
 }
 
 fn Reader.read_title(edit self, edit cursor: Cursor) {
-  @declare("title", "", cursor)
+  @ledger.give(:title, cursor.line)
   @rules.title = cursor.quoted("a title")
 }
 
@@ -203,7 +196,7 @@ fn read_template(edit cursor: Cursor) -> Template {
 
 fn Reader.read_severity(edit self, edit cursor: Cursor) {
   var severity = Severity {
-    name: @read_new_name("severity", edit cursor),
+    name: @read_new_name(:severity, edit cursor),
     heading: none,
     advice: [],
     verdicts: [],
@@ -237,7 +230,7 @@ fn Reader.read_severity(edit self, edit cursor: Cursor) {
 }
 
 fn Reader.read_topic(edit self, edit cursor: Cursor) {
-  name = @read_new_name("topic", edit cursor)
+  name = @read_new_name(:topic, edit cursor)
   heading = cursor.quoted("a heading")
   condition = @read_condition(edit cursor)
   @rules.topics.push(Topic { name, heading, condition })
@@ -245,18 +238,20 @@ fn Reader.read_topic(edit self, edit cursor: Cursor) {
 
 // Reads a template whose slots are filled by a finding's details.
 fn Reader.read_detail_template(edit self, edit cursor: Cursor) -> Template {
-  claim every name, _ in old @first_uses { @first_uses.has(name) }
+  claim every name: Text {
+    if (old @ledger).has_detail(name) { @ledger.has_detail(name) }
+  }
+
   claim if succeeds {
     every name: Text {
-      if result.has_slot(name) { @first_uses.has(name) }
+      if result.has_slot(name) { @ledger.has_detail(name) }
     }
   }
 
   template = read_template(edit cursor)
   for slot in template.slots() {
     if Field.named(slot) is not :detail(_) { fail cursor.mistake("a detail can't be named {slot}") }
-    @note_use(slot, cursor.line)
-    @details.add(slot)
+    @ledger.use_detail(slot, cursor.line, cursor.line)
   }
 
   if template.can_close_sentence() {
@@ -269,18 +264,17 @@ fn Reader.read_detail_template(edit self, edit cursor: Cursor) -> Template {
 }
 
 fn Reader.read_defect(edit self, edit cursor: Cursor) {
-  var defect = Defect { name: @read_new_name("defect", edit cursor), phrasings: [] }
+  var defect = Defect { name: @read_new_name(:defect, edit cursor), phrasings: [] }
   var places = List<Place>()
   loop {
     invariant every name: Text {
-      if defect.uses_detail(name) { @first_uses.has(name) }
+      if defect.uses_detail(name) { @ledger.has_detail(name) }
     }
 
     cursor.keyword("say")
-    places.push(@place(cursor.line))
+    places.push(@ledger.place(cursor.line))
     template = @read_detail_template(edit cursor)
     condition = @read_condition(edit cursor)
-    @details.extend(condition.conveyed_details())
     defect.phrasings.push(Phrasing { template, condition })
     if cursor.is_at_end() { break }
   }
@@ -290,15 +284,15 @@ fn Reader.read_defect(edit self, edit cursor: Cursor) {
 }
 
 fn Reader.read_remedy(edit self, edit cursor: Cursor) {
-  name = @read_new_name("remedy", edit cursor)
+  name = @read_new_name(:remedy, edit cursor)
   template = @read_detail_template(edit cursor)
   covered = if cursor.eat("covers") { cursor.word_tokens("a remedy") } else { [] }
-  for word in covered { @refer_to("remedy", word.text, word.line) }
+  for word in covered { @ledger.use_rule(:remedy, word.text, word.line) }
   @covered_names[name] = covered.map(word => word.text)
   @rules.remedies.push(Remedy { name, template })
 }
 
-// The references have to be checked first, so that each name is a remedy's.
+// The names have to be checked first, so that each is a remedy's.
 fn Reader.covering(self) -> Covering {
   var positions = Map<Text, Size>()
   for at, remedy in @rules.remedies { positions[remedy.name] = at }
@@ -307,7 +301,7 @@ fn Reader.covering(self) -> Covering {
   Covering.new(named) catch circle {
     names = circle.remedies.map(at => @rules.remedies[at].name)
     fail RuleError {
-      place: @declared[("remedy", names[0])],
+      place: @ledger.given[:named(:remedy, names[0])],
       message: "a remedy can't cover itself, but {names.join(" covers ")} covers {names[0]}",
     }
   }
@@ -331,7 +325,7 @@ fn read_name(edit cursor: Cursor) -> Name {
 }
 
 fn Reader.read_part(edit self, edit cursor: Cursor) {
-  id = @read_new_name("part", edit cursor)
+  id = @read_new_name(:part, edit cursor)
   var declaration = parts.Declaration { id, name: read_name(edit cursor) }
   while not cursor.is_at_end() {
     if declaration.area is none and cursor.eat("in") {
@@ -353,7 +347,7 @@ fn Reader.read_part(edit self, edit cursor: Cursor) {
 
 fn Reader.read_noun(edit self, edit cursor: Cursor) {
   noun = english.word_key(cursor.word("a noun"))
-  @declare("noun", noun, cursor)
+  @ledger.give(:plural_of(noun), cursor.line)
   cursor.keyword("plural")
   @plurals[noun] = cursor.word("its plural")
 }
@@ -362,7 +356,7 @@ fn Reader.inventory(self) -> Inventory {
   Inventory.new(@parts, @plurals) catch clash {
     id = @parts[clash.part].id
     fail RuleError {
-      place: @declared[("part", id)],
+      place: @ledger.given[:named(:part, id)],
       message: "the description of {id} also fits {@parts[clash.other].id}; add a word that tells them apart",
     }
   }
@@ -370,14 +364,14 @@ fn Reader.inventory(self) -> Inventory {
 
 fn Reader.read_order(edit self, edit cursor: Cursor) {
   if cursor.eat("findings") {
-    @declare("order findings", "", cursor)
+    @ledger.give(:finding_order, cursor.line)
     cursor.keyword("by")
     @rules.finding_order = read_finding_keys(edit cursor)
     return
   }
 
   if not cursor.eat("topics") { fail cursor.expected("topics or findings") }
-  @declare("order topics", "", cursor)
+  @ledger.give(:topic_order, cursor.line)
   if cursor.is_at_end() { fail cursor.expected("first, by or last") }
   if cursor.eat("first") { @rules.topic_order.first = @read_fixed_topics(edit cursor) }
   if cursor.eat("by") {
@@ -393,8 +387,8 @@ fn Reader.read_order(edit self, edit cursor: Cursor) {
 fn Reader.read_fixed_topics(edit self, edit cursor: Cursor) -> List<Text> {
   names = cursor.word_list("a topic")
   for name in names {
-    @declare("a position for", name, cursor)
-    @refer_to("topic", name, cursor.line)
+    @ledger.give(:position_of(name), cursor.line)
+    @ledger.use_rule(:topic, name, cursor.line)
   }
 
   names
@@ -420,7 +414,7 @@ fn read_limit(edit cursor: Cursor, least: Size) -> Size? {
 }
 
 fn Reader.read_paragraphs(edit self, edit cursor: Cursor) {
-  @declare("paragraphs", "", cursor)
+  @ledger.give(:paragraphs, cursor.line)
   if cursor.is_at_end() { fail cursor.expected("by or up to") }
   if cursor.eat("by") { @rules.paragraphs.keys = read_finding_keys(edit cursor) }
   @rules.paragraphs.max_passages = read_limit(edit cursor, 1)
@@ -431,15 +425,11 @@ fn Reader.read_combining(edit self, edit cursor: Cursor) {
   var shared = List<Field>()
   for word in cursor.word_tokens("something that findings share") {
     invariant every name: Text {
-      if shared.has(:detail(name)) { @first_uses.has(name) }
+      if shared.has(:detail(name)) { @ledger.has_detail(name) }
     }
 
     field = Field.named(word.text)
-    if field is :detail(name) {
-      @note_use(name, word.line)
-      @refer_to("detail", name, cursor.line)
-    }
-
+    if field is :detail(name) { @ledger.use_detail(name, word.line, cursor.line) }
     shared.push(field)
   }
 
