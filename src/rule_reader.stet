@@ -1,10 +1,9 @@
 // Reads the rule language. A rule starts in the first column, and indented lines continue it.
 import ./conditions { Condition, Field }
-import ./covering { Covering }
+import ./cross_checks
 import ./english
 import ./ledger { Kind, Ledger, Place, RuleError }
-import ./misspellings
-import ./parts { Inventory, Name }
+import ./parts { Name }
 import ./rules {
   Combining, Defect, FindingKey, Phrasing, Remedy, Rules, Severity, Topic, TopicKey, remedy_slot,
 }
@@ -13,6 +12,7 @@ import ./tokens { Cursor, Mistake, Token }
 
 pub data Source { file: Text, text: Text }
 
+// Reads each rule by itself, and keeps what the checks across rules will need.
 type Reader {
   rules: Rules = Rules {},
   parts: List<parts.Declaration> = [],
@@ -41,11 +41,10 @@ pub fn read_rules(sources: [Source]) -> Rules {
     }
   }
 
-  has_detail_rule = not reader.rules.declared_details.is_empty()
-  if has_detail_rule { reader.check_details_are_declared() }
-  reader.check_names_are_known()
-  if not has_detail_rule { reader.check_spelling() }
-  Rules { ..reader.rules, covering: reader.covering(), inventory: reader.inventory() }
+  cross_checks.check_names(reader.rules, reader.ledger, reader.phrasing_places)
+  covering = cross_checks.covering_of(reader.rules.remedies, reader.covered_names, reader.ledger)
+  inventory = cross_checks.inventory_of(reader.parts, reader.plurals, reader.ledger)
+  Rules { ..reader.rules, covering, inventory }
 }
 
 fn split_rules(text: Str) -> List<List<Token>> {
@@ -131,57 +130,6 @@ fn Reader.read_condition(edit self, edit cursor: Cursor) -> Condition {
   }
 
   condition
-}
-
-fn Reader.check_details_are_declared(self) {
-  claim succeeds == every name: Text {
-    if @ledger.has_detail(name) { @rules.declared_details.has(name) }
-  }
-
-  for use in @ledger.uses {
-    if use is :detail(name, start, _) and not @rules.declared_details.has(name) {
-      fail RuleError { place: start, message: "no detail rule declares {name}" }
-    }
-  }
-}
-
-// The details that some phrasing or remedy can express.
-fn expressible_details(rules: Rules) -> Set<Text> {
-  var details = Set<Text>()
-  for defect in rules.defects {
-    for phrasing in defect.phrasings {
-      details.extend(phrasing.template.slots())
-      details.extend(phrasing.condition.conveyed_details())
-    }
-  }
-
-  for remedy in rules.remedies { details.extend(remedy.template.slots()) }
-  details
-}
-
-fn Reader.check_names_are_known(self) {
-  details = expressible_details(@rules)
-  for use in @ledger.uses {
-    match use {
-      :rule(kind, name, place) => if not @ledger.given.has(:named(kind, name)) {
-        fail RuleError { place, message: "unknown {kind.name} {name}" }
-      }
-      :detail(name, _, end) => if not details.has(name) {
-        fail RuleError { place: end, message: "no defect or remedy uses a detail named {name}" }
-      }
-    }
-  }
-}
-
-fn Reader.check_spelling(self) {
-  for at, defect in @rules.defects {
-    slip = misspellings.find(defect, @rules.remedies) else continue
-    fail RuleError {
-      place: @phrasing_places[at][slip.phrasing],
-      message: "{slip.written} and {slip.meant} are spelled almost alike; "
-        + "correct one, or declare your details with a detail rule",
-    }
-  }
 }
 
 fn Reader.read_title(edit self, edit cursor: Cursor) {
@@ -292,21 +240,6 @@ fn Reader.read_remedy(edit self, edit cursor: Cursor) {
   @rules.remedies.push(Remedy { name, template })
 }
 
-// The names have to be checked first, so that each is a remedy's.
-fn Reader.covering(self) -> Covering {
-  var positions = Map<Text, Size>()
-  for at, remedy in @rules.remedies { positions[remedy.name] = at }
-
-  named = @rules.remedies.map(remedy => @covered_names[remedy.name].map(name => positions[name]))
-  Covering.new(named) catch circle {
-    names = circle.remedies.map(at => @rules.remedies[at].name)
-    fail RuleError {
-      place: @ledger.given[:named(:remedy, names[0])],
-      message: "a remedy can't cover itself, but {names.join(" covers ")} covers {names[0]}",
-    }
-  }
-}
-
 fn Reader.read_details(edit self, edit cursor: Cursor) {
   for name in cursor.word_tokens("a name for the detail") {
     if Field.named(name.text) is not :detail(_) {
@@ -350,16 +283,6 @@ fn Reader.read_noun(edit self, edit cursor: Cursor) {
   @ledger.give(:plural_of(noun), cursor.line)
   cursor.keyword("plural")
   @plurals[noun] = cursor.word("its plural")
-}
-
-fn Reader.inventory(self) -> Inventory {
-  Inventory.new(@parts, @plurals) catch clash {
-    id = @parts[clash.part].id
-    fail RuleError {
-      place: @ledger.given[:named(:part, id)],
-      message: "the description of {id} also fits {@parts[clash.other].id}; add a word that tells them apart",
-    }
-  }
 }
 
 fn Reader.read_order(edit self, edit cursor: Cursor) {
