@@ -6,7 +6,8 @@ import ./english
 // part depends on where in the report it lands.
 pub type Phrase = List<Piece>
 
-// A template has only the first two. The next two are the values of a finding's details.
+// The first two are a template's fixed words, and the next two are the values of a finding's
+// details.
 pub type Piece =
   | words(Text)
   | agreeing(singular: Text, plural: Text)
@@ -14,7 +15,7 @@ pub type Piece =
   | part(Size)
   | gap  // where brackets were left out, since the mark after a remedy's is in another template
 
-type Item = piece(Piece) | slot(Text)
+type Item = words(Text) | agreeing(singular: Text, plural: Text) | slot(Text)
 type Segment { is_optional: Bool, items: List<Item> }
 pub type Template { segments: List<Segment> }
 pub data BadTemplate { message: Text }
@@ -28,7 +29,7 @@ fn parse_braces(edit input: scan.Scanner) -> Item {
   (first, second) = inside.cut('|')
   if second is some(plural) {
     if plural.has('|') { fail BadTemplate { message: "expected \{singular|plural}" } }
-    return :piece(:agreeing(first, plural))
+    return :agreeing(first, plural)
   }
 
   if inside.is_empty() or inside.has(' ') {
@@ -43,7 +44,7 @@ fn parse_items(edit input: scan.Scanner) -> List<Item> {
   var items = List<Item>()
   loop {
     words = input.eat_until_one_of(marks)
-    if not words.is_empty() { items.push(:piece(:words(words))) }
+    if not words.is_empty() { items.push(:words(words)) }
     if input.eat("}") { fail BadTemplate { message: "a } has no \{" } }
     if not input.eat("\{") { return items }
     items.push(parse_braces(edit input))
@@ -81,26 +82,31 @@ fn Segment.slots(self) -> List<Text> {
 
 fn Segment.always_speaks(self) -> Bool {
   not @is_optional and @items.any(item => match item {
-    :piece(:words(words)) => not words.is_blank()
-    :piece(:agreeing(singular, plural)) => not singular.is_blank() and not plural.is_blank()
-    :piece(:detail(_) | :part(_)) | :slot(_) => true
-    :piece(:gap) => false
+    :words(words) => not words.is_blank()
+    :agreeing(singular, plural) => not singular.is_blank() and not plural.is_blank()
+    :slot(_) => true
   })
 }
 
-// The segment's own words, with a stand-in for each value.
-fn Segment.sample(self, is_plural: Bool) -> Text {
-  phrase: Phrase = @items.map(item => if item is :piece(piece) { piece } else { Piece.detail("x") })
-  render(phrase, is_plural, _ => "x")
+// The item's words without the spaces around them, or none if it's a slot.
+fn Item.fixed_words(self, is_plural: Bool) -> Str? {
+  match self {
+    :words(words) => words.trim()
+    :agreeing(singular, plural) => if is_plural { plural.trim() } else { singular.trim() }
+    :slot(_) => none
+  }
 }
 
 // Whether its fixed words can end it with a closing mark, whichever brackets are left out.
 pub fn Template.can_close_sentence(self) -> Bool {
   [false, true].any(is_plural => {
     for segment in reverse @segments {
-      words = segment.sample(is_plural)
-      if english.has_closing_mark(words) { return true }
-      if not segment.is_optional and not words.is_empty() { break }
+      last = segment.items.last_where(item => item.fixed_words(is_plural) != "") else continue
+      if last.fixed_words(is_plural) is some(words) and english.has_closing_mark(words) {
+        return true
+      }
+
+      if not segment.is_optional { break }
     }
 
     false
@@ -129,7 +135,8 @@ spec fn Segment.shows<V>(self, values: Map<Text, V>, name: Text) -> Bool {
 
 spec fn Item.spelled(self, values: Map<Text, Phrase>) -> [Piece] {
   match self {
-    :piece(piece) => [piece]
+    :words(words) => [:words(words)]
+    :agreeing(singular, plural) => [:agreeing(singular, plural)]
     :slot(name) => if values.has(name) { values[name] } else { [] }
   }
 }
@@ -204,7 +211,8 @@ fn Segment.fill(self, values: Map<Text, Phrase>) -> Phrase {
   var phrase = List<Piece>()
   for item in @items {
     match item {
-      :piece(piece) => phrase.push(piece)
+      :words(words) => phrase.push(:words(words))
+      :agreeing(singular, plural) => phrase.push(:agreeing(singular, plural))
       :slot(name) => phrase.extend(values[name])
     }
   }
