@@ -3,18 +3,11 @@ import ./findings { Finding }
 import ./grouping { count_in }
 import ./outline { Passage }
 import ./parts { Inventory }
+import ./punctuation { Joiner }
 import ./rules { Rules, remedy_slot }
 import ./templates { Phrase, Piece, Saying, saying }
 
 pub type Role = states | judges(severity: Size)
-
-// How a clause is attached to the one before it, which ends with `mark`.
-pub table Joiner | mark: Str | word: Str {
-  new_sentence   | "."       | ""
-  comma          | ","       | ""
-  plain_and      | ""        | "and "
-  comma_and      | ","       | "and "
-}
 
 // A clause has no subject if it shares that of the one before, or is a verdict.
 pub type Clause {
@@ -161,7 +154,7 @@ fn is_plural(inventory: Inventory, subject: [Size]) -> Bool {
 
 // A phrase's words, with a stand-in for each part.
 fn words_of(phrase: [Piece], is_plural: Bool) -> List<Text> {
-  templates.render(phrase, is_plural, _ => "the part").words().map(word => copy word)
+  punctuation.render(phrase, is_plural, _ => "the part").words().map(word => copy word)
 }
 
 // "The mast is bent, the boom is cracked, and the vang is missing."

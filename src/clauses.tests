@@ -13,7 +13,7 @@ fn passage_text(lines: [Text]) -> Text {
     ids = clause.subject.map(part => found.inventory.parts[part].id)
     if not ids.is_empty() { text.add("{ids.join("+")} ") }
     text.add(
-      templates.render(clause.predicate, clause.is_plural, part => found.inventory.parts[part].id)
+      punctuation.render(clause.predicate, clause.is_plural, part => found.inventory.parts[part].id)
     )
   }
 

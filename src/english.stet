@@ -103,8 +103,6 @@ pub fn capitalize(text: Str) -> Text {
 
 expect capitalize("écope") == "Écope"
 
-pub fn has_closing_mark(text: Str) -> Bool { text.bytes.last() is some('.' | '!' | '?') }
-
 pub fn list(items: [Text]) -> Text {
   if items.size <= 1 { return items.join("") }
   "{items[..items.size - 1].join(", ")} and {items[items.size - 1]}"

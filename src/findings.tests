@@ -1,3 +1,4 @@
+import ./punctuation
 import ./samples
 
 const rule_text = """
@@ -28,7 +29,7 @@ fn triage_text(text: Str, own_rules: Str = rule_text) -> Triage {
 fn outcome(line: Str, own_rules: Str = rule_text) -> Text {
   found = triage_text(line, own_rules)
   finding = found.findings.first() else return found.unhandled[0].reason
-  templates.render(finding.observation, false, part => "part {part}")
+  punctuation.render(finding.observation, false, part => "part {part}")
 }
 
 test "the first phrasing that says everything is chosen" {

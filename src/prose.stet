@@ -1,10 +1,11 @@
 // Puts a paragraph's clauses into words.
 import ./clarity { View, clauses_in, mentions_in }
-import ./clauses { Clause, Joiner }
+import ./clauses { Clause }
 import ./english
 import ./grouping
 import ./mentions { Context, Form, Sentence }
 import ./parts { Inventory }
+import ./punctuation { Joiner }
 import ./templates { Piece }
 
 pub data Mention { part: Size, form: Form }
@@ -160,7 +161,7 @@ fn in_own_words(inventory: Inventory, clause: Clause) -> (List<Size>, List<Text>
 }
 
 pub fn own_words(clause: Clause) -> Text {
-  templates.render(clause.predicate, clause.is_plural, _ => " ")
+  punctuation.render(clause.predicate, clause.is_plural, _ => " ")
 }
 
 spec fn is_about(sentence: Sentence, inventory: Inventory, clauses: [Clause]) -> Bool {
@@ -252,19 +253,21 @@ pub fn text_of(inventory: Inventory, paragraph: [Clause], at: Size, made: [Menti
     }
   }
 
-  predicate = templates.render(clause.predicate, clause.is_plural, _ => {
+  predicate = punctuation.render(clause.predicate, clause.is_plural, _ => {
     used += 1
     name_all(inventory, made[used - 1..used])
   })
 
-  start = text.size
-  text.add(
-    if adds_to_last_statement(paragraph, at) { english.with_also(predicate) } else { predicate }
-  )
-  if clause.predicate.first() is some(:gap) { templates.close_gap(edit text, start) }
+  words = if adds_to_last_statement(paragraph, at) {
+    english.with_also(predicate)
+  } else {
+    predicate
+  }
+
+  punctuation.add_phrase(edit text, clause.predicate, words)
 
   next = paragraph.get(at + 1)?.joiner else Joiner.new_sentence
-  punctuate(text, clause.joiner, next)
+  punctuation.punctuate(text, clause.joiner, next)
 }
 
 // Returns whether this clause states more about the subject of the statement before it.
@@ -325,15 +328,4 @@ fn name_all(inventory: Inventory, made: [Mention]) -> Text {
     if group[0].ending.location is some(location) { words.push(location) }
     (["the", english.list(group.map(wording => wording.first))] + words).join(" ")
   }))
-}
-
-fn punctuate(text: Str, joiner: Joiner, next: Joiner) -> Text {
-  is_marked = if next is :new_sentence {
-    english.has_closing_mark(text)
-  } else {
-    text.ends_with(next.mark)
-  }
-
-  marked = if is_marked { copy text } else { "{text}{next.mark}" }
-  if joiner is :new_sentence { english.capitalize(marked) } else { marked }
 }

@@ -1,6 +1,6 @@
 // Templates, such as "{is|are} [{degree}] corroded [at {where}]", and the phrases that they become.
 import scan
-import ./english
+import ./punctuation
 
 // A phrase has its details filled in. It still has to agree with a subject, and how it mentions a
 // part depends on where in the report it lands.
@@ -102,7 +102,7 @@ pub fn Template.can_close_sentence(self) -> Bool {
   [false, true].any(is_plural => {
     for segment in reverse @segments {
       last = segment.items.last_where(item => item.fixed_words(is_plural) != "") else continue
-      if last.fixed_words(is_plural) is some(words) and english.has_closing_mark(words) {
+      if last.fixed_words(is_plural) is some(words) and punctuation.has_closing_mark(words) {
         return true
       }
 
@@ -224,52 +224,13 @@ pub fn parts_in(phrase: [Piece]) -> List<Size> {
   phrase.filter_map(piece => if piece is :part(part) { part } else { none })
 }
 
-const tight_marks = ascii_set(".,;:!?)")
-
-// The point in ".5 m" isn't such a mark, as "worn.5 m" would change the number.
-fn starts_with_tight_mark(text: Str) -> Bool {
-  match text.bytes {
-    ['.', '0'..='9', ..] => false
-    [first, ..] => tight_marks.has(first)
-    [] => false
-  }
-}
-
-// Takes out the spaces around a gap, if it's beside a mark that takes none.
-pub fn close_gap(edit text: Text, at: Size) {
-  (before, after) = (text[..at].trim_end(), text[at..].trim_start())
-  if not before.ends_with("(") and not starts_with_tight_mark(after) { return }
-  (end, rest) = (before.size, copy after)
-  text.truncate(end)
-  text.add(rest)
-}
-
-// Writes a phrase out, with one space between its words.
-pub fn render(phrase: [Piece], is_plural: Bool, mention: fn(Size) -> Text) -> Text {
-  var text = "", last_gap: Size? = none  // It's closed once the words after it are known.
-  for piece in phrase {
-    match piece {
-      :words(words) | :detail(words) => text.add(words)
-      :agreeing(singular, plural) => text.add(if is_plural { plural } else { singular })
-      :part(part) => text.add(mention(part))
-      :gap => {
-        if last_gap is some(at) { close_gap(edit text, at) }
-        last_gap = text.size
-      }
-    }
-  }
-
-  if last_gap is some(at) { close_gap(edit text, at) }
-  text.words().list().join(" ").replace(" ,", ",")
-}
-
 // What a reader gets from a phrase, however its template was cut into pieces.
 pub data Saying { singular: Text, plural: Text, parts: List<Size> }
 
 pub fn saying(phrase: [Piece]) -> Saying {
   Saying {
-    singular: render(phrase, false, _ => "@"),
-    plural: render(phrase, true, _ => "@"),
+    singular: punctuation.render(phrase, false, _ => "@"),
+    plural: punctuation.render(phrase, true, _ => "@"),
     parts: parts_in(phrase),
   }
 }

@@ -2,7 +2,7 @@ fn say(template: Str, details: [(Str, Str)], is_plural: Bool = false) -> Text? {
   var values = Map<Text, Phrase>()
   for (name, value) in details { values[name] = [:words(value)] }
   filled = try parse(template).fill(values)
-  render(filled.phrase, is_plural, part => "part {part}")
+  punctuation.render(filled.phrase, is_plural, part => "part {part}")
 }
 
 const corroded = `{is|are} [{degree}] corroded [at {where}] [, for {length}]`
