@@ -154,7 +154,7 @@ fn is_plural(inventory: Inventory, subject: [Size]) -> Bool {
 
 // A phrase's words, with a stand-in for each part.
 fn words_of(phrase: [Piece], is_plural: Bool) -> List<Text> {
-  punctuation.render(phrase, is_plural, _ => "the part").words().map(word => copy word)
+  templates.sketch(phrase, is_plural, :to_count).words().map(word => copy word)
 }
 
 // "The mast is bent, the boom is cracked, and the vang is missing."

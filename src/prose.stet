@@ -161,7 +161,7 @@ fn in_own_words(inventory: Inventory, clause: Clause) -> (List<Size>, List<Text>
 }
 
 pub fn own_words(clause: Clause) -> Text {
-  punctuation.render(clause.predicate, clause.is_plural, _ => " ")
+  templates.sketch(clause.predicate, clause.is_plural, :to_search)
 }
 
 spec fn is_about(sentence: Sentence, inventory: Inventory, clauses: [Clause]) -> Bool {

@@ -224,13 +224,27 @@ pub fn parts_in(phrase: [Piece]) -> List<Size> {
   phrase.filter_map(piece => if piece is :part(part) { part } else { none })
 }
 
+// What's written for a part when a phrase is examined before its mentions have been chosen.
+pub table StandIn | text: Str {
+  // It marks the part's place, so that phrases with a part in different places differ.
+  to_compare      | "@"
+  // It keeps the words on either side apart, and adds none that could be taken for the surveyor's.
+  to_search       | " "
+  // It's about as long as a name, and can't be taken for the one word of "is bent".
+  to_count        | "the part"
+}
+
+pub fn sketch(phrase: [Piece], is_plural: Bool, stand_in: StandIn) -> Text {
+  punctuation.render(phrase, is_plural, _ => stand_in.text)
+}
+
 // What a reader gets from a phrase, however its template was cut into pieces.
 pub data Saying { singular: Text, plural: Text, parts: List<Size> }
 
 pub fn saying(phrase: [Piece]) -> Saying {
   Saying {
-    singular: punctuation.render(phrase, false, _ => "@"),
-    plural: punctuation.render(phrase, true, _ => "@"),
+    singular: sketch(phrase, false, :to_compare),
+    plural: sketch(phrase, true, :to_compare),
     parts: parts_in(phrase),
   }
 }
