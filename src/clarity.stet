@@ -44,7 +44,7 @@ pub spec fn bring_in(inventory: Inventory, clauses: [Clause], part: Size) -> Boo
 }
 
 pub spec fn text_has(inventory: Inventory, text: Str, word: Text) -> Bool {
-  if inventory.possible_words(text) returns found { found.has(word) }
+  if inventory.taken_words(text) returns found { found.has(word) }
 }
 
 pub spec fn location_has(inventory: Inventory, named: Size, word: Text) -> Bool {
@@ -66,8 +66,8 @@ pub spec fn say(inventory: Inventory, clauses: [Clause], word: Text) -> Bool {
 
 // Whether the name could be that of something in the surveyor's words, declared or not.
 pub spec fn is_taken(inventory: Inventory, clauses: [Clause], name: Name) -> Bool {
-  say(inventory, clauses, name.plain.noun)
-    and every word in name.plain.modifiers { say(inventory, clauses, word) }
+  say(inventory, clauses, name.loose.noun)
+    and every word in name.loose.modifiers { say(inventory, clauses, word) }
 }
 
 pub spec fn has_worded_detail(phrase: [Piece]) -> Bool {

@@ -11,7 +11,7 @@ import ./templates { Phrase }
 pub spec fn fact(entry: Entry, part: Part, field: Field) -> Text? {
   match field {
     :part => entry.part
-    :noun => part.name.noun
+    :noun => part.name.strict.noun
     :area => part.area
     :defect => entry.defect
     :severity => entry.severity

@@ -217,7 +217,7 @@ fn facts_of(entry: Entry, part: Part) -> Facts {
 
   var facts = Facts()
   facts[:part] = entry.part
-  facts[:noun] = part.name.noun
+  facts[:noun] = part.name.strict.noun
   facts[:defect] = entry.defect
   facts[:severity] = entry.severity
   if part.area is some(area) { facts[:area] = area }

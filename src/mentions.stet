@@ -83,7 +83,7 @@ pub fn Context.allows_pronoun(self, subject: [Size]) -> Bool {
 // Returns whether the name could be that of something in the surveyor's own words, as "the hose"
 // could after "chafes on the fuel hose".
 fn Context.is_taken(self, name: Name) -> Bool {
-  @said.has(name.plain.noun) and name.plain.modifiers.all(word => @said.has(word))
+  @said.has(name.loose.noun) and name.loose.modifiers.all(word => @said.has(word))
 }
 
 fn Context.picks_out(self, parts: [Part], name: Name, part: Size) -> Bool {

@@ -38,9 +38,8 @@ test "a name has to end with its noun" {
   expect Name.parse(each("aft cleat", "opening port", "spare outboard")) is not none
   expect Name.parse("No. 2  genoa") == Name {
     text: "No. 2 genoa",
-    noun: "genoa",
-    modifiers: ["no", "2"],
-    plain: PlainName { noun: "genoa", modifiers: ["no", "2"] },
+    strict: NounPhrase { noun: "genoa", modifiers: ["no", "2"] },
+    loose: NounPhrase { noun: "genoa", modifiers: ["no", "2"] },
   }
 }
 

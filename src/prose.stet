@@ -133,7 +133,7 @@ fn in_own_words(inventory: Inventory, clause: Clause) -> (List<Size>, List<Text>
   claim every word: Text { result.1.has(word) == clarity.says(inventory, clause, word) }
 
   text = own_words(clause)
-  var alluded = inventory.alluded_to(text), words = inventory.possible_words(text)
+  var alluded = inventory.alluded_to(text), words = inventory.taken_words(text)
   named = clause.subject + templates.parts_in(clause.predicate)
   prove named == clarity.named_in(clause)
   spec alluded_in_text = alluded
@@ -153,7 +153,7 @@ fn in_own_words(inventory: Inventory, clause: Clause) -> (List<Size>, List<Text>
 
     if inventory.parts[part].location is some(location) {
       alluded.append(inventory.alluded_to(location))
-      words.append(inventory.possible_words(location))
+      words.append(inventory.taken_words(location))
     }
   }
 
@@ -322,7 +322,7 @@ fn name_all(inventory: Inventory, made: [Mention]) -> Text {
   english.list(groups.map(group => {
     var words = group[0].ending.words
     if group.size > 1 and not group[0].ending.is_plural and words.pop() is some(noun) {
-      words.push(inventory.written_plural(noun))
+      words.push(inventory.plurals.written(noun))
     }
 
     if group[0].ending.location is some(location) { words.push(location) }

@@ -27,7 +27,7 @@ test "every kind of rule is read, on one line or several" {
   expect found.topics[0].condition.tests.size == 2
   expect found.defects[0].phrasings.size == 2 and found.remedies[0].name == "replace"
   expect found.inventory.parts[0].full_name().text == "port shelf over the berth"
-  expect found.inventory.parts[0].nouns == ["shelf", "shelves"]
+  expect found.inventory.parts[0].strict.nouns == ["shelf", "shelves"]
   expect found.inventory.parts[1].is_plural
 }
 
