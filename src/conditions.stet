@@ -40,11 +40,11 @@ pub data Condition { tests: List<Test> = [] }
 // A value that a rule compares with a number, and that isn't one.
 pub data NotANumber { value: Text }
 
-// A mention such as @elbow is tested by the part's id, which is what a finding's facts hold.
+// A mention such as @elbow is tested by the part's id, which is what a finding's facts hold. A lone
+// @ has no id, so it stands for itself, and matches a finding's "@".
 fn parse_value(edit cursor: Cursor) -> Text {
-  is_word = cursor.is_at(:word)
-  text = cursor.value("a value")
-  if is_word and text != "@" { text.trim_prefix("@") } else { text }
+  value = cursor.value()
+  if value.names_part and value.text.is_empty() { "@" } else { value.text }
 }
 
 fn parse_values(edit cursor: Cursor) -> List<Text> {

@@ -2,10 +2,11 @@
 // claims use this, and it shares no code with src/findings, which it checks.
 import ./conditions { Condition, Field }
 import ./findings { Finding, Treatment }
-import ./jottings { Detail, Entry, Jotting }
+import ./jottings { Entry, Jotting }
 import ./parts { Inventory, Part }
 import ./rules { Defect, Phrasing, Rules }
 import ./templates { Phrase }
+import ./tokens { Value }
 
 // The finding's value for a field, if it has one.
 pub spec fn fact(entry: Entry, part: Part, field: Field) -> Text? {
@@ -127,7 +128,7 @@ pub spec fn is_good(rules: Rules, jotting: Jotting, earlier: [Jotting]) -> Bool 
 }
 
 // Whether the phrase has the detail's own words, or mentions the part that it names.
-pub spec fn has_detail(phrase: Phrase, inventory: Inventory, detail: Detail) -> Bool {
+pub spec fn has_detail(phrase: Phrase, inventory: Inventory, detail: Value) -> Bool {
   if detail.names_part {
     inventory.find(detail.text) is some(part) and phrase.has(:part(part))
   } else {

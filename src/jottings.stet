@@ -1,7 +1,7 @@
 // The findings as they were jotted down, before any rule is consulted:
 //
 //     LABEL PART DEFECT SEVERITY [REMEDY] [NAME=VALUE ...]
-import ./tokens { Cursor }
+import ./tokens { Cursor, Value }
 
 // One finding's line. Its number identifies the finding, since a label may be repeated.
 pub data Jotting { line: Int, text: Text }
@@ -21,23 +21,13 @@ pub fn in_lines(lines: [Text]) -> List<Jotting> {
   jottings
 }
 
-// `names_part` is true of a value such as @exhaust, whose text is then the part's id.
-pub data Detail { text: Text, names_part: Bool }
-
 pub data Entry {
   label: Text,
   part: Text,
   defect: Text,
   severity: Text,
   remedy: Text?,
-  details: Map<Text, Detail>,
-}
-
-fn read_detail(edit cursor: Cursor) -> Detail {
-  is_word = cursor.is_at(:word)
-  text = cursor.value("a value")
-  if is_word and text.strip_prefix("@") is some(id) { return Detail { text: id, names_part: true } }
-  Detail { text, names_part: false }
+  details: Map<Text, Value>,
 }
 
 pub fn Jotting.parse(self) -> Entry {
@@ -49,13 +39,13 @@ pub fn Jotting.parse(self) -> Entry {
   has_remedy = not cursor.is_at_end() and not cursor.is_followed_by("=")
   remedy: Text? = if has_remedy { cursor.word("a remedy") } else { none }
 
-  var details = Map<Text, Detail>()
+  var details = Map<Text, Value>()
   while not cursor.is_at_end() {
     if not cursor.is_followed_by("=") { fail cursor.expected("NAME=VALUE") }
     name = cursor.word("a detail's name")
     if details.has(name) { fail cursor.mistake("the detail {name} is given twice") }
     cursor.keyword("=")
-    details[name] = read_detail(edit cursor)
+    details[name] = cursor.value()
   }
 
   Entry { label, part, defect, severity, remedy, details }

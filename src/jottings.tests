@@ -12,8 +12,8 @@ test "a remedy and details are optional" {
   entry = parse(`7 hose chafed B replace on=@elbow where="@ the bend"  # photo 4`)
   expect (entry.label, entry.part, entry.defect, entry.severity) == ("7", "hose", "chafed", "B")
   expect entry.remedy == "replace"
-  expect entry.details["on"] == Detail { text: "elbow", names_part: true }
-  expect entry.details["where"] == Detail { text: "@ the bend", names_part: false }
+  expect entry.details["on"] == Value { text: "elbow", names_part: true }
+  expect entry.details["where"] == Value { text: "@ the bend", names_part: false }
 }
 
 test "nothing on a line is passed over" {

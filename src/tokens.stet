@@ -72,7 +72,7 @@ pub fn Cursor.new(take tokens: List<Token>, line: Int) -> Cursor { Cursor { toke
 
 pub fn Cursor.is_at_end(self) -> Bool { @at >= @tokens.size }
 
-pub fn Cursor.is_at(self, kind: Kind) -> Bool { @tokens.get(@at)?.kind == kind }
+fn Cursor.is_at(self, kind: Kind) -> Bool { @tokens.get(@at)?.kind == kind }
 
 // Returns whether the token after the next one is this symbol.
 pub fn Cursor.is_followed_by(self, symbol: Str) -> Bool {
@@ -119,9 +119,14 @@ pub fn Cursor.quoted(edit self, what: Str) -> Text {
   text
 }
 
-// Reads a word or a quotation.
-pub fn Cursor.value(edit self, what: Str) -> Text {
-  if @is_at(:quoted) { @quoted(what) } else { @word(what) }
+// `names_part` is true of an unquoted value such as @exhaust, whose text is then the part's id.
+pub data Value { text: Text, names_part: Bool }
+
+// Reads a word or a quotation, as the value of a detail or in a test.
+pub fn Cursor.value(edit self) -> Value {
+  if @is_at(:quoted) { return Value { text: @quoted("a value"), names_part: false } }
+  word = @word("a value")
+  Value { text: word.trim_prefix("@"), names_part: word.starts_with("@") }
 }
 
 // Reads one or more words, with commas between them.

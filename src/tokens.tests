@@ -38,6 +38,6 @@ test "a cursor says what it expected, and where" {
   cursor.keyword("order")
   expect cursor.word_list("a topic") == ["a", "b"]
   expect cursor.keyword("by") fails Mistake { line: 4, message: `expected "by", but found "by"` }
-  expect cursor.value("a value") == "by"
+  expect cursor.value() == Value { text: "by", names_part: false }
   expect cursor.word("a name") fails Mistake { line: 4, message: "expected a name" }
 }
