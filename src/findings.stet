@@ -173,7 +173,8 @@ fn choose_words(
   }
 
   values = values_of(rules, entry)
-  (treatment, in_remedy) = choose_treatment(rules, entry, values)
+  treatment = choose_treatment(rules, entry, values)
+  in_remedy = if treatment is some(given) { given.detail_names[..] } else { [] }
   prove every phrasing: Phrasing {
     says_all(phrasing, facts, values, in_remedy) == expressing.suits(phrasing, rules, entry, part)
   }
@@ -273,25 +274,21 @@ fn values_of(rules: Rules, entry: Entry) -> Map<Text, Phrase> {
   values
 }
 
-// Also returns the names of the details that the remedy's wording shows.
-fn choose_treatment(
-  rules: Rules,
-  entry: Entry,
-  values: Map<Text, Phrase>,
-) -> (Treatment?, List<Text>) {
+fn choose_treatment(rules: Rules, entry: Entry, values: Map<Text, Phrase>) -> Treatment? {
   proved require every name: Text { values.has(name) == entry.details.has(name) }
   claim succeeds == expressing.remedy_can_be_worded(rules, entry)
   claim if succeeds {
     every name: Text {
-      result.1.has(name) == expressing.remedy_shows(rules, entry, name)
+      (result is some(given) and given.detail_names.has(name))
+        == expressing.remedy_shows(rules, entry, name)
     }
   }
 
-  name = entry.remedy else return (none, [])
+  name = entry.remedy else return none
   remedy = rules.remedies.find_where(each => each.name == name) else fail unknown("remedy", name)
   Filled { phrase, used } = rules.remedies[remedy].template.fill(values)
     else fail Inexpressible { reason: "the remedy {name} needs a detail that's missing" }
-  (Treatment(remedy, phrase, used), used)
+  Treatment(remedy, phrase, used)
 }
 
 spec fn says_all(
