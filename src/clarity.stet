@@ -30,7 +30,7 @@ pub spec fn hints_at(inventory: Inventory, clause: Clause, part: Size) -> Bool {
     or any named in named_in(clause) { location_alludes_to(inventory, named, part) }
 }
 
-pub spec fn hint_at(inventory: Inventory, clauses: [Clause], part: Size) -> Bool {
+pub spec fn any_hints_at(inventory: Inventory, clauses: [Clause], part: Size) -> Bool {
   any clause in clauses { hints_at(inventory, clause, part) }
 }
 
@@ -39,7 +39,7 @@ pub spec fn brings_in(inventory: Inventory, clause: Clause, part: Size) -> Bool 
   named_in(clause).has(part) or hints_at(inventory, clause, part)
 }
 
-pub spec fn bring_in(inventory: Inventory, clauses: [Clause], part: Size) -> Bool {
+pub spec fn any_brings_in(inventory: Inventory, clauses: [Clause], part: Size) -> Bool {
   any clause in clauses { brings_in(inventory, clause, part) }
 }
 
@@ -60,14 +60,14 @@ pub spec fn says(inventory: Inventory, clause: Clause, word: Text) -> Bool {
     or any named in named_in(clause) { location_has(inventory, named, word) }
 }
 
-pub spec fn say(inventory: Inventory, clauses: [Clause], word: Text) -> Bool {
+pub spec fn any_says(inventory: Inventory, clauses: [Clause], word: Text) -> Bool {
   any clause in clauses { says(inventory, clause, word) }
 }
 
 // Whether the name could be that of something in the surveyor's words, declared or not.
 pub spec fn is_taken(inventory: Inventory, clauses: [Clause], name: Name) -> Bool {
-  say(inventory, clauses, name.loose.noun)
-    and every word in name.loose.modifiers { say(inventory, clauses, word) }
+  any_says(inventory, clauses, name.loose.noun)
+    and every word in name.loose.modifiers { any_says(inventory, clauses, word) }
 }
 
 pub spec fn has_worded_detail(phrase: [Piece]) -> Bool {
@@ -87,11 +87,11 @@ pub spec fn shows_worded_detail(clause: Clause) -> Bool {
   }
 }
 
-pub spec fn show_worded_detail(clauses: [Clause]) -> Bool {
+pub spec fn any_shows_worded_detail(clauses: [Clause]) -> Bool {
   any clause in clauses { shows_worded_detail(clause) }
 }
 
-pub spec fn describe(mentions: [Mention], part: Size) -> Bool {
+pub spec fn any_describes(mentions: [Mention], part: Size) -> Bool {
   any mention in mentions { mention.part == part and mention.form is :first }
 }
 
@@ -107,7 +107,7 @@ pub spec fn picks_out(inventory: Inventory, view: View, name: Name, part: Size) 
     and name.fits(inventory.parts[part])
     and not is_taken(inventory, view.clauses, name)
     and every other in 0..inventory.parts.size {
-      if bring_in(inventory, view.clauses, other) and name.could_mean(inventory.parts[other]) {
+      if any_brings_in(inventory, view.clauses, other) and name.could_mean(inventory.parts[other]) {
         other == part
       }
     }
@@ -118,9 +118,9 @@ pub spec fn was_just_about(inventory: Inventory, view: View, subject: [Size]) ->
   (every part in subject {
     any clause in view.last_sentence { clause.subject.has(part) }
   })
-    and (every part: Size { not hint_at(inventory, view.last_sentence, part) })
+    and (every part: Size { not any_hints_at(inventory, view.last_sentence, part) })
     and every part: Size {
-      if bring_in(inventory, view.last_sentence, part) { subject.has(part) }
+      if any_brings_in(inventory, view.last_sentence, part) { subject.has(part) }
     }
 }
 
@@ -135,7 +135,7 @@ pub spec fn is_clear(
 ) -> Bool {
   opaque
   Mention { part, form } = mention
-  is_described = describe(view.mentions, part) or describe(before, part)
+  is_described = any_describes(view.mentions, part) or any_describes(before, part)
   match form {
     :first => not is_described
     :short(name) => is_described and picks_out(inventory, view, name, part)
@@ -146,7 +146,7 @@ pub spec fn is_clear(
       }
     :pronoun => before.size < clause.subject.size
       and was_just_about(inventory, view, clause.subject)
-      and (clause.subject.size > 1 or not show_worded_detail(view.last_sentence))
+      and (clause.subject.size > 1 or not any_shows_worded_detail(view.last_sentence))
   }
 }
 

@@ -86,14 +86,14 @@ fn sentence_end(paragraph: [Clause], at: Size) -> Size {
 fn take_in(inventory: Inventory, clauses: [Clause]) -> Sentence {
   claim is_about(result, inventory, clauses)
   claim every word: Text {
-    result.words.has(word) == clarity.say(inventory, clauses, word)
+    result.words.has(word) == clarity.any_says(inventory, clauses, word)
   }
 
   var sentence = Sentence {}
   for at, clause in clauses {
     invariant is_about(sentence, inventory, clauses[..at])
     invariant every word: Text {
-      sentence.words.has(word) == clarity.say(inventory, clauses[..at], word)
+      sentence.words.has(word) == clarity.any_says(inventory, clauses[..at], word)
     }
 
     (alluded, words) = in_own_words(inventory, clause)
@@ -166,12 +166,12 @@ pub fn own_words(clause: Clause) -> Text {
 
 spec fn is_about(sentence: Sentence, inventory: Inventory, clauses: [Clause]) -> Bool {
   (every part: Size {
-    sentence.mentions(part) == clarity.bring_in(inventory, clauses, part)
+    sentence.mentions(part) == clarity.any_brings_in(inventory, clauses, part)
   })
     and (every part: Size {
-      sentence.alluded.has(part) == clarity.hint_at(inventory, clauses, part)
+      sentence.alluded.has(part) == clarity.any_hints_at(inventory, clauses, part)
     })
-    and sentence.has_worded_detail == clarity.show_worded_detail(clauses)
+    and sentence.has_worded_detail == clarity.any_shows_worded_detail(clauses)
     and every part in sentence.subjects {
       any clause in clauses { clause.subject.has(part) }
     }
@@ -185,12 +185,14 @@ pub spec fn tracks(
   made: [Mention],
   clauses: [Clause],
 ) -> Bool {
-  (every part: Size { context.described.has(part) == clarity.describe(made, part) })
+  (every part: Size {
+    context.described.has(part) == clarity.any_describes(made, part)
+  })
     and (every word: Text {
-      context.said.has(word) == clarity.say(inventory, clauses, word)
+      context.said.has(word) == clarity.any_says(inventory, clauses, word)
     })
     and every part: Size {
-      context.present.has(part) == clarity.bring_in(inventory, clauses, part)
+      context.present.has(part) == clarity.any_brings_in(inventory, clauses, part)
     }
 }
 
@@ -221,7 +223,7 @@ fn choose_mentions(
       and context.current == old context.current
     invariant every other: Size {
       context.described.has(other)
-        == (clarity.describe(view.mentions, other) or clarity.describe(made, other))
+        == (clarity.any_describes(view.mentions, other) or clarity.any_describes(made, other))
     }
 
     invariant every done in 0..made.size {
