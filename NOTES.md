@@ -53,9 +53,8 @@
 - A severity with neither an `advise` nor a `judge` is an error.
 - A topic or a `combine` rule that goes by a detail that no defect or remedy can express is an error,
   even if the detail is declared. So is a phrasing that only tests such a detail with `is not`.
-- A rule may name a part, a noun or an area that the boat lacks. Any other unknown name is an error,
-  except that with no `detail` rule, an unknown field in a phrasing or a remedy is taken for a new
-  detail.
+- An unknown name is an error, unless it's a part, a noun or an area. But with no `detail` rule, an
+  unknown field in a phrasing or a remedy is taken for a new detail.
 - With no `detail` rule, two fields of one defect that are spelled almost alike are an error, unless
   one wording shows both. So is a tested detail that nothing shows, if it's almost a built-in field or
   a remedy's detail. "Almost" is a difference of case, one slip in four letters or more, or two in

@@ -1,23 +1,18 @@
 # fluent
 
-Turns a marine surveyor's terse findings into readable paragraphs. Rules in a small language order
-the topics, phrase the defects and combine related findings. The interpreter merges similar
-sentences, chooses between a full description, a short name and a pronoun, and can trace each clause
-back to its findings.
+After inspecting a boat, a marine surveyor has a list of terse findings and a report to write. This
+program writes the report's paragraphs for him. He gives it the findings, and rules that say how to
+order the topics, phrase the defects and combine related findings. It merges similar sentences,
+chooses between a full description, a short name and a pronoun, and can trace each clause back to its
+findings.
+
+## Writing a report
+
+Build the program from the project's top folder:
 
     stet release -o out/fluent
-    out/fluent examples/kittiwake.findings examples/house.rules examples/kittiwake.rules
 
-That turns eighty findings into [this report](examples/kittiwake.txt).
-
-The command is `fluent FINDINGS RULES... [--recommendations] [--trace] [--width N]`. FINDINGS may be
-`-` for standard input, and `--width 0` leaves each paragraph on one line. It exits with 0 if every
-finding is in the body, 1 if the report lists some as unhandled, 2 if a rule, a file or an argument
-is wrong, and 3 if output was lost.
-
-## A small example
-
-`small.rules`:
+The rules in examples/small.rules describe a boat with three parts:
 
 ```
 severity A advise "must be {remedy} before she sails"
@@ -35,7 +30,7 @@ part stbd "starboard chainplate" in rig short "chainplate"
 part stay "inner forestay" in rig short "forestay"
 ```
 
-`small.findings`:
+Each line of examples/small.findings is one finding:
 
 ```
 1 port corroded A replace degree=badly
@@ -45,7 +40,9 @@ part stay "inner forestay" in rig short "forestay"
 5 port stained C length=2m
 ```
 
-`out/fluent small.findings small.rules --trace` prints:
+This command writes the report, and then the trace:
+
+    out/fluent examples/small.findings examples/small.rules --trace
 
 ```
 Rig
@@ -81,10 +78,94 @@ Rig, paragraph 2
   judges 4 as C: This is only cosmetic.
 ```
 
+No wording has a place for the last finding's `length`, so the report lists that finding as unhandled
+rather than lose the detail. A full survey of eighty findings gives
+[this report](examples/kittiwake.txt):
+
+    out/fluent examples/kittiwake.findings examples/house.rules examples/kittiwake.rules
+
+The command is `fluent FINDINGS RULES... [--recommendations] [--trace] [--width N]`. FINDINGS may be
+`-` for standard input, and `--width 0` leaves each paragraph on one line. It exits with 0 if every
+finding is in the body, 1 if the report lists some as unhandled, 2 if a rule, a file or an argument
+is wrong, and 3 if output was lost.
+
+## Findings
+
+Each line is `LABEL PART DEFECT SEVERITY [REMEDY] [NAME=VALUE ...]`. Put a value in quotes if it has
+a space or one of `,=<>`, and write `\"` for inches. A value such as `on=@elbow` mentions another
+part. In both kinds of file, a `#` with a space after it starts a comment, and each of Unicode's
+spaces, such as a no-break space, is read and printed as a plain one, even in quotes. So a line may wrap
+there.
+
+A line that the rules can't express in full is listed under "Unhandled findings", with the reason.
+
+## Rules
+
+A rule starts in the first column, and indented lines continue it. Rules can be spread over several
+files, such as one for the house style and one for the boat's parts.
+
+| Rule | Meaning |
+|-|-|
+| `title "TEXT"` | The report's title. |
+| `severity NAME heading "…" advise "…" judge "…"` | Declare the worst first. `advise` judges findings that have a remedy, which goes in `{remedy}`, and `judge` is a whole sentence for those that don't. Give either several times, and the wordings take turns. `heading` is optional, and goes above the severity's jobs in the list. Give it once, anywhere after the name. |
+| `topic NAME "HEADING" when …` | A section. The first topic that matches takes a finding. |
+| `defect NAME say "…" when …` | What's said of the part. With several `say`s, the first is used that applies and leaves no detail out. But once a finding meets a `when`, a later `say` is only tried if it has the same `when`, test for test. If none of those fits, the finding is unhandled. So put the gravest first. |
+| `remedy NAME "…" covers NAME, …` | The words for `{remedy}`, which can show details too. `covers` is optional, and names the remedies that this one makes needless in the list. They may be declared later, or in another file. An unknown one is an error, and so is a remedy that ends up covering itself. |
+| `detail NAME, …` | Declares details. It's optional, but once there's one, any rule that shows, tests or combines by an undeclared detail is an error. These rules add up, in any of the files, and a name may be repeated or go unused. It can't be a built-in field, such as `area`. |
+| `part ID "NAME" in AREA located "…" short "…", "…" plural` | A part. All after its name is optional. Each name has to end with its noun, and what follows the noun goes in `located`. `plural` is for a part such as "keel bolts". |
+| `noun shelf plural shelves` | An irregular plural. |
+| `order topics first A, B by severity, count last C` | Each of the three is optional. `severity` goes by a topic's worst finding, and `count` puts the fullest first. Ties stay as they were declared. |
+| `order findings by severity, part, defect, remedy` | Any of these, each in the order of its declarations. Ties stay as they were noted. |
+| `combine by FIELD, … up to N when …` | Findings in one topic that share these fields become one passage, with one judgment. Each rule takes the findings that earlier ones left alone. `up to` is optional. |
+| `paragraphs by KEY, … up to N` | Starts a paragraph when one of the keys of `order findings` changes, and keeps each to N passages. Give either or both. |
+
+A finding whose remedy shows a detail, as "repaired by a sailmaker" does, combines only with findings
+whose remedies also show one, in just the same words and naming the same parts.
+
+A passage that ends in a `judge` sentence also starts a new paragraph if its paragraph so far has a
+finding of another severity. That doesn't move the breaks that the `paragraphs` rule makes.
+
+**Conditions** are always optional. They look like `when area is rig or deck and reading >= 30`, and
+also have `is not`, `<`, `<=` and `>`. A field is `part`, `noun` (in lower case), `area`, `defect`,
+`severity`, `remedy` or the name of a detail. Declare your details, so that a misnamed one is
+always refused. With no `detail` rule, a field in a phrasing is only refused if it looks like a
+misspelling of another. An unquoted `@elbow` means just what `elbow` does, so `when on is @elbow`
+matches `on=@elbow`. In quotes it's plain text.
+
+**In wording,** `{is|are}` agrees with the subject, `{at}` is a detail, and words in square brackets
+appear only if the finding has their details. Brackets that are left out leave no space just before
+one of `. , ; : ! ? )`, or just after `(`. A decimal point, as in ".5 m", keeps its space.
+
+**Closing marks.** A sentence gets a full stop unless it already ends in `.`, `!` or `?`, as
+`judge "Do not sail!"` does. A `say` or a remedy may be followed by more of its sentence, so it's an
+error if its fixed words can end in one of those, with or without its brackets. That refuses a closing
+abbreviation too. Spell it out, as in `say "is worn by {depth} inches"`, or put it in the detail, as in
+`depth="2 in."`, which keeps its mark.
+
+## How parts are mentioned
+
+- A part is described **in full** the first time in each section.
+- A **pronoun** opens a sentence if the one before, in the same paragraph, had the same parts as its
+  subjects and mentioned no others, and the surveyor's own words in it had no part's noun.
+- "It" and "they" also aren't used after a sentence that shows a detail with a letter in its value,
+  such as `on="a fuel pipe"`, in a defect or a remedy. A bare number, an `@` mention and a detail
+  that's only tested by `when` don't count. "Both", "all three" and the like can still follow.
+- Otherwise the shortest **short name** is used that could mean no other part in the section so far,
+  including the rest of the sentence. A name could mean any part that has all of its words, and has
+  its noun anywhere in a name, whether or not the part lists that name. So "the pump" isn't used
+  after "the pump handle". Words count inside compounds too, so "the stay" isn't used after "the
+  forestay", nor "the water pump" after "the raw-water pump".
+- The surveyor's own words may name a thing that the rules don't declare. So a short name isn't used
+  once the section's phrasings, details and locations have had all of its words, as "the hose" isn't
+  after `on="the fuel hose"`. For a declared part, write `on=@ID` instead.
+- If no short name is clear, the full description is repeated.
+
 ## The list of recommendations
 
 `--recommendations`, or `-r`, adds a numbered list of jobs, and has each sentence of advice cite its
-own. `out/fluent small.findings small.rules -r` prints:
+own:
+
+    out/fluent examples/small.findings examples/small.rules -r
 
 ```
 Rig
@@ -166,78 +247,9 @@ B.1 The galley seacock is corroded and cracked, and should be replaced.
 
 Without `--recommendations`, a valid `covers` changes nothing.
 
-## Findings
-
-Each line is `LABEL PART DEFECT SEVERITY [REMEDY] [NAME=VALUE ...]`. Put a value in quotes if it has
-a space or one of `,=<>`, and write `\"` for inches. A value such as `on=@elbow` mentions another
-part. In both kinds of file, a `#` with a space after it starts a comment, and each of Unicode's
-spaces, such as a no-break space, is read and printed as a plain one, even in quotes. So a line may wrap
-there.
-
-A line that the rules can't express in full is listed under "Unhandled findings", with the reason.
-
-## Rules
-
-A rule starts in the first column, and indented lines continue it. Rules can be spread over several
-files, such as one for the house style and one for the boat's parts.
-
-| Rule | Meaning |
-|-|-|
-| `title "TEXT"` | The report's title. |
-| `severity NAME heading "…" advise "…" judge "…"` | Declare the worst first. `advise` judges findings that have a remedy, which goes in `{remedy}`, and `judge` is a whole sentence for those that don't. Give either several times, and the wordings take turns. `heading` is optional, and goes above the severity's jobs in the list. Give it once, anywhere after the name. |
-| `topic NAME "HEADING" when …` | A section. The first topic that matches takes a finding. |
-| `defect NAME say "…" when …` | What's said of the part. With several `say`s, the first is used that applies and leaves no detail out. But once a finding meets a `when`, a later `say` is only tried if it has the same `when`, test for test. If none of those fits, the finding is unhandled. So put the gravest first. |
-| `remedy NAME "…" covers NAME, …` | The words for `{remedy}`, which can show details too. `covers` is optional, and names the remedies that this one makes needless in the list. They may be declared later, or in another file. An unknown one is an error, and so is a remedy that ends up covering itself. |
-| `detail NAME, …` | Declares details. It's optional, but once there's one, any rule that shows, tests or combines by an undeclared detail is an error. These rules add up, in any of the files, and a name may be repeated or go unused. It can't be a built-in field, such as `area`. |
-| `part ID "NAME" in AREA located "…" short "…", "…" plural` | A part. All after its name is optional. Each name has to end with its noun, and what follows the noun goes in `located`. `plural` is for a part such as "keel bolts". |
-| `noun shelf plural shelves` | An irregular plural. |
-| `order topics first A, B by severity, count last C` | Each of the three is optional. `severity` goes by a topic's worst finding, and `count` puts the fullest first. Ties stay as they were declared. |
-| `order findings by severity, part, defect, remedy` | Any of these, each in the order of its declarations. Ties stay as they were noted. |
-| `combine by FIELD, … up to N when …` | Findings in one topic that share these fields become one passage, with one judgment. Each rule takes the findings that earlier ones left alone. `up to` is optional. |
-| `paragraphs by KEY, … up to N` | Starts a paragraph when one of the keys of `order findings` changes, and keeps each to N passages. Give either or both. |
-
-A finding whose remedy shows a detail, as "repaired by a sailmaker" does, combines only with findings
-whose remedies also show one, in just the same words and naming the same parts.
-
-A passage that ends in a `judge` sentence also starts a new paragraph if its paragraph so far has a
-finding of another severity. That doesn't move the breaks that the `paragraphs` rule makes.
-
-**Conditions** are always optional. They look like `when area is rig or deck and reading >= 30`, and
-also have `is not`, `<`, `<=` and `>`. A field is `part`, `noun` (in lower case), `area`, `defect`,
-`severity`, `remedy` or the name of a detail. Declare your details, so that a misnamed one is
-always refused. With no `detail` rule, a field in a phrasing is only refused if it looks like a
-misspelling of another. An unquoted `@elbow` means just what `elbow` does, so `when on is @elbow`
-matches `on=@elbow`. In quotes it's plain text.
-
-**In wording,** `{is|are}` agrees with the subject, `{at}` is a detail, and words in square brackets
-appear only if the finding has their details. Brackets that are left out leave no space just before
-one of `. , ; : ! ? )`, or just after `(`. A decimal point, as in ".5 m", keeps its space.
-
-**Closing marks.** A sentence gets a full stop unless it already ends in `.`, `!` or `?`, as
-`judge "Do not sail!"` does. A `say` or a remedy may be followed by more of its sentence, so it's an
-error if its fixed words can end in one of those, with or without its brackets. That refuses a closing
-abbreviation too. Spell it out, as in `say "is worn by {depth} inches"`, or put it in the detail, as in
-`depth="2 in."`, which keeps its mark.
-
-## How parts are mentioned
-
-- A part is described **in full** the first time in each section.
-- A **pronoun** opens a sentence if the one before, in the same paragraph, had the same parts as its
-  subjects and mentioned no others, and the surveyor's own words in it had no part's noun.
-- "It" and "they" also aren't used after a sentence that shows a detail with a letter in its value,
-  such as `on="a fuel pipe"`, in a defect or a remedy. A bare number, an `@` mention and a detail
-  that's only tested by `when` don't count. "Both", "all three" and the like can still follow.
-- Otherwise the shortest **short name** is used that could mean no other part in the section so far,
-  including the rest of the sentence. A name could mean any part that has all of its words, and has
-  its noun anywhere in a name, whether or not the part lists that name. So "the pump" isn't used
-  after "the pump handle". Words count inside compounds too, so "the stay" isn't used after "the
-  forestay", nor "the water pump" after "the raw-water pump".
-- The surveyor's own words may name a thing that the rules don't declare. So a short name isn't used
-  once the section's phrasings, details and locations have had all of its words, as "the hose" isn't
-  after `on="the fuel hose"`. For a declared part, write `on=@ID` instead.
-- If no short name is clear, the full description is repeated.
-
 ## Limits, and what you can do about each
+
+These can make the report read wrongly:
 
 - **"It" can follow a thing in a phrasing's fixed words.** With `say "chafes against a pipe"`, the
   report can go on "It must be replaced". Make the thing a detail, as in `say "chafes against {on}"`,
@@ -247,69 +259,57 @@ abbreviation too. Spell it out, as in `say "is worn by {depth} inches"`, or put 
 - **So can a remedy's fixed words,** as in "cleaned and drawn for inspection". Make those words a
   detail, as in `"drawn for {purpose}"`, or keep that remedy out of a list with
   `combine by part when remedy is not draw`, and likewise in any other `combine` rule.
+- **Words can seem to cover a neighboring defect,** as in "do not work and leak" and "leaks and flexes
+  at the tip". Reword the defect, or keep it out of each `combine` rule with `when defect is not …`.
+  A job still states its defects together.
+- **Remedies are listed in their findings' order,** as in "replaced and drawn for inspection". Declare
+  them in the order of the work, and use `order findings by remedy`.
+- **A shared count reads as a total,** as in "the port and starboard guardwires have 3 broken strands".
+  Write `{has|each have}`.
+- **A shared noun is always made plural,** as in "the steering and stern gears", and one in capitals
+  gets a plural such as "WINCHs". Add `noun gear plural gear` or `noun WINCH plural WINCHES`.
+- **In `judge`, `{this|these}` goes by statements, and not by parts.** So speak of the faults there, as
+  in `{this is|these faults are}`, and avoid `{it|they}`.
 - **There are no synonyms,** so "the starboard winch" can follow "the stbd halyard winch". Spell each
   word one way, or give the second part a short name with the other spelling, such as
   `short "starboard halyard winch"`.
-- **A name in capitals gets a plural such as "WINCHs".** Add `noun WINCH plural WINCHES`.
+- **A part can have two jobs to replace it,** one with a detail and one without. Give both findings
+  the same detail.
+
+These can catch you out as you write the rules and the findings:
+
+- **A name whose last word has a digit is refused.** Write "No. 2 winch" for "winch 2".
+- **A misspelled part or area in a condition is accepted,** and matches nothing, so check those
+  yourself. Nor does `noun is seacock` match "seacocks", so write `noun is seacock or seacocks`.
+- **`at=frame # 3` is cut at the comment.** Put the value in quotes.
+- **Commenting out a rule's first line gives its other lines to the rule above.** Comment out all of
+  them.
 
 ## What's proved, and what's tested
 
-These are proved of the report's body, for any rules and findings. They're about what the trace shows:
-which findings each clause is linked to, and how it mentions each part. **That a clause names its
-findings' own parts, and gives their own defects or remedies, is only tested,** in both the body and
-the list.
+These are proved for any rules and findings, in any run that doesn't panic. They're about which
+findings each clause is linked to, and how it mentions each part, and they stop short of the printed
+words.
 
-| What's proved | Where the proof stops |
-|-|-|
-| Each line that isn't blank or a comment is either stated by exactly one clause and judged by exactly one clause, or else listed once as unhandled. | Splitting the file into lines, and telling comments from findings, are only tested. |
-| A finding is in the body if its line parses, its label is new, and the rules can express it, as [src/expressing.stet](src/expressing.stet) spells out. | Parsing the line, and the reason that's given for an unhandled one, are only tested. |
-| A finding in the body has the label, part, defect, severity and remedy that were noted, and the first phrasing that applies and leaves no detail out. That's never one that comes after the first `when` that the finding meets, unless it has the same tests. Each detail is in that wording or the remedy's, or is tested by the phrasing's `when`. | That each detail lands in its own slot is only tested. So is reading a `when`. |
-| All the findings under one judgment have that judgment's severity, and its words are one of that severity's `advise` or `judge` wordings. | Which of them is chosen is only tested. |
-| A judgment of a finding with no remedy, which is a `judge` sentence, never follows a finding of another severity in its paragraph. | Where else paragraphs break, and that no needless break is added, are only tested. |
-| If a finding's remedy shows a detail, all the findings under its judgment have remedies that show one and say the same. | Comparing two remedies' words and parts, and printing that remedy just once, are only tested. |
-| A part is described in full the first time that a section names it. A short name is used only after that, and only if it could mean no other part that the section has brought in by the end of that sentence, and the surveyor's own words up to there don't have all of its words. The full description is repeated only if no short name would do. | Finding the words, compounds and plurals in a part's names and in the surveyor's own words is only tested. So is sharing a noun, as in "the port and starboard chainplates". |
-| A pronoun only opens a sentence, and only if the one before, in the same paragraph, had just those parts as its subjects, named no other, and had no part's noun in the surveyor's own words. A pronoun for one part never follows a sentence that shows a detail with a letter in its value. | Finding those nouns and letters is only tested. A thing with any other noun, in fixed words or a location, goes unnoticed. That a pronoun is used where it could be, and which one, are only tested. |
+- Each finding is either stated once and judged once in the body, or else listed once as unhandled. It's
+  in the body if its line is well formed, its label is new and the rules can express it.
+- A finding keeps the part, defect, severity and remedy that were noted, and gets the first `say` that
+  the rules allow it. Each of its details is in its wording, or is tested by that `say`'s `when`.
+- Findings under one judgment have one severity, and get that severity's words. A `judge` sentence never
+  follows a finding of another severity in its paragraph.
+- A short name is used only for a part that has been described in full, and only if it could mean no
+  other part in context. A pronoun only follows a sentence about just the same parts. Finding the words
+  in a name, or in the surveyor's own wording, is only tested.
+- Each finding in the body that has a remedy is in exactly one job. That job has its part, its severity,
+  and its remedy or one that covers it. No two jobs share a number, and each piece of advice cites just
+  the jobs of its own findings.
+- Once any details are declared, no rule that uses another is accepted.
 
-These are proved of the list's jobs, and of the numbers that the body cites.
-
-| What's proved | Where the proof stops |
-|-|-|
-| Each finding in the body that has a remedy is in exactly one job, and no other finding is in any. A job's findings have one part and the severity of its number, and its remedy was noted for at least one of them. Findings with the same part, severity and remedy are in the same job, unless their remedies show different details. | Telling whether two remedies show the same details is only tested. |
-| A finding is in a job with another remedy only if that remedy covers its own, directly or through others, and its own shows no detail. A job whose remedy shows no detail is always folded if another job with the same part and severity covers it. | Jobs of different severity are never folded, so the list can still ask to clean a part and to replace it. Reading the names after `covers`, refusing an unknown remedy or a circle, and which of several jobs takes a finding are only tested. |
-| No two jobs have the same number. Each piece of advice cites all the jobs of its own findings and no others, and no other clause cites any. | The order of the jobs and of a reference's numbers, counting from 1 with no gaps, citing each just once, and printing a number with its severity's name are only tested. |
-| A job states and judges each of its findings once, in its severity's words. The rules above for short names and pronouns hold in it, with the job as the whole context. | That it prints just its own remedy, in the first `advise` wording, is only tested. So are the wording and the order of its defects. |
-
-That the report is otherwise word for word the same as without the list, or without `covers`, is
-only tested. So are the list's headings, its warning and its "None."
-
-It's also proved that once any details are declared, no rules are accepted that show, test or combine
-by another. Reading the names in a `detail` rule, accepting rules that use only those, and the error's
-file and line are only tested.
-
-The proofs say nothing about a run that panics, and they end before the text. Turning clauses and
-mentions into words, wrapping, and printing the report and the trace are only tested. So are the rest
-of reading the rules, choosing topics, ordering and combining.
-
-The main test prints generated surveys of generated boats, at widths from 0 to 255, with details in
-defects and remedies. A separate reader recovers the findings from the printed words alone, and the
-printed trace has to agree with it, clause by clause. Each survey is also printed with the list, whose
-jobs, numbers and references have to match a plain model's, under several sets of `covers`. Another
-model checks which jobs are folded when remedies cover each other at random.
-
-Closing marks, the spaces beside brackets that are left out, and an `@` in a condition are only tested,
-on generated wordings and conditions. So is reading Unicode's spaces as plain ones, by swapping those in
-the example at random.
-
-These are checked each time that the rules are read, by code that's only tested:
-
-- No part's full description fits another part, word for word. "Water pump" is refused beside "raw
-  water pump", but not beside "raw-water pump".
-- A name seems to end with its noun. That goes by a list of words, so "cleat aft" is refused and
-  "pump electric" isn't. "The pump" is still not used as a short name beside the second, but "a pump"
-  in fixed words doesn't count as mentioning it, so a pronoun can follow.
-- No `say` or remedy has fixed words that can end it in `.`, `!` or `?`.
-- With no `detail` rule, no field in a phrasing looks like a misspelling of another, as NOTES.md
-  defines that. A wholly wrong word isn't caught then.
+The rest is only tested. **That includes that a clause names its findings' own parts, and gives their
+own defects or remedies.** It also includes reading the files, choosing topics, ordering, combining,
+punctuating and printing, and that the list changes no other word of the report. The main test prints
+generated surveys, and a separate reader has to recover the findings from the words alone. The trace
+has to agree with that reader, and the list with a plain model.
 
 Nothing checks that the surveyor's own wording is good English, or that the wordings of one severity
 mean the same.

@@ -1,4 +1,4 @@
-// The survey in examples/.
+// The surveys in examples/.
 import server/scenarios { CommandResult }
 import ../main { run_survey }
 
@@ -26,4 +26,15 @@ test "the example's replace covers repair, service, clean and polish" with scena
   expect run_survey(findings, [example_house, example_boat], "-r -w 0").stdout.ends_with(
     "maintenance\nC.1 The stern gland is worn and bent, and can be replaced at the next lay-up.\n"
   )
+}
+
+const readme: Str = embed "../../README.md"
+const small_findings: Str = embed "../../examples/small.findings"
+const small_rules: Str = embed "../../examples/small.rules"
+
+test "README.md shows the small example's files, and what they print" with scenarios {
+  printed = run_survey(small_findings, [small_rules], each("--trace", "-r")).stdout
+  for text in [small_rules, small_findings, printed[..]] {
+    expect readme.contains("```\n{text}```\n")
+  }
 }
