@@ -226,7 +226,8 @@ pub fn parts_in(phrase: [Piece]) -> List<Size> {
 
 // What's written for a part when a phrase is examined before its mentions have been chosen.
 pub table StandIn | text: Str {
-  // It marks the part's place, so that phrases with a part in different places differ.
+  // It marks the part's place, so that phrases with a part in different places differ. A detail
+  // whose value is "@" reads the same, so swapping that with a mention goes unnoticed.
   to_compare      | "@"
   // It keeps the words on either side apart, and adds none that could be taken for the surveyor's.
   to_search       | " "
